@@ -1,0 +1,93 @@
+// One day's food, and the count of what became of it.
+import json { Json }
+import random { Rng }
+import ./current { Current }
+import ./drift { Drifter }
+import ./glass
+import ./inlet { Inlet }
+import ./vector { Vector }
+
+pub const pinch_size = 30
+pub const pinches_a_day = 8
+const ration = pinch_size * pinches_a_day
+
+// A speck forgets its own velocity over this many seconds, and wriggles at about this speed.
+const coasting_seconds = 1.6
+const wriggle_speed = 0.009
+
+// A speck is one brine shrimp. Its `velocity` is its own, on top of the water's.
+pub type Speck { pub readonly position: Vector, pub readonly velocity: Vector = Vector {} }
+  claim glass.holds(@position, 0.0)
+
+pub Speck is Json
+
+pub type Food {
+  pub readonly floating: List<Speck> = [],
+  pub readonly released: Int = 0,
+  pub readonly eaten: Int = 0,
+  pub readonly filtered: Int = 0,
+}
+  // Every speck is floating, eaten or filtered out.
+  claim @released == @floating.size + @eaten + @filtered
+  claim @eaten >= 0 and @filtered >= 0 and @released <= ration
+
+pub Food is Json
+
+pub fn Food.new() -> Food { Food {} }
+
+pub fn Food.pinches_left(self) -> Int { (ration - @released) / pinch_size }
+
+// Puffs a pinch out of an inlet, unless the day's ration is used up.
+pub fn Food.release(edit self, inlet: Inlet, edit rng: Rng) {
+  claim @released == old @released + (if old @pinches_left() > 0 { pinch_size } else { 0 })
+  claim @eaten == old @eaten and @filtered == old @filtered
+
+  if @pinches_left() == 0 { return }
+  @floating.append(List.filled_by(pinch_size, _ => puffed_from(inlet, edit rng)))
+  @released += pinch_size
+}
+
+// A stronger flow throws the speck further.
+fn puffed_from(inlet: Inlet, edit rng: Rng) -> Speck {
+  speed = (0.06 + 0.6 * inlet.strength()) * (0.3 + 0.7 * rng.float())
+  Speck {
+    position: glass.confine(inlet.mouth() * 0.95, 0.0),
+    velocity: inlet.direction() * speed + jitter(edit rng) * 0.03,
+  }
+}
+
+fn jitter(edit rng: Rng) -> Vector { Vector { x: rng.normal(), y: rng.normal() } }
+
+// Moves every speck on, and filters out those that reach the drain.
+pub fn Food.drift(edit self, current: Current, seconds: F64, edit rng: Rng) {
+  claim @released == old @released and @eaten == old @eaten
+  claim every speck in @floating { not speck.is_on_drain() }
+
+  moved = @floating.map(speck => speck.drifted(current, seconds, edit rng))
+  @floating = moved.filter(speck => not speck.is_on_drain())
+  @filtered += moved.count(speck => speck.is_on_drain())
+}
+
+fn Speck.is_on_drain(self) -> Bool { glass.is_on_drain(@position, 0.0) }
+
+fn Speck.drifted(self, current: Current, seconds: F64, edit rng: Rng) -> Speck {
+  carried = Drifter.prey.velocity(current, @position, 0.0, seconds)
+  forgotten = seconds / coasting_seconds
+  wriggle = jitter(edit rng) * (wriggle_speed * (2.0 * forgotten).sqrt())
+  Speck {
+    position: glass.confine(@position + (carried + @velocity) * seconds, 0.0),
+    velocity: @velocity * (1.0 - forgotten) + wriggle,
+  }
+}
+
+// Gives one speck to a mouth, and returns false if there's none within its reach.
+pub fn Food.give_to(edit self, mouth: Vector, reach: F64) -> Bool {
+  claim result == (old @floating).any(speck => speck.position.distance_to(mouth) <= reach)
+  claim @eaten == old @eaten + (if result { 1 } else { 0 })
+  claim @released == old @released and @filtered == old @filtered
+
+  at = @floating.find_where(speck => speck.position.distance_to(mouth) <= reach) else return false
+  _ = @floating.swap_remove(at)
+  @eaten += 1
+  true
+}

@@ -1,0 +1,41 @@
+import random
+
+const left_inlet = Inlet { place: 270, aim: 0, flow: 5 }
+
+fn afloat(positions: [Vector]) -> Food {
+  floating = positions.map(position => Speck { position: glass.confine(position, 0.0) })
+  Food { floating, released: floating.size }
+}
+
+test "a day has eight pinches of thirty specks, and no more" {
+  var food = Food(), rng = random.new(1)
+  food.release(left_inlet, edit rng)
+  expect food.floating.size == 30 and food.pinches_left() == 7
+  for _ in 0..10 { food.release(left_inlet, edit rng) }
+  expect food.floating.size == 240 and food.pinches_left() == 0
+}
+
+fn mean_x_after_puff(inlet: Inlet) -> F64 {
+  var food = Food(), rng = random.new(1)
+  food.release(inlet, edit rng)
+  for _ in 0..50 { food.drift(Current([]), 0.1, edit rng) }
+  food.floating.sum(speck => speck.position.x) / 30.0
+}
+
+test "a pinch leaves by its inlet, and a stronger flow throws it further" {
+  expect -0.65 < mean_x_after_puff(left_inlet) < -0.5
+  expect -0.4 < mean_x_after_puff(Inlet { ..left_inlet, flow: 10 }) < -0.2
+}
+
+test "the drain filters out the speck beside it, and not one on the far glass" {
+  var food = afloat([Vector { y: -0.97 }, Vector { y: 1.0 }]), rng = random.new(1)
+  for _ in 0..50 { food.drift(Current([]), 0.1, edit rng) }
+  expect food.filtered == 1 and food.floating.map(speck => speck.position.y > 0.9) == [true]
+}
+
+test "a mouth gets the speck that it reaches, and only once" {
+  var food = afloat([Vector { x: -0.5 }, Vector { x: 0.5 }, Vector { y: 0.5 }])
+  expect food.give_to(Vector { x: 0.45 }, 0.06)
+  expect not food.give_to(Vector { x: 0.45 }, 0.06)
+  expect food.eaten == 1 and food.floating.all(speck => speck.position.x <= 0.0)
+}
