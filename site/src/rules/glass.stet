@@ -7,8 +7,8 @@ pub const radius_mm = 200.0
 pub const drain_half_angle = 0.24
 pub const drain = Vector { x: 0.0, y: -1.0 }
 
-// A body that's nearer to the glass than this is touching it.
-const contact_gap = 0.004
+// Two things that are nearer than this are touching.
+pub const contact_gap = 0.004
 
 // The radius of something that's in the water, as a share of the tank's radius.
 pub type Radius = F64 where 0.0 <= it <= 0.25
