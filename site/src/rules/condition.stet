@@ -1,0 +1,83 @@
+// How a jelly is doing: what it has eaten today, what's torn, and what a night makes of that.
+import json { Json }
+import ./glass
+import ./paddles { Paddles }
+
+pub const hatching_length = 12
+pub const adult_length = 36
+pub const full_length = 72
+
+// A jelly with more torn paddles than this spends the night mending, and doesn't grow.
+pub const most_torn_to_thrive = 6
+
+// An adult spawns each time that it has thrived for this many nights in a row.
+pub const nights_to_spawn = 2
+
+// Millimeters from the tail to the mouth.
+pub type Length = Int where hatching_length <= it <= full_length
+
+// A hatchling fishes with two tentacles, which reach this many millimeters past its body. An adult
+// has lost them, and has lobes instead.
+pub table Stage | appetite: Int | growth: Int | tentacles: Int {
+  hatchling     | 4             | 6           | 9
+  adult         | 10            | 3           | 0
+}
+
+// What the coming night will do to a jelly, as things stand.
+pub type Outlook = thriving | too_torn | peckish | starving
+
+pub data Condition {
+  length: Length,
+  paddles: Paddles = Paddles(),
+  meals: Int where 0 <= it <= 10 = 0,
+  good_nights: Int where 0 <= it < nights_to_spawn = 0,
+}
+
+pub Condition is Json
+
+pub fn Condition.stage(self) -> Stage {
+  if @length >= adult_length { :adult } else { :hatchling }
+}
+
+// The radius of a circle that holds the whole animal.
+pub fn Condition.radius(self) -> glass.Radius {
+  (F64(@length) / 2.0 + F64(@stage().tentacles)) / glass.radius_mm
+}
+
+pub fn Condition.is_full(self) -> Bool { @meals >= @stage().appetite }
+
+pub fn Condition.outlook(self) -> Outlook {
+  if @meals == 0 { return :starving }
+  if not @is_full() { return :peckish }
+  if @paddles.torn_count() > most_torn_to_thrive { :too_torn } else { :thriving }
+}
+
+pub fn Condition.will_spawn(self) -> Bool {
+  @stage() == :adult and @outlook() == :thriving and @good_nights + 1 == nights_to_spawn
+}
+
+// The jelly as it will be in the morning. A starved one shrinks, as real ones do, and never dies.
+pub fn Condition.after_night(self) -> Condition {
+  spec is_healthy = @meals >= @stage().appetite and @paddles.torn_count() <= most_torn_to_thrive
+  claim (result.length > @length) == (is_healthy and @length < full_length)
+  claim (result.length < @length) == (@meals == 0 and @length > hatching_length)
+  claim every row: paddles.Row {
+    every seat: paddles.Seat {
+      result.paddles.tear_at(row, seat) == max(0, @paddles.tear_at(row, seat) - 1)
+    }
+  }
+
+  claim result.meals == 0
+
+  length = match @outlook() {
+    :thriving => min(@length + @stage().growth, full_length)
+    :starving => max(@length - 1, hatching_length)
+    :too_torn | :peckish => @length
+  }
+
+  is_good_night = @stage() == :adult and @outlook() == :thriving
+  good_nights = if is_good_night { (@good_nights + 1) % nights_to_spawn } else { 0 }
+  var mended = @paddles
+  mended.mend()
+  Condition { length, paddles: mended, good_nights }
+}

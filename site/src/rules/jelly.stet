@@ -1,0 +1,148 @@
+// One comb jelly, as it drifts, swims and meets the glass.
+import json { Json }
+import math { tau }
+import ./condition { Condition }
+import ./current { Current }
+import ./drift { Drifter }
+import ./glass
+import ./paddles { Stroke }
+import ./senses { Body, Thing }
+import ./vector { Vector }
+
+// With all its paddles beating, a jelly swims this many tank radii a second.
+const swim_speed = 0.009
+const turn_speed = 0.7
+
+// It keeps to a stroke for this many seconds before it feels around again.
+const stroke_seconds = 0.6
+
+// After a knock it goes limp, and then has a moment to turn away before the glass tears it again.
+const limp_seconds = 1.5
+const knock_seconds = 5.0
+
+// How quickly two jellies that overlap are eased apart.
+const jostle_rate = 0.12
+
+pub type Jelly {
+  pub readonly id: Size,
+  pub readonly condition: Condition,
+  pub readonly center: Vector,
+  pub readonly heading: F64,
+  pub readonly stroke: Stroke = :ahead,
+  pub readonly knocks: Int = 0,
+  pub readonly since_knock: F64 = knock_seconds,
+  since_stroke: F64 = 0.0,
+}
+  // The whole animal is always inside the glass.
+  claim glass.holds(@center, @condition.radius())
+
+pub Jelly is Json
+
+pub fn Jelly.new(id: Size, condition: Condition, near: Vector, heading: F64) -> Jelly {
+  Jelly { id, condition, center: glass.confine(near, condition.radius()), heading }
+}
+
+pub fn Jelly.radius(self) -> glass.Radius { @condition.radius() }
+
+pub fn Jelly.is_adult(self) -> Bool { @condition.stage() == :adult }
+
+pub fn Jelly.body(self) -> Body {
+  Body { center: @center, radius: @radius(), facing: Vector.toward(@heading) }
+}
+
+pub fn Jelly.as_thing(self) -> Thing { Thing { kind: :jelly, center: @center, radius: @radius() } }
+
+// An adult traps food between its lobes, and a hatchling wherever its tentacles reach.
+pub fn Jelly.mouth(self) -> (Vector, F64) {
+  if not @is_adult() { return (@center, @radius()) }
+  (@center + Vector.toward(@heading) * (@radius() * 0.3), @radius() * 0.7)
+}
+
+pub fn Jelly.swallow(edit self) {
+  require not @condition.is_full()
+
+  @condition.meals += 1
+}
+
+// Moves the jelly on by `seconds`. `others` is everything else that's in the water.
+pub fn Jelly.advance(edit self, current: Current, others: [Thing], seconds: F64) {
+  claim @id == old @id and @condition.meals == old @condition.meals
+  claim @condition.length == old @condition.length
+
+  // Only the glass, or the drain that's set in it, ever tears a paddle.
+  claim glass.is_touching(@center, @radius()) or @condition.paddles == old @condition.paddles
+
+  @choose_stroke(others, seconds)
+  @move(current, others, seconds)
+  @since_knock = min(@since_knock + seconds, knock_seconds)
+  if @since_knock >= knock_seconds and glass.is_touching(@center, @radius()) { @knock() }
+}
+
+fn Jelly.choose_stroke(edit self, others: [Thing], seconds: F64) {
+  @since_stroke += seconds
+  if @since_knock < limp_seconds or @since_stroke < stroke_seconds { return }
+  body = @body()
+  @stroke = body.steer([body.nearest_wall()] + others)
+  @since_stroke = 0.0
+}
+
+fn Jelly.move(edit self, current: Current, others: [Thing], seconds: F64) {
+  body = @body()
+  drifter = if @is_adult() { Drifter.adult } else { Drifter.hatchling }
+  carried = drifter.velocity(current, body.center, body.radius, seconds)
+  swum = body.facing * (swim_speed * @condition.paddles.thrust(@stroke))
+  wanted = body.center + (carried + swum + jostle(body, others)) * seconds
+  @center = glass.confine(wanted, @radius())
+  @heading = (@heading + (tumble(body, current) + turning(@stroke)) * seconds).floor_mod(tau)
+}
+
+table turning(stroke: Stroke) -> F64 {
+  :left  => -turn_speed
+  :right => turn_speed
+  else   => 0.0
+}
+
+// The water turns a body when it carries one end of it faster than the other.
+fn tumble(body: Body, current: Current) -> F64 {
+  half = body.facing * body.radius
+  difference = current.at(body.center + half) - current.at(body.center - half)
+  body.facing.cross(difference) / (2.0 * body.radius)
+}
+
+fn jostle(body: Body, others: [Thing]) -> Vector {
+  var push = Vector {}
+  for other in others {
+    if other.kind != :jelly { continue }
+    away = body.center - other.center
+    overlap = body.radius + other.radius - away.length()
+    if overlap > 0.0 { push += away.direction() * (overlap * jostle_rate) }
+  }
+
+  push
+}
+
+// Tears the paddles that met the glass: two of them, or a whole side's width on the drain.
+fn Jelly.knock(edit self) {
+  (facing, outward) = (Vector.toward(@heading), @center.direction())
+  first_row = if facing.cross(outward) > 0.0 { 0 } else { 4 }
+  seat = (3.5 + 3.5 * facing.dot(outward)).to_int_clamped(0, paddles.row_size - 2)
+  if glass.is_on_drain(@center, @radius()) {
+    for i in 0..4 {
+      @condition.paddles.tear(first_row + i, seat, paddles.deepest_tear)
+    }
+  } else {
+    row = first_row + @knocks.floor_mod(4)
+    @condition.paddles.tear(row, seat, 3)
+    @condition.paddles.tear(row, seat + 1, 2)
+  }
+
+  @knocks += 1
+  @since_knock = 0.0
+  @stroke = :halted
+}
+
+// A jelly that has grown is moved in a little, so that it doesn't wake up against the glass.
+pub fn Jelly.after_night(self) -> Jelly {
+  rested = @condition.after_night()
+  Jelly(@id, rested, @center * ((1.0 - rested.radius()) / (1.0 - @radius())), @heading)
+}

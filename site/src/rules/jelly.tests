@@ -1,0 +1,63 @@
+import math { pi }
+import ./inlet { Inlet }
+
+fn adult_at(x: F64, y: F64, heading: F64) -> Jelly {
+  Jelly(0, Condition { length: 40 }, Vector { x, y }, heading)
+}
+
+fn after(seconds: Int, take jelly: Jelly, others: [Thing] = []) -> Jelly {
+  for _ in 0..seconds * 10 { jelly.advance(Current([]), others, 0.1) }
+  jelly
+}
+
+fn torn_rows(jelly: Jelly) -> List<Int> {
+  var rows = List<Int>()
+  for row in 0..8 {
+    for seat in 0..8 {
+      if jelly.condition.paddles.tear_at(row, seat) > 0 { rows.push(row) }
+    }
+  }
+
+  rows
+}
+
+test "alone in still water, it swims straight on, mouth first" {
+  jelly = after(10, adult_at(0.0, 0.0, pi / 2.0))
+  expect jelly.center.distance_to(Vector { x: 0.09, y: 0.08 }) < 0.001
+  expect jelly.heading == pi / 2.0 and jelly.knocks == 0
+}
+
+test "the glass tears two paddles on the side that met it, and the jelly goes limp" {
+  jelly = after(1, adult_at(0.0, 0.9, pi / 2.0))
+  expect torn_rows(jelly) == [0, 0] and jelly.stroke == :halted and jelly.knocks == 1
+  expect torn_rows(after(1, adult_at(0.0, 0.9, -pi / 2.0))) == [4, 4]
+  expect after(2, jelly).stroke != :halted
+}
+
+test "the drain tears four" {
+  jelly = after(1, Jelly(0, Condition { length: 12 }, glass.drain, pi / 2.0))
+  expect torn_rows(jelly) == [4, 5, 6, 7] and jelly.condition.paddles.nights_to_mend() == 4
+}
+
+test "a speck against its side turns it that way, and one out of reach changes nothing" {
+  start = adult_at(0.0, 0.0, pi)
+  expect after(2, start, [Thing { kind: :speck, center: Vector { x: -0.08 } }]).heading > pi + 0.5
+  expect after(2, start, [Thing { kind: :speck, center: Vector { x: -0.12 } }]) == after(2, start)
+}
+
+test "a neighbor that's out of reach changes nothing" {
+  start = adult_at(0.0, 0.0, pi)
+  expect after(5, start, [adult_at(0.21, 0.05, 0.0).as_thing()]) == after(5, start)
+  expect after(5, start, [adult_at(0.15, 0.05, 0.0).as_thing()]).center.x < -0.01
+}
+
+test "a wheel of water tumbles it the same way round" {
+  var jelly = adult_at(0.0, 0.0, 1.0)
+  jelly.advance(Current([60, 180, 300].map(place => Inlet { place, aim: 70, flow: 4 })), [], 0.1)
+  expect jelly.heading > 1.005
+}
+
+test "growing doesn't press it against the glass" {
+  jelly = Jelly(0, Condition { length: 40, meals: 10 }, Vector { x: 0.89 }, 0.0).after_night()
+  expect jelly.condition.length == 43 and not glass.is_touching(jelly.center, jelly.radius())
+}
