@@ -19,7 +19,7 @@ pub type Length = Int where hatching_length <= it <= full_length
 // A hatchling fishes with two tentacles, which reach this many millimeters past its body. An adult
 // has lost them, and has lobes instead.
 pub table Stage | appetite: Int | growth: Int | tentacles: Int {
-  hatchling     | 4             | 6           | 9
+  hatchling     | 4             | 6           | 11
   adult         | 10            | 3           | 0
 }
 

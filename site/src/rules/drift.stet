@@ -10,8 +10,8 @@ import ./vector { Vector }
 // - `cushion` is how well water that's sliding along the glass holds it off.
 pub table Drifter | fling: F64 | sinking: F64 | cushion: F64 {
   adult           | 0.9        | 0.008        | 0.38
-  hatchling       | -0.7       | -0.006       | 0.3
-  prey            | 0.3        | 0.002        | 0.04
+  hatchling       | -0.9       | -0.006       | 0.3
+  prey            | 0.2        | 0.002        | 0.08
 }
 
 // Slip is only followed to first order, so a step longer than this many seconds strays too far.

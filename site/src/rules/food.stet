@@ -13,7 +13,7 @@ const ration = pinch_size * pinches_a_day
 
 // A speck forgets its own velocity over this many seconds, and wriggles at about this speed.
 const coasting_seconds = 1.6
-const wriggle_speed = 0.009
+const wriggle_speed = 0.013
 
 // A speck is one brine shrimp. Its `velocity` is its own, on top of the water's.
 pub type Speck { pub readonly position: Vector, pub readonly velocity: Vector = Vector {} }
@@ -49,10 +49,10 @@ pub fn Food.release(edit self, inlet: Inlet, edit rng: Rng) {
 
 // A stronger flow throws the speck further.
 fn puffed_from(inlet: Inlet, edit rng: Rng) -> Speck {
-  speed = (0.06 + 0.6 * inlet.strength()) * (0.3 + 0.7 * rng.float())
+  speed = (0.1 + 0.9 * inlet.strength()) * (0.3 + 0.7 * rng.float())
   Speck {
     position: glass.confine(inlet.mouth() * 0.95, 0.0),
-    velocity: inlet.direction() * speed + jitter(edit rng) * 0.03,
+    velocity: inlet.direction() * speed + jitter(edit rng) * (0.02 + 0.13 * speed),
   }
 }
 

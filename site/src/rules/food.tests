@@ -23,8 +23,8 @@ fn mean_x_after_puff(inlet: Inlet) -> F64 {
 }
 
 test "a pinch leaves by its inlet, and a stronger flow throws it further" {
-  expect -0.65 < mean_x_after_puff(left_inlet) < -0.5
-  expect -0.4 < mean_x_after_puff(Inlet { ..left_inlet, flow: 10 }) < -0.2
+  expect -0.475 < mean_x_after_puff(left_inlet) < -0.325
+  expect -0.05 < mean_x_after_puff(Inlet { ..left_inlet, flow: 10 }) < 0.15
 }
 
 test "the drain filters out the speck beside it, and not one on the far glass" {

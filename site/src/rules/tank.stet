@@ -1,0 +1,61 @@
+// The whole aquarium: its inlets, its jellies and the day's food.
+import json { Json }
+import random { Rng }
+import ./condition { Condition }
+import ./current { Current }
+import ./drift
+import ./food { Food }
+import ./inlet { Inlet, InletIndex, Inlets }
+import ./jelly { Jelly }
+import ./senses { Thing }
+import ./vector { Vector }
+
+pub const capacity = 12
+
+pub type Tank {
+  pub inlets: Inlets,
+  pub readonly jellies: List<Jelly> = [],
+  pub readonly food: Food = Food(),
+  next_id: Size = 0,
+}
+  // Each speck that's counted as eaten is inside one jelly.
+  claim @food.eaten == @jellies.sum(jelly => jelly.condition.meals)
+  claim @jellies.size <= capacity
+
+pub Tank is Json
+
+pub fn Tank.new(inlets: Inlets) -> Tank { Tank { inlets } }
+
+// Adds a jelly with an empty stomach, if there's room.
+pub fn Tank.add(edit self, condition: Condition, near: Vector, heading: F64) {
+  if @jellies.size == capacity { return }
+  @jellies.push(Jelly(@next_id, Condition { ..condition, meals: 0 }, near, heading))
+  @next_id += 1
+}
+
+pub fn Tank.feed(edit self, inlet: InletIndex, edit rng: Rng) {
+  @food.release(@inlets[inlet], edit rng)
+}
+
+pub fn Tank.advance(edit self, seconds: F64, edit rng: Rng) {
+  require 0.0 <= seconds <= drift.longest_step
+  claim @food.released == old @food.released and @jellies.size == old @jellies.size
+
+  current = Current(@inlets)
+  things = @things()
+  @food.drift(current, seconds, edit rng)
+  for i in 0..@jellies.size {
+    edit jelly = @jellies[i]
+    jelly.advance(current, things[..i] + things[i + 1..], seconds)
+    if not jelly.condition.is_full() {
+      (mouth, reach) = jelly.mouth()
+      if @food.give_to(mouth, reach) { jelly.swallow() }
+    }
+  }
+}
+
+// Everything in the water, beginning with the jellies in their order.
+fn Tank.things(self) -> List<Thing> {
+  @jellies.map(jelly => jelly.as_thing())
+    + @food.floating.map(speck => Thing { kind: :speck, center: speck.position })
+}

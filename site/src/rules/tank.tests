@@ -1,0 +1,65 @@
+import random
+import ./glass
+
+fn stocked(inlets: Inlets) -> Tank {
+  var tank = Tank(inlets)
+  tank.add(Condition { length: 72 }, Vector { x: 0.6 }, 1.0)
+  tank.add(Condition { length: 45 }, Vector { x: -0.6 }, 2.0)
+  tank.add(Condition { length: 18 }, Vector { y: 0.2 }, 3.0)
+  tank
+}
+
+fn wheel(flow: inlet.Flow) -> Inlets {
+  [
+    Inlet { place: 60, aim: 70, flow },
+    Inlet { place: 180, aim: 70, flow },
+    Inlet { place: 300, aim: 70, flow },
+  ]
+}
+
+// Four minutes, with a pinch from the last inlet in each.
+fn kept_with(inlets: Inlets) -> Tank {
+  var tank = stocked(inlets), rng = random.new(1)
+  for step in 0..1200 {
+    if step % 300 == 100 { tank.feed(2, edit rng) }
+    tank.advance(0.2, edit rng)
+  }
+
+  tank
+}
+
+test "too little flow tears the adults, and so does too much" {
+  expect kept_with(wheel(0)).jellies[..2].any(jelly => jelly.knocks > 10)
+  expect kept_with(wheel(9)).jellies[..2].all(jelly => jelly.knocks > 10)
+}
+
+test "a plain wheel suits the adults, and strands a hatchling in the middle" {
+  tank = kept_with(wheel(4))
+  expect tank.jellies.all(jelly => jelly.knocks == 0)
+  expect tank.jellies[..2].all(jelly => jelly.condition.meals > 0)
+  expect tank.jellies[2].condition.meals == 0 and tank.jellies[2].center.length() < 0.4
+}
+
+test "an inlet that cuts across the wheel feeds everyone" {
+  var inlets = wheel(5)
+  inlets[2] = Inlet { place: 300, aim: -20, flow: 5 }
+  tank = kept_with(inlets)
+  expect tank.jellies.map(jelly => (jelly.knocks, jelly.condition.meals))
+    == [(0, 10), (0, 10), (0, 4)]
+}
+
+// The proof only says that a body is inside. This says that no body is ever thrown about.
+test "whatever the inlets do, everything moves smoothly and stays in the water" (inlets: Inlets) {
+  var tank = stocked(inlets), rng = random.new(2)
+  tank.feed(0, edit rng)
+  for _ in 0..100 {
+    before = tank.jellies.map(jelly => jelly.center)
+    tank.advance(0.1, edit rng)
+    for i, jelly in tank.jellies {
+      expect jelly.center.distance_to(before[i]) < 0.1 and jelly.heading.is_finite()
+      expect jelly.center.length() + F64(jelly.condition.length) / 400.0 <= 1.0
+    }
+
+    expect tank.food.floating.all(speck => glass.holds(speck.position, 0.0))
+  }
+}
