@@ -59,3 +59,25 @@ fn Tank.things(self) -> List<Thing> {
   @jellies.map(jelly => jelly.as_thing())
     + @food.floating.map(speck => Thing { kind: :speck, center: speck.position })
 }
+
+// The filter clears away the food that's left, the jellies grow and mend, and some of them spawn.
+pub fn Tank.pass_night(edit self) {
+  // Nobody is lost in the night.
+  claim @jellies.size >= old @jellies.size
+  claim every i, jelly in old @jellies {
+    @jellies[i].id == jelly.id and @jellies[i].condition == jelly.condition.after_night()
+  }
+
+  // There's a hatchling for each healthy parent, as long as there's room.
+  spec parents = (old @jellies).count(jelly => jelly.condition.will_spawn())
+  claim @jellies.size == min(old @jellies.size + parents, capacity)
+
+  spawning = @jellies.filter(jelly => jelly.condition.will_spawn())
+  @jellies = @jellies.map(jelly => jelly.after_night())
+  @food = Food()
+  for born, parent in spawning {
+    invariant @jellies.size == min(old @jellies.size + born, capacity)
+
+    @add(Condition { length: condition.hatching_length }, parent.center * 0.5, parent.heading)
+  }
+}

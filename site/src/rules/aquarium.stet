@@ -1,0 +1,50 @@
+// Everything that lasts from one visit to the next.
+import json { Json }
+import ./condition { Condition }
+import ./diary { Entry }
+import ./inlet { Inlet, Inlets }
+import ./paddles { Paddles }
+import ./tank { Tank }
+import ./vector { Vector }
+
+const diary_size = 30
+
+// A plain wheel of water, which is safe for everyone but doesn't feed the hatchlings.
+pub const first_inlets: Inlets = [
+  Inlet { place: 60, aim: 70, flow: 4 },
+  Inlet { place: 180, aim: 70, flow: 4 },
+  Inlet { place: 300, aim: 70, flow: 4 },
+]
+
+// The diary has its newest entry first.
+pub data Aquarium { tank: Tank, day: Size = 1, diary: List<Entry> = [] }
+pub Aquarium is Json
+
+// The first animals include one that's about to spawn and one that's mending, so that the first
+// night already has something to show.
+pub fn Aquarium.new() -> Aquarium {
+  var tank = Tank(first_inlets)
+  tank.add(Condition { length: 66, good_nights: 1 }, Vector { x: -0.5, y: -0.3 }, 0.7)
+  tank.add(Condition { length: 57 }, Vector { x: 0.56, y: -0.12 }, 2.7)
+  tank.add(Condition { length: 48, paddles: travel_worn() }, Vector { x: -0.08, y: 0.6 }, 4.9)
+  tank.add(Condition { length: 24 }, Vector { x: 0.12, y: -0.24 }, 1.8)
+  tank.add(Condition { length: 18 }, Vector { x: -0.08, y: 0.14 }, 5.6)
+  Aquarium { tank }
+}
+
+fn travel_worn() -> Paddles {
+  var worn = Paddles()
+  for row in 0..3 {
+    for seat in 2..5 { worn.tear(row, seat, seat - 1) }
+  }
+
+  worn
+}
+
+pub fn Aquarium.pass_night(edit self) {
+  evening = copy @tank
+  @tank.pass_night()
+  @diary.insert(0, Entry(@day, evening, @tank))
+  @diary.truncate(diary_size)
+  @day += 1
+}

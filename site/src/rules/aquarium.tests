@@ -1,0 +1,58 @@
+import random
+
+// A day on which the last inlet cuts across the wheel, and the whole ration is given.
+fn spend_good_day(edit aquarium: Aquarium) {
+  var rng = random.new(aquarium.day)
+  for edit inlet in aquarium.tank.inlets { inlet.flow = 5 }
+  aquarium.tank.inlets[2].aim = -20
+  for step in 0..1200 {
+    if step % 120 == 60 { aquarium.tank.feed(2, edit rng) }
+    aquarium.tank.advance(0.2, edit rng)
+  }
+}
+
+fn lengths(aquarium: Aquarium) -> List<Int> {
+  aquarium.tank.jellies.map(jelly => Int(jelly.condition.length))
+}
+
+test "after a good day, the healthy grow, one spawns, and the torn one only mends" {
+  var aquarium = Aquarium()
+  spend_good_day(edit aquarium)
+  aquarium.pass_night()
+  expect lengths(aquarium) == [69, 60, 48, 30, 24, 12]
+  expect (aquarium.day, aquarium.diary[0].eaten, aquarium.diary[0].filtered) == (2, 38, 202)
+  expect aquarium.diary[0].sentences()
+    == ["Iris hatched.", "Opal, Prism, Pip and Dot grew.", "3 paddles mended."]
+  expect aquarium.tank.food.pinches_left() == 8 and aquarium.tank.food.floating.is_empty()
+}
+
+test "good days fill the tank, and then the diary says that there's no room" {
+  set_time_limit(120s)
+  var aquarium = Aquarium()
+  for _ in 0..8 {
+    spend_good_day(edit aquarium)
+    aquarium.pass_night()
+  }
+
+  expect aquarium.tank.jellies.map(jelly => Int(jelly.id)) == List.filled_by(12, i => i)
+  expect aquarium.diary[0].sentences().has("There was no room for more hatchlings.")
+  expect aquarium.diary[6].day == 2 and aquarium.diary[6].sentences().has("Pip came of age.")
+}
+
+test "jellies that are never fed shrink back to hatchlings, and none dies" {
+  var aquarium = Aquarium()
+  aquarium.pass_night()
+  expect aquarium.diary[0].sentences()
+    == ["3 paddles mended.", "Opal, Prism, Wisp, Pip and Dot went hungry and shrank."]
+
+  for _ in 0..60 { aquarium.pass_night() }
+  expect lengths(aquarium) == [12, 12, 12, 12, 12]
+  expect aquarium.diary.size == 30 and aquarium.diary[0].sentences() == ["It was a quiet night."]
+}
+
+test "an aquarium reads back from JSON just as it was" {
+  var aquarium = Aquarium()
+  aquarium.pass_night()
+  spend_good_day(edit aquarium)
+  expect json.try_decode<Aquarium>(json.encode(aquarium)) == aquarium
+}

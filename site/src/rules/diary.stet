@@ -1,0 +1,61 @@
+// What the keeper writes down each morning, by comparing the tank with the evening before.
+import json { Json }
+import ./names { listed }
+import ./tank { Tank }
+
+pub data Entry {
+  key day: Size,
+  eaten: Int,
+  filtered: Int,
+  mended: Int = 0,
+  hatched: List<Size> = [],
+  came_of_age: List<Size> = [],
+  grew: List<Size> = [],
+  shrank: List<Size> = [],
+  is_crowded: Bool = false,
+}
+
+pub Entry is Json
+
+pub fn Entry.new(day: Size, evening: Tank, morning: Tank) -> Entry {
+  require morning.jellies.size >= evening.jellies.size
+
+  // What was still floating at lights out is filtered out overnight.
+  claim result.eaten + result.filtered == evening.food.released
+
+  food = evening.food
+  newcomers = morning.jellies[evening.jellies.size..]
+  var entry = Entry {
+    day,
+    eaten: food.eaten,
+    filtered: food.filtered + food.floating.size,
+    hatched: newcomers.map(jelly => jelly.id),
+    is_crowded: evening.jellies.count(jelly => jelly.condition.will_spawn()) > newcomers.size,
+  }
+
+  for i, jelly in evening.jellies {
+    (before, after) = (jelly.condition, morning.jellies[i].condition)
+    entry.mended += before.paddles.torn_count() - after.paddles.torn_count()
+    if after.length > before.length { entry.grew.push(jelly.id) }
+    if after.length < before.length { entry.shrank.push(jelly.id) }
+    if morning.jellies[i].is_adult() and not jelly.is_adult() { entry.came_of_age.push(jelly.id) }
+  }
+
+  entry
+}
+
+// The night's news, with the best first.
+pub fn Entry.sentences(self) -> List<Text> {
+  var lines = List<Text>()
+  if not @hatched.is_empty() { lines.push("{listed(@hatched)} hatched.") }
+  if not @came_of_age.is_empty() { lines.push("{listed(@came_of_age)} came of age.") }
+  if not @grew.is_empty() { lines.push("{listed(@grew)} grew.") }
+  if @mended > 0 {
+    lines.push("{@mended.with_noun("paddle", "paddles")} mended.")
+  }
+
+  if not @shrank.is_empty() { lines.push("{listed(@shrank)} went hungry and shrank.") }
+  if @is_crowded { lines.push("There was no room for more hatchlings.") }
+  if lines.is_empty() { lines.push("It was a quiet night.") }
+  lines
+}
