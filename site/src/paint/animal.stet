@@ -1,0 +1,154 @@
+// Draws a comb jelly. Its flesh is colorless, so any rainbow on it comes from a shimmering paddle.
+import browser
+import math { pi, tau }
+import ../rules/anatomy { Glint, Mark }
+import ../rules/condition { Stage }
+import ../rules/glass
+import ../rules/jelly { Jelly }
+import ../rules/vector { Vector }
+import ./shapes { Pen, disc, glow, segment, stroke, trace_through }
+
+const flesh = "196 222 244"
+
+// Draws a jelly at its place in the tank.
+pub fn draw_in_tank(pen: Pen, jelly: Jelly, time: F64) {
+  scale = half_length(jelly)
+  pen.save()
+  pen.translate(jelly.center.x, jelly.center.y)
+  pen.rotate(jelly.heading)
+  pen.scale(scale, scale)
+  draw(pen, jelly, time)
+  pen.restore()
+}
+
+fn half_length(jelly: Jelly) -> F64 { F64(jelly.condition.length) / 2.0 / glass.radius_mm }
+
+// How far the whole animal reaches, in its own frame.
+pub fn reach(jelly: Jelly) -> F64 { jelly.radius() / half_length(jelly) }
+
+// Draws a jelly in its own frame, which rules/anatomy.stet describes.
+pub fn draw(pen: Pen, jelly: Jelly, time: F64) {
+  own_time = time + F64(jelly.id) * 1.7
+  pen.save()
+  pen.global_composite_operation = :lighter
+  draw_body(pen, jelly.condition.stage())
+  for side in [-1.0, 1.0] {
+    if jelly.is_adult() {
+      draw_lobe(pen, side, own_time)
+    } else {
+      draw_tentacle(pen, side, reach(jelly), own_time)
+    }
+  }
+
+  draw_gut(pen, jelly.condition.meals)
+
+  // A hatchling is only a few pixels long, so it gets fewer and bolder combs.
+  combs = if jelly.is_adult() { 4 } else { 2 }
+  for mark in anatomy.marks(jelly, time) { draw_paddle(pen, mark, combs) }
+  pen.restore()
+}
+
+// Clear flesh shows most at its edge, where the eye looks through more of it.
+fn draw_body(pen: Pen, stage: Stage) {
+  glow(pen, Vector {}, 1.0, "110 160 230", 0.14)
+  trace_through(pen, List.filled_by(41, i => anatomy.skin(stage, F64(i) * tau / 40.0, pi / 2.0)))
+  pen.fill_style = "rgb({flesh} / 0.06)"
+  pen.fill()
+  pen.save()
+  pen.clip()
+  stroke(pen, "rgb({flesh} / 0.05)", 0.3)
+  stroke(pen, "rgb({flesh} / 0.07)", 0.12)
+  pen.restore()
+  stroke(pen, "rgb({flesh} / 0.26)", if stage == :adult { 0.014 } else { 0.035 })
+  disc(pen, Vector { y: 0.88 }, 0.028, "rgb({flesh} / 0.7)")
+}
+
+// One of the two lobes that an adult holds open around its mouth.
+fn draw_lobe(pen: Pen, side: F64, time: F64) {
+  open = 0.035 * (time * 0.8 + side * 0.4).sin()
+  pen.begin_path()
+  pen.move_to(side * 0.44, 0.35)
+  pen.bezier_curve_to(side * (0.86 + open), -0.1, side * (0.86 + open), -0.7, side * 0.36, -0.9)
+  pen.bezier_curve_to(side * (0.06 + open), -1.0, side * 0.06, -0.5, side * 0.2, -0.1)
+  pen.quadratic_curve_to(side * 0.28, 0.15, side * 0.44, 0.35)
+  pen.fill_style = "rgb({flesh} / 0.075)"
+  pen.fill()
+  stroke(pen, "rgb({flesh} / 0.26)", 0.012)
+}
+
+// A hatchling's tentacle curls out to the edge of its reach, with a fringe of sticky threads.
+fn draw_tentacle(pen: Pen, side: F64, reach: F64, time: F64) {
+  points = List.filled_by(15, i => {
+    along = F64(i) / 14.0
+    sway = 0.16 * along * (time * 1.1 - along * 5.0 + side).sin()
+    Vector.toward(side * (2.5 - 1.5 * along * along + sway))
+      * (0.6 + (reach * 0.97 - 0.6) * (along * pi / 2.0).sin())
+  })
+
+  trace_through(pen, points)
+  stroke(pen, "rgb({flesh} / 0.42)", 0.04)
+  pen.begin_path()
+  for point in points[3..] {
+    segment(pen, point, point * 0.86 + point.turned_right() * (side * 0.06))
+  }
+
+  stroke(pen, "rgb({flesh} / 0.22)", 0.028)
+}
+
+// Each speck that it has eaten today shows through its body.
+fn draw_gut(pen: Pen, meals: Int) {
+  pen.begin_path()
+  pen.ellipse(0, 0.05, 0.085, 0.62, 0, 0, tau)
+  pen.fill_style = "rgb({flesh} / 0.09)"
+  pen.fill()
+  for i in 0..meals {
+    spot = Vector { x: 0.04 * (F64(i) * 2.4).sin(), y: 0.45 - F64(i) * 0.085 }
+    disc(pen, spot, 0.04, "rgb(255 176 96 / 0.75)")
+  }
+}
+
+fn draw_paddle(pen: Pen, mark: Mark, combs: Int) {
+  nearness = 0.64 + 0.36 * mark.depth
+  match mark.look {
+    :shimmering(glint) => draw_shimmer(pen, mark, combs, glint, nearness)
+    :resting => {
+      trace_combs(pen, mark, combs)
+      stroke(pen, "rgb({flesh} / {0.3 * nearness})", 0.1 / F64(combs))
+    }
+    :torn => {
+      // All that's left is a ragged stub.
+      middle = (mark.from + mark.to) / 2.0
+      stub = Vector.toward(F64(mark.row * 5 + mark.seat * 2)) * 0.035
+      pen.begin_path()
+      segment(pen, middle - stub, middle + stub)
+      stroke(pen, "rgb({flesh} / {0.3 * nearness})", 0.018)
+    }
+  }
+}
+
+fn draw_shimmer(pen: Pen, mark: Mark, combs: Int, glint: Glint, nearness: F64) {
+  hue = glint.hue.to_int_clamped(0, 360)
+  pen.global_alpha = 0.26 * glint.brightness * nearness
+
+  // The halo has square ends, so that it can't spill onto a torn paddle beside this one.
+  pen.line_cap = :butt
+  pen.begin_path()
+  segment(pen, mark.from, mark.to)
+  stroke(pen, "hsl({hue} 100% 55%)", 0.11)
+  pen.line_cap = :round
+  pen.global_alpha = glint.brightness * nearness
+  trace_combs(pen, mark, combs)
+  stroke(pen, "hsl({hue} 100% 62%)", 0.13 / F64(combs))
+  pen.global_alpha = 1
+}
+
+// The little combs that lie across the row. They look narrower toward the edge of the body.
+fn trace_combs(pen: Pen, mark: Mark, combs: Int) {
+  run = mark.to - mark.from
+  half = run.direction().turned_right() * (0.008 + 0.018 * mark.depth.abs())
+  pen.begin_path()
+  for i in 0..combs {
+    middle = mark.from + run * ((F64(i) + 0.5) / F64(combs))
+    segment(pen, middle - half, middle + half)
+  }
+}

@@ -1,0 +1,18 @@
+import ./condition { Condition, Length }
+
+fn jelly_of(condition: Condition) -> Jelly { Jelly(3, condition, Vector {}, 0.0) }
+
+test "every paddle lies within the jelly's length, on its own side" (length: Length, time: u16) {
+  for mark in marks(jelly_of(Condition { length }), F64(time) / 10.0) {
+    expect mark.from.length() < 1.0 and mark.to.length() < 1.0
+    expect (mark.from.x > 0.0) == (mark.row < 4)
+  }
+}
+
+test "each paddle has one mark, and a torn one looks torn" {
+  var condition = Condition { length: 50 }
+  condition.paddles.tear(5, 2, 1)
+  all = marks(jelly_of(condition), 0.0)
+  expect Set.of(all.map(mark => (mark.row, mark.seat))).size == 64
+  expect all.filter(mark => mark.look == :torn).map(mark => (mark.row, mark.seat)) == [(5, 2)]
+}
