@@ -2,5 +2,67 @@
 
 @palette { color: #58b6e8; gray: cool }
 
-body { background: #04070f }
-#tank { display: block; width: min(100vw, 92dvh); aspect-ratio: 1; margin: auto }
+/* The room is always dark, as the rooms that jellies are shown in are. */
+:root,
+.dark {
+  --background: #040812;
+  --foreground: #dfe9f7;
+  --muted-foreground: #8fa3c0;
+  --card: #0b1424;
+  --popover: #0e192d;
+  --muted: #131f35;
+  --accent: #172642;
+  --secondary: #131f35;
+  --line: #1a2840;
+  --border: #22334f;
+  --food: #ffbe73;
+  --good: #7fe0b8;
+  --harm: #ff8b8b;
+  --font-size: 15px;
+  --font-heading: "Iowan Old Style", "Palatino Linotype", Palatino, Georgia, serif;
+  color-scheme: dark;
+}
+
+.room {
+  display: grid;
+  grid-template:
+    "masthead stage controls" auto
+    "residents stage controls" minmax(0, 1fr)
+    / clamp(16.5rem, 21vw, 21rem) minmax(0, 1fr) clamp(17rem, 21vw, 21rem);
+  gap: 1rem 0.5rem;
+  height: 100dvh;
+  padding: 1.1rem 1.25rem;
+  background: radial-gradient(circle at 50% 46%, #0b1a33, var(--background) 62%);
+  font-variant-numeric: tabular-nums;
+}
+
+.masthead { grid-area: masthead; padding-inline: 0.25rem }
+.masthead h1 { font-size: 1.5rem; font-weight: 400; line-height: 1.15 }
+.masthead p { margin-top: 0.35rem; color: var(--muted-foreground); font-size: 0.87rem }
+
+.controls { grid-area: controls }
+
+.panel {
+  display: flex;
+  flex-direction: column;
+  gap: 1.1rem;
+  min-height: 0;
+  padding: 0.25rem;
+  overflow-y: auto;
+  scrollbar-width: thin;
+}
+
+.panel section { display: grid; gap: 0.55rem }
+.panel section > header { display: flex; align-items: baseline; justify-content: space-between }
+.panel h2 { font-size: 1.1rem; font-weight: 400 }
+.panel small { color: var(--muted-foreground); font-size: 0.8rem }
+
+.stage {
+  grid-area: stage;
+  position: relative;
+  display: grid;
+  place-items: center;
+  container-type: size;
+}
+
+#tank { width: 100cqmin; aspect-ratio: 1 }

@@ -1,9 +1,30 @@
-import test_tabs { css, open_tab, role, wait }
+import test_tabs { css, role, wait }
+import ./helpers { ledger, open_tank }
 
 with test_tabs
 
-test "the page opens on a tank of five jellies" {
-  tab = open_tab("/")
-  wait(1s)
+test "the page opens on a tank of five jellies, with no food in it" {
+  tab = open_tank()
   expect tab.is_visible(role(:img, "A round tank with 5 comb jellies"))
+  expect ledger(tab) == [0, 0, 0] and tab.is_visible("8 of 8 pinches left")
+}
+
+test "the three counts always add up to what was released" {
+  tab = open_tank()
+  tab.click("Release a pinch")
+  expect ledger(tab) == [30, 0, 0]
+  tab.click("Release a pinch")
+  for _ in 0..12 {
+    wait(5s)
+    expect ledger(tab).sum() == 60
+  }
+
+  expect ledger(tab).all(count => count > 0)
+}
+
+test "the day's food runs out after eight pinches" {
+  tab = open_tank()
+  for _ in 0..8 { tab.click("Release a pinch") }
+  expect tab.is_disabled("No more until morning") and tab.is_visible("0 of 8 pinches left")
+  expect ledger(tab).sum() == 240
 }

@@ -1,6 +1,8 @@
 // The aquarium that's on the page, and everything that the keeper can do to it.
 import random
 import ./rules/aquarium { Aquarium }
+import ./rules/current { Current }
+import ./rules/silt { Mote }
 
 const step_seconds = 0.1
 
@@ -11,7 +13,12 @@ pub var time = 0.0
 
 var rng = random.new(Random.below(1_000_000_000))
 
+pub var motes: List<Mote> = []
+
+pub fn feed() { @aquarium.tank.feed(0, edit @rng) }
+
 task run_tank {
+  @motes = silt.scatter(edit @rng)
   var last_frame = await Window.next_frame()
   loop {
     now = await Window.next_frame()
@@ -23,10 +30,12 @@ task run_tank {
 }
 
 fn advance(seconds: F64) {
+  current = Current(@aquarium.tank.inlets)
   var left = seconds
   while left > 0.0 {
     step = min(left, step_seconds)
     @aquarium.tank.advance(step, edit @rng)
+    for edit mote in @motes { mote.advance(current, step, edit @rng) }
     @time += step
     left -= step
   }

@@ -1,0 +1,40 @@
+// Draws the small things in the water: pale silt, and amber food.
+import browser
+import math { tau }
+import ../rules/food { Speck }
+import ../rules/silt { Mote }
+import ./shapes { Pen, segment, stroke }
+
+// A mote's streak shows how far it has come in this many seconds.
+const streak_seconds = 0.45
+
+// Motes are drawn in a few batches by how faded they are, which is much faster than one by one.
+const shades = 5
+
+pub fn draw_silt(pen: Pen, motes: [Mote]) {
+  for shade in 1..=shades {
+    pen.begin_path()
+    for mote in motes {
+      if (mote.visibility() * F64(shades)).round() != F64(shade) { continue }
+      segment(pen, mote.position - mote.velocity * streak_seconds, mote.position)
+    }
+
+    stroke(pen, "rgb(125 180 240 / {0.05 * F64(shade)})", 0.003)
+  }
+}
+
+pub fn draw_food(pen: Pen, specks: [Speck]) {
+  dots(pen, specks, 0.015, "rgb(255 150 60 / 0.16)")
+  dots(pen, specks, 0.006, "rgb(255 196 120)")
+}
+
+fn dots(pen: Pen, specks: [Speck], radius: F64, color: Str) {
+  pen.begin_path()
+  for speck in specks {
+    pen.move_to(speck.position.x + radius, speck.position.y)
+    pen.arc(speck.position.x, speck.position.y, radius, 0, tau)
+  }
+
+  pen.fill_style = color
+  pen.fill()
+}
