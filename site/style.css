@@ -65,4 +65,5 @@
   container-type: size;
 }
 
-#tank { width: 100cqmin; aspect-ratio: 1 }
+.porthole { position: relative; width: 100cqmin }
+#tank { display: block; width: 100%; aspect-ratio: 1 }

@@ -1,14 +1,17 @@
+import ./handles
 import ./panels/feeding { Feeding }
+import ./panels/inlets { InletControls }
 import ./stage { Stage }
 
 view Page() {
-  <main class="dark room">
+  <main class="dark room" on.keydown.escape={handles.cancel_drag()}>
     <header class="masthead">
       <h1>"A Tank Without Corners"</h1>
       <p>"Keep the comb jellies off the glass, and drifting through their food."</p>
     </header>
     <Stage/>
     <div class="controls panel">
+      <InletControls/>
       <Feeding/>
     </div>
   </main>

@@ -11,9 +11,9 @@ test "the page opens on a tank of five jellies, with no food in it" {
 
 test "the three counts always add up to what was released" {
   tab = open_tank()
-  tab.click("Release a pinch")
+  tab.click("Release a pinch from A")
   expect ledger(tab) == [30, 0, 0]
-  tab.click("Release a pinch")
+  tab.click("Release a pinch from A")
   for _ in 0..12 {
     wait(5s)
     expect ledger(tab).sum() == 60
@@ -24,7 +24,7 @@ test "the three counts always add up to what was released" {
 
 test "the day's food runs out after eight pinches" {
   tab = open_tank()
-  for _ in 0..8 { tab.click("Release a pinch") }
+  for _ in 0..8 { tab.click("Release a pinch from A") }
   expect tab.is_disabled("No more until morning") and tab.is_visible("0 of 8 pinches left")
   expect ledger(tab).sum() == 240
 }

@@ -3,8 +3,9 @@ import ./paint/scene
 import ./rules/vector { Vector }
 
 // Opens the page at a low frame rate, so that a test can wait for minutes.
-pub fn open_tank() -> BrowserTab {
+pub fn open_tank(has_touch: Bool = false) -> BrowserTab {
   tab = open_blank_tab()
+  if has_touch { tab.add_touch_screen() }
   tab.resize(1280, 800)
   tab.set_frame_rate(4)
   tab.visit("/")

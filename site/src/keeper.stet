@@ -2,6 +2,7 @@
 import random
 import ./rules/aquarium { Aquarium }
 import ./rules/current { Current }
+import ./rules/inlet { Inlet, InletIndex }
 import ./rules/silt { Mote }
 
 const step_seconds = 0.1
@@ -15,7 +16,14 @@ var rng = random.new(Random.below(1_000_000_000))
 
 pub var motes: List<Mote> = []
 
-pub fn feed() { @aquarium.tank.feed(0, edit @rng) }
+// The inlet that the sliders set, and that food comes from.
+pub var chosen_inlet: InletIndex = 0
+
+pub fn choose_inlet(index: InletIndex) { @chosen_inlet = index }
+
+pub fn set_inlet(index: InletIndex, inlet: Inlet) { @aquarium.tank.inlets[index] = inlet }
+
+pub fn feed() { @aquarium.tank.feed(@chosen_inlet, edit @rng) }
 
 task run_tank {
   @motes = silt.scatter(edit @rng)

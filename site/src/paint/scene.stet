@@ -2,7 +2,9 @@
 import browser
 import ../rules/silt { Mote }
 import ../rules/tank { Tank }
+import ../rules/vector { Vector }
 import ./animal
+import ./jets
 import ./shapes { Pen }
 import ./specks
 import ./vessel
@@ -10,10 +12,18 @@ import ./vessel
 // The picture reaches this many tank radii from its middle.
 pub const extent = 1.16
 
-pub fn draw(pen: Pen, tank: Tank, motes: [Mote], time: F64) {
+pub data Scene { tank: read Tank, motes: [Mote], time: F64, chosen_inlet: Int }
+
+pub fn Scene.draw(self, pen: Pen) {
   vessel.draw_water(pen)
-  specks.draw_silt(pen, motes)
-  specks.draw_food(pen, tank.food.floating)
-  for jelly in tank.jellies { animal.draw_in_tank(pen, jelly, time) }
+  pen.save()
+  shapes.circle(pen, Vector {}, 1.0)
+  pen.clip()
+  specks.draw_silt(pen, @motes)
+  for inlet in @tank.inlets { jets.draw_plume(pen, inlet, @time) }
+  specks.draw_food(pen, @tank.food.floating)
+  pen.restore()
+  for jelly in @tank.jellies { animal.draw_in_tank(pen, jelly, @time) }
   vessel.draw_frame(pen)
+  for index, inlet in @tank.inlets { jets.draw_nozzle(pen, inlet, index == @chosen_inlet) }
 }

@@ -2,6 +2,7 @@
 import icons { Icon }
 import ../keeper
 import ../rules/food { pinches_a_day }
+import ../rules/inlet { letter_of }
 
 pub view Feeding() {
   live ledger = keeper.aquarium.tank.food
@@ -14,7 +15,11 @@ pub view Feeding() {
     </header>
     <button class="feed" disabled={@pinches_left == 0} on.click={keeper.feed()}>
       <Icon name={icons.sparkles}/>
-      if @pinches_left == 0 { "No more until morning" } else { "Release a pinch" }
+      if @pinches_left == 0 {
+        "No more until morning"
+      } else {
+        "Release a pinch from {letter_of(keeper.chosen_inlet)}"
+      }
     </button>
     <div class="ledger-bar" aria-hidden="true">
       <span class="floating" style.flex-grow={@ledger.floating.size}></span>

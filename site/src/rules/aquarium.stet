@@ -11,7 +11,7 @@ const diary_size = 30
 
 // A plain wheel of water, which is safe for everyone but doesn't feed the hatchlings.
 pub const first_inlets: Inlets = [
-  Inlet { place: 60, aim: 70, flow: 4 },
+  Inlet { place: 60, aim: 45, flow: 4 },
   Inlet { place: 180, aim: 70, flow: 4 },
   Inlet { place: 300, aim: 70, flow: 4 },
 ]

@@ -3,7 +3,7 @@ import random
 // A day on which the last inlet cuts across the wheel, and the whole ration is given.
 fn spend_good_day(edit aquarium: Aquarium) {
   var rng = random.new(aquarium.day)
-  for edit inlet in aquarium.tank.inlets { inlet.flow = 5 }
+  for edit inlet in aquarium.tank.inlets { inlet = Inlet { ..inlet, aim: 70, flow: 5 } }
   aquarium.tank.inlets[2].aim = -20
   for step in 0..1200 {
     if step % 120 == 60 { aquarium.tank.feed(2, edit rng) }

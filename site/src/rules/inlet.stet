@@ -21,6 +21,7 @@ pub Inlet is Json
 
 pub type Inlets = [Inlet; 3]
 pub type InletIndex = Int where 0 <= it < 3
+pub const indexes: List<InletIndex> = [0, 1, 2]
 
 pub fn Inlet.mouth(self) -> Vector { Vector.toward(F64(@place).to_radians()) }
 
@@ -28,3 +29,18 @@ pub fn Inlet.direction(self) -> Vector { Vector.toward(F64(@place + 180 - @aim).
 
 // The flow as a share of the most that an inlet can give.
 pub fn Inlet.strength(self) -> F64 { F64(@flow) / F64(most_flow) }
+
+pub fn letter_of(index: InletIndex) -> Str { ["A", "B", "C"][index] }
+
+// Each of these takes the nearest setting that there is.
+pub fn Inlet.with_place(self, degrees: Int) -> Inlet {
+  Inlet { ..self, place: degrees.clamp(least_place, most_place) }
+}
+
+pub fn Inlet.with_aim(self, degrees: Int) -> Inlet {
+  Inlet { ..self, aim: degrees.clamp(-most_aim, most_aim) }
+}
+
+pub fn Inlet.with_flow(self, flow: Int) -> Inlet {
+  Inlet { ..self, flow: flow.clamp(0, most_flow) }
+}
