@@ -41,6 +41,7 @@
 .masthead p { margin-top: 0.35rem; color: var(--muted-foreground); font-size: 0.87rem }
 
 .controls { grid-area: controls }
+.residents { grid-area: residents }
 
 .panel {
   display: flex;

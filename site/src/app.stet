@@ -1,6 +1,7 @@
 import ./handles
 import ./panels/feeding { Feeding }
 import ./panels/inlets { InletControls }
+import ./panels/roster { Roster }
 import ./stage { Stage }
 
 view Page() {
@@ -10,6 +11,7 @@ view Page() {
       <p>"Keep the comb jellies off the glass, and drifting through their food."</p>
     </header>
     <Stage/>
+    <div class="residents panel"><Roster/></div>
     <div class="controls panel">
       <InletControls/>
       <Feeding/>

@@ -19,6 +19,14 @@ pub var motes: List<Mote> = []
 // The inlet that the sliders set, and that food comes from.
 pub var chosen_inlet: InletIndex = 0
 
+var watched_id: Size = 0
+
+// The jelly in the close-up.
+pub live watched = @aquarium.tank.jellies.first_where(jelly => jelly.id == @watched_id)
+  else @aquarium.tank.jellies.first()
+
+pub fn watch(id: Size) { @watched_id = id }
+
 pub fn choose_inlet(index: InletIndex) { @chosen_inlet = index }
 
 pub fn set_inlet(index: InletIndex, inlet: Inlet) { @aquarium.tank.inlets[index] = inlet }

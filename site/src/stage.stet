@@ -4,6 +4,7 @@ import ./handles { Handles }
 import ./keeper
 import ./paint/shapes { Pen, start_frame }
 import ./paint/scene { Scene }
+import ./rules/vector { Vector }
 
 fn animate(canvas: HTMLCanvasElement) {
   context = canvas.get_context("2d") else return
@@ -20,9 +21,17 @@ fn draw(pen: Pen) {
     motes: keeper.motes,
     time: keeper.time,
     chosen_inlet: keeper.chosen_inlet,
+    watched_id: keeper.watched?.id,
   }
 
   picture.draw(pen)
+}
+
+fn pick_jelly(event: PointerEvent) {
+  middle = Vector { x: event.width, y: event.height } / 2.0
+  point = (Vector { x: event.x, y: event.y } - middle) * (scene.extent / middle.x)
+  jelly = keeper.aquarium.tank.jelly_near(point) else return
+  keeper.watch(jelly.id)
 }
 
 pub view Stage() {
@@ -34,6 +43,7 @@ pub view Stage() {
         id="tank"
         role="img"
         aria-label="A round tank with {@count.with_noun("comb jelly", "comb jellies")}"
+        on.click={pick_jelly(event)}
         on.mount={await animate(element)}
       ></canvas>
       <Handles/>

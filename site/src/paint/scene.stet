@@ -5,6 +5,7 @@ import ../rules/tank { Tank }
 import ../rules/vector { Vector }
 import ./animal
 import ./jets
+import ./markers
 import ./shapes { Pen }
 import ./specks
 import ./vessel
@@ -12,7 +13,7 @@ import ./vessel
 // The picture reaches this many tank radii from its middle.
 pub const extent = 1.16
 
-pub data Scene { tank: read Tank, motes: [Mote], time: F64, chosen_inlet: Int }
+pub data Scene { tank: read Tank, motes: [Mote], time: F64, chosen_inlet: Int, watched_id: Size? }
 
 pub fn Scene.draw(self, pen: Pen) {
   vessel.draw_water(pen)
@@ -25,5 +26,10 @@ pub fn Scene.draw(self, pen: Pen) {
   pen.restore()
   for jelly in @tank.jellies { animal.draw_in_tank(pen, jelly, @time) }
   vessel.draw_frame(pen)
+  for jelly in @tank.jellies {
+    markers.draw_knock(pen, jelly)
+    if jelly.id == @watched_id { markers.draw_watched(pen, jelly) }
+  }
+
   for index, inlet in @tank.inlets { jets.draw_nozzle(pen, inlet, index == @chosen_inlet) }
 }

@@ -17,7 +17,7 @@ const turn_speed = 0.7
 const stroke_seconds = 0.6
 
 // After a knock it goes limp, and then has a moment to turn away before the glass tears it again.
-const limp_seconds = 1.5
+pub const limp_seconds = 1.5
 const knock_seconds = 5.0
 
 // How quickly two jellies that overlap are eased apart.

@@ -26,9 +26,17 @@ pub Tank is Json
 
 pub fn Tank.new(inlets: Inlets) -> Tank { Tank { inlets } }
 
+pub fn Tank.has_room(self) -> Bool { @jellies.size < capacity }
+
+// The nearest jelly that's at a point, or close enough for a finger to have meant it.
+pub fn Tank.jelly_near(self, point: Vector) -> read Jelly? {
+  nearest = try @jellies.min_by(jelly => jelly.center.distance_to(point) - jelly.radius())
+  if nearest.center.distance_to(point) <= nearest.radius() + 0.05 { nearest } else { none }
+}
+
 // Adds a jelly with an empty stomach, if there's room.
 pub fn Tank.add(edit self, condition: Condition, near: Vector, heading: F64) {
-  if @jellies.size == capacity { return }
+  if not @has_room() { return }
   @jellies.push(Jelly(@next_id, Condition { ..condition, meals: 0 }, near, heading))
   @next_id += 1
 }

@@ -1,0 +1,26 @@
+// Draws the marks that point things out: which jelly is being watched, and which was just knocked.
+import browser
+import math { tau }
+import ../rules/jelly { Jelly, limp_seconds }
+import ./shapes { Pen, glow, stroke }
+
+pub fn draw_watched(pen: Pen, jelly: Jelly) {
+  for corner in 0..4 {
+    middle = (F64(corner) + 0.5) * tau / 4.0
+    pen.begin_path()
+    pen.arc(jelly.center.x, jelly.center.y, jelly.radius() + 0.02, middle - 0.16, middle + 0.16)
+    stroke(pen, "rgb(196 222 244 / 0.3)", 0.004)
+  }
+}
+
+// The glass flushes red where a jelly has met it.
+pub fn draw_knock(pen: Pen, jelly: Jelly) {
+  freshness = 1.0 - jelly.since_knock / limp_seconds
+  if freshness <= 0.0 { return }
+  spot = jelly.center.direction()
+  glow(pen, spot, 0.2 - 0.08 * freshness, "255 90 90", 0.6 * freshness)
+  angle = spot.y.atan2(spot.x)
+  pen.begin_path()
+  pen.arc(0, 0, 1.002, angle - 0.1, angle + 0.1)
+  stroke(pen, "rgb(255 139 139 / {freshness})", 0.008)
+}

@@ -1,0 +1,40 @@
+// A magnified picture of the jelly that's being watched, and how it's doing.
+import browser
+import ../keeper
+import ../paint/animal
+import ../paint/shapes { start_frame }
+import ../rules/jelly { Jelly }
+import ../rules/names { name_of }
+import ../rules/remarks
+
+fn animate(canvas: HTMLCanvasElement) {
+  pen = canvas.get_context("2d") else return
+  loop {
+    if keeper.watched is some(jelly) {
+      start_frame(canvas, pen, animal.reach(jelly) * 1.08)
+      animal.draw(pen, jelly, keeper.time)
+    }
+
+    _ = await Window.next_frame()
+  }
+}
+
+pub view CloseUp(jelly: Jelly) {
+  live name = name_of(jelly.id)
+
+  <article class="close-up" aria-label="Close-up">
+    <canvas
+      id="portrait"
+      role="img"
+      aria-label="{@name}, magnified"
+      on.mount={await animate(element)}
+    ></canvas>
+    <hgroup>
+      <h3>{@name}</h3>
+      <small>"{jelly.condition.length} mm {jelly.condition.stage().name}"</small>
+      <small class="doing">{remarks.doing(jelly.stroke)}</small>
+    </hgroup>
+    <p>"{remarks.on_paddles(jelly.condition)}."</p>
+    <p class="tonight">{remarks.on_tonight(jelly.condition, keeper.aquarium.tank.has_room())}</p>
+  </article>
+}

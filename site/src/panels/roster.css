@@ -1,0 +1,20 @@
+.roster { display: grid; gap: 1px; margin: 0; padding: 0; list-style: none }
+
+.resident {
+  display: flex;
+  align-items: center;
+  gap: 0.5rem;
+  width: 100%;
+  padding: 0.4rem 0.75rem;
+  border-radius: 8px;
+  font-size: 0.9rem;
+}
+
+.resident:hover { background: var(--card) }
+.resident[aria-pressed="true"] { background: var(--muted) }
+.resident .torn { color: var(--harm) }
+
+.meals { display: flex; gap: 3px; margin-inline-start: auto }
+.meals i { width: 7px; height: 7px; border-radius: 50%; background: #283a58; transition: background 0.4s }
+.meals .eaten { background: var(--food) }
+.full .meals .eaten { background: var(--good) }

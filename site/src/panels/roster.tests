@@ -1,0 +1,36 @@
+import test_tabs { css, role, wait }
+import ../helpers { ledger, open_tank, pixel_of }
+import ../rules/vector { Vector }
+
+with test_tabs
+
+test "the roster lists everyone, and the close-up shows whoever is picked" {
+  tab = open_tank()
+  expect tab.texts(css(".resident .name")) == ["Opal", "Prism", "Wisp", "Pip", "Dot"]
+  expect tab.texts(css(".resident .torn")) == ["9 torn"]
+  expect tab.is_visible("66 mm adult") and tab.is_visible("All 64 paddles intact.")
+  tab.click(css(".resident .name", text: "Wisp"))
+  expect tab.is_visible("48 mm adult") and tab.is_visible("9 of 64 paddles torn, 3 nights to mend.")
+}
+
+test "a click on a jelly picks it, and a click on open water changes nothing" {
+  tab = open_tank()
+  for point in [Vector { x: 0.12, y: -0.24 }, Vector { x: 0.5, y: 0.6 }] {
+    pixel = pixel_of(tab, point)
+    tab.point_at(css("#tank"), pixel.x, pixel.y)
+    tab.pointer_down()
+    tab.pointer_up()
+    expect tab.is_visible(role(:img, "Pip, magnified")) and tab.is_visible("24 mm hatchling")
+  }
+}
+
+test "there's a dot for each speck of appetite, and a lit one for each that's been eaten" {
+  tab = open_tank()
+  expect tab.count(css(".meals i")) == 38 and tab.count(css(".meals .eaten")) == 0
+  for _ in 0..3 {
+    tab.click("Release a pinch from A")
+    wait(8s)
+  }
+
+  expect ledger(tab)[1] > 0 and tab.count(css(".meals .eaten")) == ledger(tab)[1]
+}

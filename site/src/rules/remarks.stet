@@ -1,0 +1,41 @@
+// What the page says about one jelly.
+import ./condition { Condition }
+import ./paddles { Stroke, paddle_count }
+
+pub table doing(stroke: Stroke) -> Str {
+  :ahead  => "Swimming ahead"
+  :left   => "Turning left"
+  :right  => "Turning right"
+  :halted => "Limp after a knock"
+}
+
+pub fn on_paddles(condition: Condition) -> Text {
+  torn = condition.paddles.torn_count()
+  if torn == 0 { return "All {paddle_count} paddles intact" }
+  nights = condition.paddles.nights_to_mend().with_noun("night", "nights")
+  "{torn} of {paddle_count} paddles torn, {nights} to mend"
+}
+
+// What will happen to it tonight, or what it still needs.
+pub fn on_tonight(condition: Condition, has_room: Bool) -> Text {
+  growth = condition.after_night().length - condition.length
+  wanted = (condition.stage().appetite - condition.meals).with_noun("more speck", "more specks")
+  match condition.outlook() {
+    :starving if growth < 0 => "Will shrink tonight unless it eats."
+    :starving | :peckish => "Needs {wanted} to thrive."
+    :too_torn => "Fed, but too torn to grow tonight."
+    :thriving => on_thriving(growth, condition.will_spawn() and has_room)
+  }
+}
+
+fn on_thriving(growth: Int, is_spawning: Bool) -> Text {
+  if growth == 0 {
+    return if is_spawning {
+      "Fully grown, and ready to spawn."
+    } else {
+      "Fully grown, and thriving."
+    }
+  }
+
+  "Will grow {growth} mm tonight{if is_spawning { ", and is ready to spawn" } else { "" }}."
+}
