@@ -41,7 +41,9 @@
 .masthead p { margin-top: 0.35rem; color: var(--muted-foreground); font-size: 0.87rem }
 
 .controls { grid-area: controls }
-.residents { grid-area: residents }
+.residents { grid-area: residents; display: flex; flex-direction: column; gap: 0.5rem }
+.residents .panel { gap: 0.5rem }
+.toasts { --toasts-inset: auto auto 1rem 50%; translate: -50% 0 }
 
 .panel {
   display: flex;

@@ -1,7 +1,9 @@
+import widgets/toasts
 import ./handles
+import ./panels/evening { Evening }
 import ./panels/feeding { Feeding }
 import ./panels/inlets { InletControls }
-import ./panels/roster { Roster }
+import ./panels/residents { Residents }
 import ./stage { Stage }
 
 view Page() {
@@ -11,10 +13,12 @@ view Page() {
       <p>"Keep the comb jellies off the glass, and drifting through their food."</p>
     </header>
     <Stage/>
-    <div class="residents panel"><Roster/></div>
+    <Residents/>
     <div class="controls panel">
       <InletControls/>
       <Feeding/>
+      <Evening/>
     </div>
+    <toasts.ToastList/>
   </main>
 }

@@ -1,4 +1,4 @@
-import test_tabs { BrowserTab, css, open_blank_tab }
+import test_tabs { BrowserTab, becomes_true, css, open_blank_tab, role, wait }
 import ./paint/scene
 import ./rules/vector { Vector }
 
@@ -21,4 +21,26 @@ pub fn ledger(tab: BrowserTab) -> List<Int> {
 pub fn pixel_of(tab: BrowserTab, point: Vector) -> Vector {
   half = tab.bounding_box(css("#tank")).width / 2.0
   Vector { x: half, y: half } + point * (half / scene.extent)
+}
+
+pub fn pass_night(tab: BrowserTab) {
+  tab.click("Lights out")
+  wait(6s)
+}
+
+// Turns inlet C across the wheel, as a good keeper would, and feeds from it until all five are
+// full.
+pub fn feed_everyone(tab: BrowserTab) {
+  for (letter, aim) in [("A", "70"), ("B", "70"), ("C", "-20")] {
+    tab.click(role(:tab, letter))
+    tab.type("Flow", "5")
+    tab.type("Aim", aim)
+  }
+
+  for _ in 0..8 {
+    tab.click("Release a pinch from C")
+    if becomes_true(15s, () => tab.is_visible("5 of 5 fed")) { return }
+  }
+
+  expect tab.is_visible("5 of 5 fed")
 }

@@ -19,7 +19,7 @@ fn draw(pen: Pen) {
   picture = Scene {
     tank: keeper.aquarium.tank,
     motes: keeper.motes,
-    time: keeper.time,
+    light: keeper.light,
     chosen_inlet: keeper.chosen_inlet,
     watched_id: keeper.watched?.id,
   }

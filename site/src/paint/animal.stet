@@ -10,14 +10,20 @@ import ./shapes { Pen, disc, glow, segment, stroke, trace_through }
 
 const flesh = "196 222 244"
 
+// In the dark there's no light to scatter, and the rows glow in this one hue of their own.
+const night_hue = 168.0
+
+// The clock that drives the shimmer, and how dark it is, from 0 to 1.
+pub data Light { time: F64, darkness: F64 }
+
 // Draws a jelly at its place in the tank.
-pub fn draw_in_tank(pen: Pen, jelly: Jelly, time: F64) {
+pub fn draw_in_tank(pen: Pen, jelly: Jelly, light: Light) {
   scale = half_length(jelly)
   pen.save()
   pen.translate(jelly.center.x, jelly.center.y)
   pen.rotate(jelly.heading)
   pen.scale(scale, scale)
-  draw(pen, jelly, time)
+  draw(pen, jelly, light)
   pen.restore()
 }
 
@@ -27,10 +33,11 @@ fn half_length(jelly: Jelly) -> F64 { F64(jelly.condition.length) / 2.0 / glass.
 pub fn reach(jelly: Jelly) -> F64 { jelly.radius() / half_length(jelly) }
 
 // Draws a jelly in its own frame, which rules/anatomy.stet describes.
-pub fn draw(pen: Pen, jelly: Jelly, time: F64) {
-  own_time = time + F64(jelly.id) * 1.7
+pub fn draw(pen: Pen, jelly: Jelly, light: Light) {
+  own_time = light.time + F64(jelly.id) * 1.7
   pen.save()
   pen.global_composite_operation = :lighter
+  pen.global_alpha = 1.0 - 0.7 * light.darkness
   draw_body(pen, jelly.condition.stage())
   for side in [-1.0, 1.0] {
     if jelly.is_adult() {
@@ -41,10 +48,11 @@ pub fn draw(pen: Pen, jelly: Jelly, time: F64) {
   }
 
   draw_gut(pen, jelly.condition.meals)
+  pen.global_alpha = 1
 
   // A hatchling is only a few pixels long, so it gets fewer and bolder combs.
   combs = if jelly.is_adult() { 4 } else { 2 }
-  for mark in anatomy.marks(jelly, time) { draw_paddle(pen, mark, combs) }
+  for mark in anatomy.marks(jelly, light.time) { draw_paddle(pen, mark, combs, light.darkness) }
   pen.restore()
 }
 
@@ -107,10 +115,13 @@ fn draw_gut(pen: Pen, meals: Int) {
   }
 }
 
-fn draw_paddle(pen: Pen, mark: Mark, combs: Int) {
+fn draw_paddle(pen: Pen, mark: Mark, combs: Int, darkness: F64) {
   nearness = 0.64 + 0.36 * mark.depth
   match mark.look {
-    :shimmering(glint) => draw_shimmer(pen, mark, combs, glint, nearness)
+    :shimmering(glint) => {
+      hue = glint.hue + (night_hue - glint.hue) * 0.9 * darkness
+      draw_shimmer(pen, mark, combs, Glint { hue, brightness: glint.brightness * nearness })
+    }
     :resting => {
       trace_combs(pen, mark, combs)
       stroke(pen, "rgb({flesh} / {0.3 * nearness})", 0.1 / F64(combs))
@@ -126,9 +137,9 @@ fn draw_paddle(pen: Pen, mark: Mark, combs: Int) {
   }
 }
 
-fn draw_shimmer(pen: Pen, mark: Mark, combs: Int, glint: Glint, nearness: F64) {
+fn draw_shimmer(pen: Pen, mark: Mark, combs: Int, glint: Glint) {
   hue = glint.hue.to_int_clamped(0, 360)
-  pen.global_alpha = 0.26 * glint.brightness * nearness
+  pen.global_alpha = 0.26 * glint.brightness
 
   // The halo has square ends, so that it can't spill onto a torn paddle beside this one.
   pen.line_cap = :butt
@@ -136,7 +147,7 @@ fn draw_shimmer(pen: Pen, mark: Mark, combs: Int, glint: Glint, nearness: F64) {
   segment(pen, mark.from, mark.to)
   stroke(pen, "hsl({hue} 100% 55%)", 0.11)
   pen.line_cap = :round
-  pen.global_alpha = glint.brightness * nearness
+  pen.global_alpha = glint.brightness
   trace_combs(pen, mark, combs)
   stroke(pen, "hsl({hue} 100% 62%)", 0.13 / F64(combs))
   pen.global_alpha = 1

@@ -3,7 +3,7 @@ import browser
 import ../rules/silt { Mote }
 import ../rules/tank { Tank }
 import ../rules/vector { Vector }
-import ./animal
+import ./animal { Light }
 import ./jets
 import ./markers
 import ./shapes { Pen }
@@ -13,7 +13,13 @@ import ./vessel
 // The picture reaches this many tank radii from its middle.
 pub const extent = 1.16
 
-pub data Scene { tank: read Tank, motes: [Mote], time: F64, chosen_inlet: Int, watched_id: Size? }
+pub data Scene {
+  tank: read Tank,
+  motes: [Mote],
+  light: Light,
+  chosen_inlet: Int,
+  watched_id: Size?,
+}
 
 pub fn Scene.draw(self, pen: Pen) {
   vessel.draw_water(pen)
@@ -21,10 +27,11 @@ pub fn Scene.draw(self, pen: Pen) {
   shapes.circle(pen, Vector {}, 1.0)
   pen.clip()
   specks.draw_silt(pen, @motes)
-  for inlet in @tank.inlets { jets.draw_plume(pen, inlet, @time) }
+  for inlet in @tank.inlets { jets.draw_plume(pen, inlet, @light.time) }
   specks.draw_food(pen, @tank.food.floating)
   pen.restore()
-  for jelly in @tank.jellies { animal.draw_in_tank(pen, jelly, @time) }
+  shapes.disc(pen, Vector {}, 1.0, "rgb(0 2 8 / {0.9 * @light.darkness})")
+  for jelly in @tank.jellies { animal.draw_in_tank(pen, jelly, @light) }
   vessel.draw_frame(pen)
   for jelly in @tank.jellies {
     markers.draw_knock(pen, jelly)

@@ -12,7 +12,7 @@ fn animate(canvas: HTMLCanvasElement) {
   loop {
     if keeper.watched is some(jelly) {
       start_frame(canvas, pen, animal.reach(jelly) * 1.08)
-      animal.draw(pen, jelly, keeper.time)
+      animal.draw(pen, jelly, keeper.light)
     }
 
     _ = await Window.next_frame()

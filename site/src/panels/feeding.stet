@@ -13,7 +13,7 @@ pub view Feeding() {
       <h2>"Food"</h2>
       <small id="pinches">"{@pinches_left} of {pinches_a_day} pinches left"</small>
     </header>
-    <button class="feed" disabled={@pinches_left == 0} on.click={keeper.feed()}>
+    <button class="feed" disabled={@pinches_left == 0 or keeper.is_night} on.click={keeper.feed()}>
       <Icon name={icons.sparkles}/>
       if @pinches_left == 0 {
         "No more until morning"
