@@ -1,13 +1,16 @@
+import json
 import test_tabs { BrowserTab, becomes_true, css, open_blank_tab, role, wait }
 import ./paint/scene
+import ./rules/aquarium { Aquarium }
 import ./rules/vector { Vector }
 
 // Opens the page at a low frame rate, so that a test can wait for minutes.
-pub fn open_tank(has_touch: Bool = false) -> BrowserTab {
+pub fn open_tank(saved: Aquarium? = none, has_touch: Bool = false) -> BrowserTab {
   tab = open_blank_tab()
   if has_touch { tab.add_touch_screen() }
   tab.resize(1280, 800)
   tab.set_frame_rate(4)
+  if saved is some(aquarium) { tab.store(:local, "aquarium", json.encode(aquarium)) }
   tab.visit("/")
   tab
 }

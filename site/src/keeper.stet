@@ -1,25 +1,19 @@
-// The aquarium that's on the page, and everything that the keeper can do to it.
+// The aquarium that's on the page, everything that the keeper can do to it, and its saving.
 import random
+import storage
 import widgets/toasts
-import ./paint/animal { Light }
 import ./rules/aquarium { Aquarium }
-import ./rules/current { Current }
 import ./rules/inlet { Inlet, InletIndex }
-import ./rules/silt { Mote }
 
-const step_seconds = 0.1
+// What the keeper does is saved at once. The drifting in between is saved this often, in seconds.
+const save_interval = 3.0
 
-// How long the lights take to fade out or in.
-const fade_seconds = 1.2
+// If the page is open twice, each tab takes up what the other saves, so there's only one aquarium.
+live saved = storage.slot("aquarium", Aquarium(), on.outside_change: take_up_saved())
 
-pub var aquarium = Aquarium()
-
-// Seconds of the tank's own time since the page opened.
-var time = 0.0
-
+pub var aquarium = @saved.value
+var unsaved_seconds = 0.0
 var rng = random.new(Random.below(1_000_000_000))
-
-pub var motes: List<Mote> = []
 
 // The inlet that the sliders set, and that food comes from.
 pub var chosen_inlet: InletIndex = 0
@@ -30,30 +24,42 @@ var watched_id: Size = 0
 pub live watched = @aquarium.tank.jellies.first_where(jelly => jelly.id == @watched_id)
   else @aquarium.tank.jellies.first()
 
+pub live is_night = turn_lights_out.running
+
 pub fn watch(id: Size) { @watched_id = id }
 
 pub fn choose_inlet(index: InletIndex) { @chosen_inlet = index }
 
-pub fn set_inlet(index: InletIndex, inlet: Inlet) { @aquarium.tank.inlets[index] = inlet }
-
-pub fn feed() {
-  if not @is_night { @aquarium.tank.feed(@chosen_inlet, edit @rng) }
+pub fn set_inlet(index: InletIndex, inlet: Inlet) {
+  if @aquarium.tank.inlets[index] == inlet { return }
+  @aquarium.tank.inlets[index] = inlet
+  save()
 }
 
-pub live is_night = turn_lights_out.running
-
-// This runs from 0 in the day to 1 in the night.
-var darkness = 0.0
-
-pub live light = Light { time: @time, darkness: @darkness }
+pub fn feed() {
+  if @is_night { return }
+  @aquarium.tank.feed(@chosen_inlet, edit @rng)
+  save()
+}
 
 pub action turn_lights_out() {
   skip if running
 
+  // Another tab may end the day while the lights are still fading here.
+  day = @aquarium.day
   await sleep(2s)
-  @aquarium.pass_night()
+  if @aquarium.day == day { @aquarium.pass_night() }
+  save()
   await sleep(2.5s)
   tell_news("Good morning.")
+}
+
+// The page calls this on every frame that it's shown, so a long gap is time spent away.
+pub fn look_in() {
+  if @aquarium.look_in(Clock.now()) {
+    save()
+    tell_news("Welcome back. A night has passed.")
+  }
 }
 
 fn tell_news(greeting: Str) {
@@ -61,33 +67,36 @@ fn tell_news(greeting: Str) {
   toasts.show("{greeting} {latest.sentences().join(" ")}", duration: 9s)
 }
 
-task run_tank {
-  @motes = silt.scatter(edit @rng)
-  var last_frame = await Window.next_frame()
+pub fn advance(seconds: F64) {
+  @aquarium.tank.advance(seconds, edit @rng)
+  @unsaved_seconds += seconds
+  if @unsaved_seconds >= save_interval { save() }
+}
+
+fn save() {
+  @saved.set(@aquarium)
+  @unsaved_seconds = 0.0
+}
+
+// If what's saved has been cleared or spoiled, the tank that's here is the better one to keep.
+fn take_up_saved() {
+  @aquarium = @saved.found else return
+  @unsaved_seconds = 0.0
+}
+
+task save_on_leaving {
   loop {
-    now = await Window.next_frame()
-
-    // A hidden tab gets no frames, so a long gap counts as a short one.
-    seconds = min(now - last_frame, 250.0) / 1000.0
-    advance(seconds)
-    fade_lights(seconds)
-    last_frame = now
+    await Window.wait_for(["visibilitychange"])
+    if not Window.is_visible() { save() }
   }
 }
 
-fn advance(seconds: F64) {
-  current = Current(@aquarium.tank.inlets)
-  var left = seconds
-  while left > 0.0 {
-    step = min(left, step_seconds)
-    @aquarium.tank.advance(step, edit @rng)
-    for edit mote in @motes { mote.advance(current, step, edit @rng) }
-    @time += step
-    left -= step
+task warn_if_unreadable {
+  if @saved.is_unreadable {
+    toasts.show(
+      "Your saved tank couldn't be read, so this is a new one.",
+      kind: :warning,
+      duration: 0s,
+    )
   }
-}
-
-fn fade_lights(seconds: F64) {
-  change = (if @is_night { seconds } else { -seconds }) / fade_seconds
-  @darkness = (@darkness + change).clamp(0.0, 1.0)
 }

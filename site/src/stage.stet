@@ -1,5 +1,6 @@
 // The canvas that shows the tank.
 import browser
+import ./clock
 import ./handles { Handles }
 import ./keeper
 import ./paint/shapes { Pen, start_frame }
@@ -18,8 +19,8 @@ fn animate(canvas: HTMLCanvasElement) {
 fn draw(pen: Pen) {
   picture = Scene {
     tank: keeper.aquarium.tank,
-    motes: keeper.motes,
-    light: keeper.light,
+    motes: clock.motes,
+    light: clock.light,
     chosen_inlet: keeper.chosen_inlet,
     watched_id: keeper.watched?.id,
   }

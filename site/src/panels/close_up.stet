@@ -1,5 +1,6 @@
 // A magnified picture of the jelly that's being watched, and how it's doing.
 import browser
+import ../clock
 import ../keeper
 import ../paint/animal
 import ../paint/shapes { start_frame }
@@ -12,7 +13,7 @@ fn animate(canvas: HTMLCanvasElement) {
   loop {
     if keeper.watched is some(jelly) {
       start_frame(canvas, pen, animal.reach(jelly) * 1.08)
-      animal.draw(pen, jelly, keeper.light)
+      animal.draw(pen, jelly, clock.light)
     }
 
     _ = await Window.next_frame()

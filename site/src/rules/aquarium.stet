@@ -9,6 +9,9 @@ import ./vector { Vector }
 
 const diary_size = 30
 
+// Coming back after this long is a new visit.
+const time_between_visits = 1h
+
 // A plain wheel of water, which is safe for everyone but doesn't feed the hatchlings.
 pub const first_inlets: Inlets = [
   Inlet { place: 60, aim: 45, flow: 4 },
@@ -17,7 +20,7 @@ pub const first_inlets: Inlets = [
 ]
 
 // The diary has its newest entry first.
-pub data Aquarium { tank: Tank, day: Size = 1, diary: List<Entry> = [] }
+pub data Aquarium { tank: Tank, day: Size = 1, diary: List<Entry> = [], seen_at: Moment? = none }
 pub Aquarium is Json
 
 // The first animals include one that's about to spawn and one that's mending, so that the first
@@ -47,4 +50,17 @@ pub fn Aquarium.pass_night(edit self) {
   @diary.insert(0, Entry(@day, evening, @tank))
   @diary.truncate(diary_size)
   @day += 1
+}
+
+// Notes that the keeper is here, and returns true if a night has passed since they last were.
+pub fn Aquarium.look_in(edit self, now: Moment) -> Bool {
+  claim result == (old @seen_at is some(then) and now - then >= time_between_visits)
+
+  // However long the keeper stays away, it costs the jellies only one night.
+  claim @day == old @day + (if result { 1 } else { 0 })
+
+  is_new_visit = @seen_at is some(then) and now - then >= time_between_visits
+  if is_new_visit { @pass_night() }
+  @seen_at = now
+  is_new_visit
 }

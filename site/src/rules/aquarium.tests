@@ -56,3 +56,10 @@ test "an aquarium reads back from JSON just as it was" {
   spend_good_day(edit aquarium)
   expect json.try_decode<Aquarium>(json.encode(aquarium)) == aquarium
 }
+
+test "a clock that's set back passes no night, and an hour from then does" {
+  now = Clock.now()
+  var aquarium = Aquarium()
+  expect not aquarium.look_in(now) and not aquarium.look_in(now - 48h)
+  expect aquarium.look_in(now - 47h) and aquarium.day == 2
+}
