@@ -2,6 +2,7 @@ import widgets/toasts
 import ./handles
 import ./panels/evening { Evening }
 import ./panels/feeding { Feeding }
+import ./panels/forecast { Outlook }
 import ./panels/inlets { InletControls }
 import ./panels/residents { Residents }
 import ./stage { Stage }
@@ -16,6 +17,7 @@ view Page() {
     <Residents/>
     <div class="controls panel">
       <InletControls/>
+      <Outlook/>
       <Feeding/>
       <Evening/>
     </div>

@@ -5,6 +5,7 @@ import ./handles { Handles }
 import ./keeper
 import ./paint/shapes { Pen, start_frame }
 import ./paint/scene { Scene }
+import ./panels/forecast
 import ./rules/vector { Vector }
 
 fn animate(canvas: HTMLCanvasElement) {
@@ -23,6 +24,7 @@ fn draw(pen: Pen) {
     light: clock.light,
     chosen_inlet: keeper.chosen_inlet,
     watched_id: keeper.watched?.id,
+    forecast: forecast.drawn,
   }
 
   picture.draw(pen)

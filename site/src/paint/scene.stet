@@ -1,11 +1,13 @@
 // Draws the whole picture, from the back to the front.
 import browser
+import ../rules/forecast { Forecast }
 import ../rules/silt { Mote }
 import ../rules/tank { Tank }
 import ../rules/vector { Vector }
 import ./animal { Light }
 import ./jets
 import ./markers
+import ./paths
 import ./shapes { Pen }
 import ./specks
 import ./vessel
@@ -19,6 +21,7 @@ pub data Scene {
   light: Light,
   chosen_inlet: Int,
   watched_id: Size?,
+  forecast: read Forecast?,
 }
 
 pub fn Scene.draw(self, pen: Pen) {
@@ -28,6 +31,7 @@ pub fn Scene.draw(self, pen: Pen) {
   pen.clip()
   specks.draw_silt(pen, @motes)
   for inlet in @tank.inlets { jets.draw_plume(pen, inlet, @light.time) }
+  if @forecast is some(forecast) { paths.draw(pen, forecast) }
   specks.draw_food(pen, @tank.food.floating)
   pen.restore()
   shapes.disc(pen, Vector {}, 1.0, "rgb(0 2 8 / {0.9 * @light.darkness})")

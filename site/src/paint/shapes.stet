@@ -30,7 +30,19 @@ pub fn disc(pen: Pen, center: Vector, radius: F64, color: Str) {
   pen.fill()
 }
 
-// A soft spot of light, which fades from `color` to nothing.
+// Many discs as one shape, which is faster, and no brighter where they overlap.
+pub fn dots(pen: Pen, centers: [Vector], radius: F64, color: Str) {
+  pen.begin_path()
+  for center in centers {
+    pen.move_to(center.x + radius, center.y)
+    pen.arc(center.x, center.y, radius, 0, tau)
+  }
+
+  pen.fill_style = color
+  pen.fill()
+}
+
+// A soft spot of light, which fades from its middle to nothing.
 pub fn glow(pen: Pen, center: Vector, radius: F64, rgb: Str, alpha: F64) {
   light = pen.create_radial_gradient(center.x, center.y, 0, center.x, center.y, radius)
   light.add_color_stop(0, "rgb({rgb} / {alpha})")

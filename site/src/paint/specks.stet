@@ -1,9 +1,8 @@
 // Draws the small things in the water: pale silt, and amber food.
 import browser
-import math { tau }
 import ../rules/food { Speck }
 import ../rules/silt { Mote }
-import ./shapes { Pen, segment, stroke }
+import ./shapes { Pen, dots, segment, stroke }
 
 // A mote's streak shows how far it has come in this many seconds.
 const streak_seconds = 0.45
@@ -24,17 +23,7 @@ pub fn draw_silt(pen: Pen, motes: [Mote]) {
 }
 
 pub fn draw_food(pen: Pen, specks: [Speck]) {
-  dots(pen, specks, 0.015, "rgb(255 150 60 / 0.16)")
-  dots(pen, specks, 0.006, "rgb(255 196 120)")
-}
-
-fn dots(pen: Pen, specks: [Speck], radius: F64, color: Str) {
-  pen.begin_path()
-  for speck in specks {
-    pen.move_to(speck.position.x + radius, speck.position.y)
-    pen.arc(speck.position.x, speck.position.y, radius, 0, tau)
-  }
-
-  pen.fill_style = color
-  pen.fill()
+  positions = specks.map(speck => speck.position)
+  dots(pen, positions, 0.015, "rgb(255 150 60 / 0.16)")
+  dots(pen, positions, 0.006, "rgb(255 196 120)")
 }

@@ -1,0 +1,21 @@
+.paths { gap: 0.4rem; color: var(--muted-foreground); font-size: 0.8rem }
+
+dl { display: grid; gap: 0.3rem; margin: 0; font-size: 0.85rem; transition: opacity 0.2s }
+dl.stale { opacity: 0.55 }
+dl div { display: flex; justify-content: space-between; gap: 0.5rem }
+dt { display: flex; align-items: center; gap: 0.4rem; color: inherit; font-size: inherit; font-weight: 400 }
+dd { margin: 0; color: var(--muted-foreground); text-align: end }
+
+/* These are the colors of the paths in paint/paths.stet. */
+dt::before { content: ""; width: 0.6rem; height: 3px; border-radius: 2px; background: var(--tone) }
+.adult { --tone: #c4a5ff }
+.hatchling { --tone: #6ee7d8 }
+.prey { --tone: var(--food) }
+
+.verdict-thriving { color: var(--good) }
+.verdict-stranded,
+.verdict-hungry { color: #f3d77a }
+.verdict-scraping { color: var(--harm) }
+
+/* It keeps its height as the advice changes, so that the buttons below it stay put. */
+.advice { min-height: 3lh; margin: 0; color: var(--muted-foreground); font-size: 0.8rem }

@@ -1,0 +1,110 @@
+// What a setting of the inlets will do, found by trying it for two minutes on a stand-in tank. That
+// runs by the real rules, but with typical animals, so it's a guide and not a promise.
+import random { Rng }
+import ./condition { Condition, Stage }
+import ./drift { longest_step }
+import ./inlet { InletIndex, Inlets }
+import ./jelly { Jelly }
+import ./tank { Tank }
+import ./vector { Vector }
+
+// These are counted in steps, of which there are five a second.
+const settled_at = 150
+const second_pinch_at = 300
+const last_step = 600
+const steps_between_points = 3
+
+// A group that stays this near the middle, on average, is stranded there if it goes hungry.
+const middle_radius = 0.45
+
+pub table Verdict | words: Str {
+  scraping        | "scrape the glass"
+  stranded        | "stranded in the middle"
+  hungry          | "miss most of the food"
+  thriving        | "drift through the food"
+}
+
+pub data Track { stage: Stage, points: List<Vector> = [] }
+
+pub data Forecast {
+  adults: Verdict,
+  hatchlings: Verdict,
+  percent_filtered: Int,
+  tracks: List<Track>,
+  food_trail: List<Vector>,
+  knock_spots: List<Vector>,
+}
+
+// A hint about the worst problem.
+pub table advice(adults: Verdict, hatchlings: Verdict) -> Str {
+  :scraping | _         => "Only a steady sweep along the glass holds adults off it. Too slow and they sink, too fast and they're flung."
+  _         | :scraping => "Hatchlings fetch up where the water is slack. Keep it moving all the way round."
+  _         | :stranded => "Hatchlings gather in the eddy's eye. Aim one inlet across it, a little against the turn, and feed from there."
+  :thriving | :thriving => "This suits everyone. Feed a pinch at a time, as the hungry ones come by."
+  _         | _         => "Everyone is safe, but the food passes some by. Try another aim, or feed from another inlet."
+}
+
+// A trial is run a little at a time, so that the page needn't stall for it.
+pub type Trial {
+  tank: Tank,
+  feeding_inlet: InletIndex,
+  rng: Rng,
+  step: Size = 0,
+  tracks: List<Track>,
+  food_trail: List<Vector> = [],
+  knock_spots: List<Vector> = [],
+}
+
+pub fn Trial.new(inlets: Inlets, feeding_inlet: InletIndex) -> Trial {
+  var tank = Tank(inlets)
+  for i in 0..4 {
+    turn = F64(i)
+    tank.add(Condition { length: 45 + 7 * i }, Vector.toward(0.5 + 1.57 * turn) * 0.55, 2.0 * turn)
+    tank.add(Condition { length: 12 + 6 * i }, Vector.toward(1.3 + 1.57 * turn) * 0.28, -turn)
+  }
+
+  tracks = tank.jellies.map(jelly => Track { stage: jelly.condition.stage() })
+  Trial { tank, feeding_inlet, rng: random.new(1), tracks }
+}
+
+// Runs up to `steps` more of the trial, and returns the forecast once it's over.
+pub fn Trial.run(edit self, steps: Size) -> Forecast? {
+  for _ in 0..min(steps, last_step - @step) { @take_step() }
+  if @step < last_step { return none }
+  Forecast {
+    adults: @verdict(:adult),
+    hatchlings: @verdict(:hatchling),
+    percent_filtered: 100 * @tank.food.filtered / max(1, @tank.food.released),
+    tracks: @tracks,
+    food_trail: @food_trail,
+    knock_spots: @knock_spots,
+  }
+}
+
+fn Trial.take_step(edit self) {
+  if @step == settled_at or @step == second_pinch_at { @tank.feed(@feeding_inlet, edit @rng) }
+  @tank.advance(longest_step, edit @rng)
+  @step += 1
+  for jelly in @tank.jellies {
+    if jelly.since_knock == 0.0 { @knock_spots.push(jelly.center.direction()) }
+  }
+
+  if @step % steps_between_points != 0 or @step < settled_at { return }
+  if @step < second_pinch_at {
+    for speck in @tank.food.floating { @food_trail.push(speck.position) }
+  } else {
+    for i, jelly in @tank.jellies { @tracks[i].points.push(jelly.center) }
+  }
+}
+
+fn Trial.verdict(self, stage: Stage) -> Verdict {
+  group = @tank.jellies.filter(jelly => jelly.condition.stage() == stage)
+  if group.any(jelly => jelly.knocks > 0) { return :scraping }
+
+  // The trial has a quarter of a day's food, so a third of a day's meals is doing well.
+  meals = group.sum(jelly => jelly.condition.meals)
+  if meals * 3 >= group.size * stage.appetite { return :thriving }
+  points = @tracks.filter(track => track.stage == stage).flat_map(track => track.points)
+  is_central = points.sum(point => point.length()) < middle_radius * F64(points.size)
+  if is_central { :stranded } else { :hungry }
+}
