@@ -70,3 +70,14 @@
 
 .porthole { position: relative; width: 100cqmin }
 #tank { display: block; width: 100%; aspect-ratio: 1 }
+
+.paused {
+  position: absolute;
+  top: 2%;
+  left: 2%;
+  color: var(--muted-foreground);
+  font-family: var(--font-heading);
+  font-style: italic;
+}
+
+.toolbar { display: flex; align-items: center; justify-content: space-between; margin-top: auto }

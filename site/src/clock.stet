@@ -10,9 +10,26 @@ const step_seconds = 0.1
 // How long the lights take to fade out or in.
 const fade_seconds = 1.2
 
+pub table Pace | label: Str           | speed: F64 {
+  paused       | "Pause"              | 0.0
+  gentle       | "Real time"          | 1.0
+  hurried      | "Four times as fast" | 4.0
+}
+
+pub var pace = first_pace()
 pub var light = Light { time: 0.0, darkness: 0.0 }
 pub var motes: List<Mote> = []
 var rng = random.new(1)
+
+fn first_pace() -> Pace {
+  if Window.matches_media("(prefers-reduced-motion: reduce)") { :paused } else { :gentle }
+}
+
+pub fn set_pace(pace: Pace) { @pace = pace }
+
+pub fn toggle_pace(pace: Pace) {
+  @pace = if @pace == pace { :gentle } else { pace }
+}
 
 task run_tank {
   @motes = silt.scatter(edit @rng)
@@ -23,7 +40,10 @@ task run_tank {
 
     // A hidden tab gets no frames, so a long gap counts as a short one.
     seconds = min(now - last_frame, 250.0) / 1000.0
-    advance(seconds)
+    advance(seconds * @pace.speed)
+
+    // The shimmer isn't hurried, since it would turn into a flicker.
+    if @pace != :paused { @light.time += seconds }
     fade_lights(seconds)
     last_frame = now
   }
@@ -36,7 +56,6 @@ fn advance(seconds: F64) {
     step = min(left, step_seconds)
     keeper.advance(step)
     for edit mote in @motes { mote.advance(current, step, edit @rng) }
-    @light.time += step
     left -= step
   }
 }

@@ -50,6 +50,7 @@ pub view Stage() {
         on.mount={await animate(element)}
       ></canvas>
       <Handles/>
+      if clock.pace == :paused { <p class="paused">"Paused"</p> }
     </div>
   </div>
 }

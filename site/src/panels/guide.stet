@@ -1,0 +1,35 @@
+// The dialog that explains the tank, and lists the keys.
+import widgets/dialog
+import widgets/shortcuts
+import ../commands
+import ../rules/condition { most_torn_to_thrive }
+
+pub view Guide(on.close) {
+  <dialog.Dialog class="guide" aria-label="How to keep comb jellies" on.close={on.close()}>
+    <h2 tabindex="-1" autofocus>"How to keep comb jellies"</h2>
+    <p>
+      "A comb jelly swims with eight rows of tiny paddles, which scatter light into rainbows as they beat. It has no eyes, and it tears on anything hard, so it's kept in a round tank where the water does the steering."
+    </p>
+    <ol>
+      <li>
+        <strong>"Aim the inlets. "</strong>
+        "Drag a letter round the rim, and its ring to set the aim and flow. Heavy adults swing wide, light hatchlings slip toward the middle, and the drain at the top takes whatever dawdles."
+      </li>
+      <li>
+        <strong>"Feed them. "</strong>
+        "A pinch rides out on the chosen inlet's jet. A jelly can't chase food, and only eats what it touches."
+      </li>
+      <li>
+        <strong>"Turn the lights out. "</strong>
+        "A full jelly with no more than {most_torn_to_thrive} torn paddles grows overnight, and an adult spawns after two such nights in a row. Torn paddles stay dark for up to four nights."
+      </li>
+    </ol>
+    <p>
+      "The tank is kept in this browser. If you're away for an hour or more, one night passes. A jelly that has eaten nothing shrinks, but none ever dies."
+    </p>
+    <shortcuts.Sheet commands={commands.all}/>
+    <footer>
+      <button class="primary" on.click={on.close()}>"Back to the tank"</button>
+    </footer>
+  </dialog.Dialog>
+}
