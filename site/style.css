@@ -2,9 +2,13 @@
 
 @palette { color: #58b6e8; gray: cool }
 
+:root { --font-size: 15px }
+
 /* The room is always dark, as the rooms that jellies are shown in are. */
-:root,
-.dark {
+html,
+body { background: #040812 }
+
+.room {
   --background: #040812;
   --foreground: #dfe9f7;
   --muted-foreground: #8fa3c0;
@@ -18,12 +22,8 @@
   --food: #ffbe73;
   --good: #7fe0b8;
   --harm: #ff8b8b;
-  --font-size: 15px;
   --font-heading: "Iowan Old Style", "Palatino Linotype", Palatino, Georgia, serif;
-  color-scheme: dark;
-}
 
-.room {
   display: grid;
   grid-template:
     "masthead stage controls" auto
@@ -81,3 +81,22 @@
 }
 
 .toolbar { display: flex; align-items: center; justify-content: space-between; margin-top: auto }
+
+/* On a tablet the tank sits above two columns, and on a phone above one. */
+@media (max-width: 1040px) {
+  .room {
+    grid-template: "masthead masthead" "stage stage" "controls residents" / 1fr 1fr;
+    gap: 0.75rem 2rem;
+    height: auto;
+    min-height: 100dvh;
+    background: radial-gradient(circle at 50% 22rem, #0b1a33, var(--background) 30rem);
+  }
+
+  .masthead { text-align: center }
+  .stage { height: min(100vw - 1.5rem, max(62dvh, 20rem)) }
+  .panel { overflow: visible }
+}
+
+@media (max-width: 620px) {
+  .room { grid-template: "masthead" "stage" "controls" "residents" / minmax(0, 1fr); padding: 0.75rem }
+}

@@ -1,7 +1,9 @@
+import widgets/dialog
 import widgets/toasts
 import widgets/tooltips
 import ./commands
 import ./handles
+import ./keeper
 import ./panels/evening { Evening }
 import ./panels/feeding { Feeding }
 import ./panels/forecast { Outlook }
@@ -9,6 +11,10 @@ import ./panels/inlets { InletControls }
 import ./panels/residents { Residents }
 import ./panels/toolbar { Toolbar }
 import ./stage { Stage }
+
+// Nothing is given up unless the keeper has said yes.
+claim before keeper.rehome(_) { dialog.confirm returned true }
+claim before keeper.start_over() { dialog.confirm returned true }
 
 view Page() {
   <main
@@ -28,6 +34,7 @@ view Page() {
       <Evening/>
       <Toolbar/>
     </div>
+    <dialog.ConfirmDialog/>
     <toasts.ToastList/>
     <tooltips.Tooltips/>
   </main>

@@ -2,6 +2,7 @@ import json
 import test_tabs { BrowserTab, becomes_true, css, open_blank_tab, role, wait }
 import ./paint/scene
 import ./rules/aquarium { Aquarium }
+import ./rules/condition { Condition, Length }
 import ./rules/vector { Vector }
 
 // Opens the page at a low frame rate, so that a test can wait for minutes.
@@ -46,4 +47,15 @@ pub fn feed_everyone(tab: BrowserTab) {
   }
 
   expect tab.is_visible("5 of 5 fed")
+}
+
+pub fn full_aquarium() -> Aquarium {
+  lengths: List<Length> = [72, 12, 60, 39, 30, 54, 45]
+  var aquarium = Aquarium()
+  for i, length in lengths {
+    turn = F64(i)
+    aquarium.tank.add(Condition { length }, Vector.toward(turn * 0.9) * 0.7, turn * 2.0)
+  }
+
+  aquarium
 }

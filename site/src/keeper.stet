@@ -54,6 +54,19 @@ pub action turn_lights_out() {
   tell_news("Good morning.")
 }
 
+pub fn rehome(id: Size) -> Bool {
+  has_gone = @aquarium.tank.rehome(id)
+  save()
+  has_gone
+}
+
+pub fn start_over() {
+  turn_lights_out.stop()
+  @aquarium = Aquarium()
+  @watched_id = 0
+  save()
+}
+
 // The page calls this on every frame that it's shown, so a long gap is time spent away.
 pub fn look_in() {
   if @aquarium.look_in(Clock.now()) {

@@ -42,13 +42,15 @@ pub view Stage() {
 
   <div class="stage">
     <div class="porthole">
-      <canvas
-        id="tank"
-        role="img"
-        aria-label="A round tank with {@count.with_noun("comb jelly", "comb jellies")}"
-        on.click={pick_jelly(event)}
-        on.mount={await animate(element)}
-      ></canvas>
+      // The roster picks a jelly too, for anyone who has no pointer.
+      <div role="presentation" on.click={pick_jelly(event)}>
+        <canvas
+          id="tank"
+          role="img"
+          aria-label="A round tank with {@count.with_noun("comb jelly", "comb jellies")}"
+          on.mount={await animate(element)}
+        ></canvas>
+      </div>
       <Handles/>
       if clock.pace == :paused { <p class="paused">"Paused"</p> }
     </div>

@@ -15,3 +15,4 @@ hgroup { display: grid; gap: 0.1rem }
 h3 { font-family: var(--font-heading); font-size: 1.4rem; font-weight: 400 }
 p { grid-column: 1 / -1; margin: 0; color: var(--muted-foreground) }
 .tonight { color: var(--foreground) }
+button { grid-column: 1 / -1; justify-self: start; font-size: inherit }

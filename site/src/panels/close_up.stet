@@ -4,6 +4,7 @@ import ../clock
 import ../keeper
 import ../paint/animal
 import ../paint/shapes { start_frame }
+import ../partings
 import ../rules/jelly { Jelly }
 import ../rules/names { name_of }
 import ../rules/remarks
@@ -37,5 +38,10 @@ pub view CloseUp(jelly: Jelly) {
     </hgroup>
     <p>"{remarks.on_paddles(jelly.condition)}."</p>
     <p class="tonight">{remarks.on_tonight(jelly.condition, keeper.aquarium.tank.has_room())}</p>
+    if not keeper.aquarium.tank.has_room() {
+      <button class="link" on.click={partings.ask_to_rehome(jelly.id)}>
+        "Find {@name} a new home"
+      </button>
+    }
   </article>
 }

@@ -2,6 +2,7 @@
 import widgets/dialog
 import widgets/shortcuts
 import ../commands
+import ../partings
 import ../rules/condition { most_torn_to_thrive }
 
 pub view Guide(on.close) {
@@ -29,6 +30,15 @@ pub view Guide(on.close) {
     </p>
     <shortcuts.Sheet commands={commands.all}/>
     <footer>
+      <button
+        class="ghost"
+        on.click={
+          partings.ask_to_start_over()
+          on.close()
+        }
+      >
+        "Start a new tank"
+      </button>
       <button class="primary" on.click={on.close()}>"Back to the tank"</button>
     </footer>
   </dialog.Dialog>

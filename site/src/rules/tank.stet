@@ -17,9 +17,10 @@ pub type Tank {
   pub readonly jellies: List<Jelly> = [],
   pub readonly food: Food = Food(),
   next_id: Size = 0,
+  meals_rehomed: Int = 0,
 }
-  // Each speck that's counted as eaten is inside one jelly.
-  claim @food.eaten == @jellies.sum(jelly => jelly.condition.meals)
+  // Each speck that's counted as eaten is inside one jelly, or left inside one today.
+  claim @food.eaten == @jellies.sum(jelly => jelly.condition.meals) + @meals_rehomed
   claim @jellies.size <= capacity
 
 pub Tank is Json
@@ -39,6 +40,16 @@ pub fn Tank.add(edit self, condition: Condition, near: Vector, heading: F64) {
   if not @has_room() { return }
   @jellies.push(Jelly(@next_id, Condition { ..condition, meals: 0 }, near, heading))
   @next_id += 1
+}
+
+// Sends a jelly to another aquarium. Only a full tank can spare one, so it's never left empty.
+pub fn Tank.rehome(edit self, id: Size) -> Bool {
+  claim @jellies.size == (if result { capacity - 1 } else { old @jellies.size })
+
+  if @has_room() { return false }
+  at = @jellies.find_where(jelly => jelly.id == id) else return false
+  @meals_rehomed += @jellies.remove(at).condition.meals
+  true
 }
 
 pub fn Tank.feed(edit self, inlet: InletIndex, edit rng: Rng) {
@@ -83,6 +94,7 @@ pub fn Tank.pass_night(edit self) {
   spawning = @jellies.filter(jelly => jelly.condition.will_spawn())
   @jellies = @jellies.map(jelly => jelly.after_night())
   @food = Food()
+  @meals_rehomed = 0
   for born, parent in spawning {
     invariant @jellies.size == min(old @jellies.size + born, capacity)
 
