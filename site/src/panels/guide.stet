@@ -26,7 +26,7 @@ pub view Guide(on.close) {
       </li>
     </ol>
     <p>
-      "The tank is kept in this browser. If you're away for an hour or more, one night passes. A jelly that has eaten nothing shrinks, but none ever dies."
+      "The tank is kept in this browser. If you're away for an hour or more, one night passes. A jelly that misses a whole day's feeding shrinks, but none ever dies."
     </p>
     <shortcuts.Sheet commands={commands.all}/>
     <footer>

@@ -47,6 +47,17 @@ fn travel_worn() -> Paddles {
 pub fn Aquarium.pass_night(edit self) {
   evening = copy @tank
   @tank.pass_night()
+  @write_up(evening)
+}
+
+// A keeper who left before the day's first pinch hasn't starved anyone, so then they only mend.
+fn Aquarium.pass_night_alone(edit self) {
+  evening = copy @tank
+  if @tank.food.released == 0 { @tank.rest() } else { @tank.pass_night() }
+  @write_up(evening)
+}
+
+fn Aquarium.write_up(edit self, evening: Tank) {
   @diary.insert(0, Entry(@day, evening, @tank))
   @diary.truncate(diary_size)
   @day += 1
@@ -60,7 +71,7 @@ pub fn Aquarium.look_in(edit self, now: Moment) -> Bool {
   claim @day == old @day + (if result { 1 } else { 0 })
 
   is_new_visit = @seen_at is some(then) and now - then >= time_between_visits
-  if is_new_visit { @pass_night() }
+  if is_new_visit { @pass_night_alone() }
   @seen_at = now
   is_new_visit
 }

@@ -63,3 +63,12 @@ test "a clock that's set back passes no night, and an hour from then does" {
   expect not aquarium.look_in(now) and not aquarium.look_in(now - 48h)
   expect aquarium.look_in(now - 47h) and aquarium.day == 2
 }
+
+test "leaving after feeding brings growth, and leaving before it costs nothing" {
+  now = Clock.now()
+  var aquarium = Aquarium { ..Aquarium(), seen_at: now }
+  expect aquarium.look_in(now + 24h) and lengths(aquarium) == [66, 57, 48, 24, 18]
+  expect aquarium.diary[0].sentences() == ["3 paddles mended."]
+  spend_good_day(edit aquarium)
+  expect aquarium.look_in(now + 48h) and lengths(aquarium) == [69, 60, 51, 30, 24, 12]
+}

@@ -30,15 +30,19 @@ pub fn Entry.new(day: Size, evening: Tank, morning: Tank) -> Entry {
     eaten: food.eaten,
     filtered: food.filtered + food.floating.size,
     hatched: newcomers.map(jelly => jelly.id),
-    is_crowded: evening.jellies.count(jelly => jelly.condition.will_spawn()) > newcomers.size,
+    is_crowded: not morning.has_room() and evening.jellies.count(jelly => jelly.condition.will_spawn()) > newcomers.size,
   }
 
   for i, jelly in evening.jellies {
     (before, after) = (jelly.condition, morning.jellies[i].condition)
     entry.mended += before.paddles.torn_count() - after.paddles.torn_count()
-    if after.length > before.length { entry.grew.push(jelly.id) }
-    if after.length < before.length { entry.shrank.push(jelly.id) }
-    if morning.jellies[i].is_adult() and not jelly.is_adult() { entry.came_of_age.push(jelly.id) }
+    if after.length < before.length {
+      entry.shrank.push(jelly.id)
+    } else if after.stage() != before.stage() {
+      entry.came_of_age.push(jelly.id)
+    } else if after.length > before.length {
+      entry.grew.push(jelly.id)
+    }
   }
 
   entry

@@ -141,6 +141,8 @@ fn Jelly.knock(edit self) {
   @stroke = :halted
 }
 
+pub fn Jelly.mend(edit self) { @condition.paddles.mend() }
+
 // A jelly that has grown is moved in a little, so that it doesn't wake up against the glass.
 pub fn Jelly.after_night(self) -> Jelly {
   rested = @condition.after_night()

@@ -101,3 +101,14 @@ pub fn Tank.pass_night(edit self) {
     @add(Condition { length: condition.hatching_length }, parent.center * 0.5, parent.heading)
   }
 }
+
+// A night on which tears mend, and nothing else happens.
+pub fn Tank.rest(edit self) {
+  claim @jellies.size == old @jellies.size
+  claim every i, jelly in old @jellies {
+    @jellies[i].condition.length == jelly.condition.length
+      and @jellies[i].condition.good_nights == jelly.condition.good_nights
+  }
+
+  for edit jelly in @jellies { jelly.mend() }
+}
