@@ -36,14 +36,26 @@ body { background: #040812 }
   font-variant-numeric: tabular-nums;
 }
 
+.room :is(h1, h2, h3) { letter-spacing: 0 }
+
 .masthead { grid-area: masthead; padding-inline: 0.25rem }
 .masthead h1 { font-size: 1.5rem; font-weight: 400; line-height: 1.15 }
 .masthead p { margin-top: 0.35rem; color: var(--muted-foreground); font-size: 0.87rem }
 
 .controls { grid-area: controls }
-.residents { grid-area: residents; display: flex; flex-direction: column; gap: 0.5rem }
+.residents {
+  grid-area: residents;
+  display: grid;
+  grid-template-rows: auto minmax(0, 1fr);
+  gap: 0.5rem;
+  min-height: 0;
+}
+
+.residents [role="tablist"] { margin-inline: 0.25rem }
 .residents .panel { gap: 0.5rem }
-.toasts { --toasts-inset: auto auto 1rem 50%; translate: -50% 0 }
+
+/* News goes in a corner, where it covers none of the water. */
+.toasts { --toasts-inset: auto auto 1rem 1rem; max-width: 19rem; font-size: 0.87rem }
 
 .panel {
   display: flex;
@@ -57,7 +69,7 @@ body { background: #040812 }
 
 .panel section { display: grid; gap: 0.55rem }
 .panel section > header { display: flex; align-items: baseline; justify-content: space-between }
-.panel h2 { font-size: 1.1rem; font-weight: 400 }
+.panel h2 { font-family: var(--font-heading); font-size: 1.25rem; font-weight: 400 }
 .panel small { color: var(--muted-foreground); font-size: 0.8rem }
 
 .stage {
@@ -70,6 +82,17 @@ body { background: #040812 }
 
 .porthole { position: relative; width: 100cqmin }
 #tank { display: block; width: 100%; aspect-ratio: 1 }
+
+.drain-label {
+  position: absolute;
+  inset: 0 0 auto;
+  color: var(--muted-foreground);
+  font-size: max(9px, 1.5cqmin);
+  letter-spacing: 0.2em;
+  line-height: 1;
+  text-align: center;
+  text-transform: uppercase;
+}
 
 .paused {
   position: absolute;
@@ -93,6 +116,7 @@ body { background: #040812 }
   }
 
   .masthead { text-align: center }
+  .masthead p { max-width: 34rem; margin-inline: auto }
   .stage { height: min(100vw - 1.5rem, max(62dvh, 20rem)) }
   .panel { overflow: visible }
 }

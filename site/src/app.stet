@@ -23,14 +23,16 @@ view Page() {
   >
     <header class="masthead">
       <h1>"A Tank Without Corners"</h1>
-      <p>"Keep the comb jellies off the glass, and drifting through their food."</p>
+      <p>
+        "Keep the comb jellies off the glass, and drifting through their food. Drag a ring to aim an inlet."
+      </p>
     </header>
     <Stage/>
     <Residents/>
     <div class="controls panel">
+      <Feeding/>
       <InletControls/>
       <Outlook/>
-      <Feeding/>
       <Evening/>
       <Toolbar/>
     </div>

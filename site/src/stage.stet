@@ -51,6 +51,7 @@ pub view Stage() {
           on.mount={await animate(element)}
         ></canvas>
       </div>
+      <span class="drain-label" aria-hidden="true">"Drain"</span>
       <Handles/>
       if clock.pace == :paused { <p class="paused">"Paused"</p> }
     </div>

@@ -29,6 +29,7 @@ pub fn Scene.draw(self, pen: Pen) {
   pen.save()
   shapes.circle(pen, Vector {}, 1.0)
   pen.clip()
+  vessel.draw_shafts(pen, @light.time)
   specks.draw_silt(pen, @motes)
   for inlet in @tank.inlets { jets.draw_plume(pen, inlet, @light.time) }
   if @forecast is some(forecast) { paths.draw(pen, forecast) }

@@ -18,7 +18,7 @@ pub fn draw_silt(pen: Pen, motes: [Mote]) {
       segment(pen, mote.position - mote.velocity * streak_seconds, mote.position)
     }
 
-    stroke(pen, "rgb(125 180 240 / {0.05 * F64(shade)})", 0.003)
+    stroke(pen, "rgb(125 180 240 / {0.065 * F64(shade)})", 0.003)
   }
 }
 

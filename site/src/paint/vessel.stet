@@ -3,7 +3,7 @@ import browser
 import math { pi }
 import ../rules/glass
 import ../rules/vector { Vector }
-import ./shapes { Pen, circle, glow, segment, stroke }
+import ./shapes { Pen, circle, segment, stroke, trace_through }
 
 const frame_width = 0.09
 
@@ -15,6 +15,23 @@ pub fn draw_water(pen: Pen) {
   circle(pen, Vector {}, 1.0)
   pen.fill_style = water
   pen.fill()
+}
+
+// Faint shafts from a lamp above the tank, which sway as if the surface were rippling.
+pub fn draw_shafts(pen: Pen, time: F64) {
+  lamp = Vector { x: -0.25, y: -1.9 }
+  light = pen.create_linear_gradient(0, -1, 0, 0.8)
+  light.add_color_stop(0, "rgb(120 190 255 / 0.028)")
+  light.add_color_stop(1, "rgb(120 190 255 / 0)")
+  pen.fill_style = light
+  for i in 0..9 {
+    shaft = F64(i)
+    bearing = pi + 0.2 - 0.085 * shaft + 0.04 * (time * 0.21 + shaft * 2.1).sin()
+    spread = 0.05 + 0.03 * (time * 0.33 + shaft * 1.3).sin()
+    (left, right) = (Vector.toward(bearing + spread), Vector.toward(bearing - spread))
+    trace_through(pen, [lamp, lamp + left * 3.2, lamp + right * 3.2])
+    pen.fill()
+  }
 }
 
 pub fn draw_frame(pen: Pen) {

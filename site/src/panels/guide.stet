@@ -28,7 +28,7 @@ pub view Guide(on.close) {
     <p>
       "The tank is kept in this browser. If you're away for an hour or more, one night passes. A jelly that misses a whole day's feeding shrinks, but none ever dies."
     </p>
-    <shortcuts.Sheet commands={commands.all}/>
+    <shortcuts.Sheet class="keys" commands={commands.all}/>
     <footer>
       <button
         class="ghost"

@@ -5,7 +5,7 @@
   align-items: center;
   gap: 0.5rem;
   width: 100%;
-  padding: 0.4rem 0.75rem;
+  padding: 0.3rem 0.75rem;
   border-radius: 8px;
   font-size: 0.9rem;
 }

@@ -30,7 +30,8 @@ pub fn Entry.new(day: Size, evening: Tank, morning: Tank) -> Entry {
     eaten: food.eaten,
     filtered: food.filtered + food.floating.size,
     hatched: newcomers.map(jelly => jelly.id),
-    is_crowded: not morning.has_room() and evening.jellies.count(jelly => jelly.condition.will_spawn()) > newcomers.size,
+    is_crowded: not morning.has_room()
+      and evening.jellies.count(jelly => jelly.condition.will_spawn()) > newcomers.size,
   }
 
   for i, jelly in evening.jellies {
