@@ -1,5 +1,5 @@
 import test_tabs { css, role, wait }
-import ./helpers { ledger, open_tank }
+import ./helpers { full_aquarium, ledger, open_tank }
 
 with test_tabs
 
@@ -27,4 +27,20 @@ test "the day's food runs out after eight pinches" {
   for _ in 0..8 { tab.click("Release a pinch from A") }
   expect tab.is_disabled("No more until morning") and tab.is_visible("0 of 8 pinches left")
   expect ledger(tab).sum() == 240
+}
+
+test "the page fits a phone, with the tank and the food on its first screen" {
+  tab = open_tank(saved: full_aquarium())
+  tab.resize(360, 700)
+  wait(1s)
+  (tank, button) = (tab.bounding_box(css("#tank")), tab.bounding_box("Release a pinch from A"))
+  expect not tab.overflows_horizontally(css("html"))
+  expect tank.width > 320.0 and tank.width == tank.height and button.y + button.height < 700.0
+}
+
+test "random use of a full tank breaks nothing" {
+  set_time_limit(120s)
+  tab = open_tank(saved: full_aquarium())
+  tab.run_random_steps(60)
+  expect ledger(tab).sum() % 30 == 0
 }

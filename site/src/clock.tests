@@ -1,5 +1,5 @@
 import json
-import test_tabs { BrowserTab, open_blank_tab, wait }
+import test_tabs { BrowserTab, wait }
 import ./helpers { open_tank }
 import ./rules/aquarium { Aquarium }
 
@@ -27,8 +27,6 @@ test "a paused tank stays still, and a hurried one goes four times as fast" {
 }
 
 test "it opens paused for someone who has asked for less motion" {
-  tab = open_blank_tab()
-  tab.set_reduced_motion(true)
-  tab.visit("/")
+  tab = open_tank(is_still: true)
   expect tab.attribute("Pause", "aria-pressed") == "true" and tab.is_visible("Paused")
 }

@@ -6,9 +6,14 @@ import ./rules/condition { Condition, Length }
 import ./rules/vector { Vector }
 
 // Opens the page at a low frame rate, so that a test can wait for minutes.
-pub fn open_tank(saved: Aquarium? = none, has_touch: Bool = false) -> BrowserTab {
+pub fn open_tank(
+  saved: Aquarium? = none,
+  has_touch: Bool = false,
+  is_still: Bool = false,
+) -> BrowserTab {
   tab = open_blank_tab()
   if has_touch { tab.add_touch_screen() }
+  tab.set_reduced_motion(is_still)
   tab.resize(1280, 800)
   tab.set_frame_rate(4)
   if saved is some(aquarium) { tab.store(:local, "aquarium", json.encode(aquarium)) }

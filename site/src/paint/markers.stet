@@ -13,12 +13,12 @@ pub fn draw_watched(pen: Pen, jelly: Jelly) {
   }
 }
 
-// The glass flushes red where a jelly has met it.
+// The rim flushes red where a jelly has met it. That's kept off the animal, to leave it colorless.
 pub fn draw_knock(pen: Pen, jelly: Jelly) {
   freshness = 1.0 - jelly.since_knock / limp_seconds
   if freshness <= 0.0 { return }
   spot = jelly.center.direction()
-  glow(pen, spot, 0.2 - 0.08 * freshness, "255 90 90", 0.6 * freshness)
+  glow(pen, spot * 1.05, 0.11, "255 90 90", 0.8 * freshness)
   angle = spot.y.atan2(spot.x)
   pen.begin_path()
   pen.arc(0, 0, 1.002, angle - 0.1, angle + 0.1)

@@ -1,6 +1,6 @@
 // Draws the small things in the water: pale silt, and amber food.
 import browser
-import ../rules/food { Speck }
+import ../rules/food { Speck, speck_radius }
 import ../rules/silt { Mote }
 import ./shapes { Pen, dots, segment, stroke }
 
@@ -25,5 +25,5 @@ pub fn draw_silt(pen: Pen, motes: [Mote]) {
 pub fn draw_food(pen: Pen, specks: [Speck]) {
   positions = specks.map(speck => speck.position)
   dots(pen, positions, 0.015, "rgb(255 150 60 / 0.16)")
-  dots(pen, positions, 0.006, "rgb(255 196 120)")
+  dots(pen, positions, speck_radius, "rgb(255 196 120)")
 }

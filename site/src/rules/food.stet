@@ -11,13 +11,15 @@ pub const pinch_size = 30
 pub const pinches_a_day = 8
 const ration = pinch_size * pinches_a_day
 
+pub const speck_radius = 0.007
+
 // A speck forgets its own velocity over this many seconds, and wriggles at about this speed.
 const coasting_seconds = 1.6
 const wriggle_speed = 0.013
 
 // A speck is one brine shrimp. Its `velocity` is its own, on top of the water's.
 pub type Speck { pub readonly position: Vector, pub readonly velocity: Vector = Vector {} }
-  claim glass.holds(@position, 0.0)
+  claim glass.holds(@position, speck_radius)
 
 pub Speck is Json
 
@@ -51,7 +53,7 @@ pub fn Food.release(edit self, inlet: Inlet, edit rng: Rng) {
 fn puffed_from(inlet: Inlet, edit rng: Rng) -> Speck {
   speed = (0.1 + 0.9 * inlet.strength()) * (0.3 + 0.7 * rng.float())
   Speck {
-    position: glass.confine(inlet.mouth() * 0.95, 0.0),
+    position: glass.confine(inlet.mouth() * 0.95, speck_radius),
     velocity: inlet.direction() * speed + jitter(edit rng) * (0.02 + 0.13 * speed),
   }
 }
@@ -68,14 +70,14 @@ pub fn Food.drift(edit self, current: Current, seconds: F64, edit rng: Rng) {
   @filtered += moved.count(speck => speck.is_on_drain())
 }
 
-fn Speck.is_on_drain(self) -> Bool { glass.is_on_drain(@position, 0.0) }
+fn Speck.is_on_drain(self) -> Bool { glass.is_on_drain(@position, speck_radius) }
 
 fn Speck.drifted(self, current: Current, seconds: F64, edit rng: Rng) -> Speck {
-  carried = Drifter.prey.velocity(current, @position, 0.0, seconds)
+  carried = Drifter.prey.velocity(current, @position, speck_radius, seconds)
   forgotten = seconds / coasting_seconds
   wriggle = jitter(edit rng) * (wriggle_speed * (2.0 * forgotten).sqrt())
   Speck {
-    position: glass.confine(@position + (carried + @velocity) * seconds, 0.0),
+    position: glass.confine(@position + (carried + @velocity) * seconds, speck_radius),
     velocity: @velocity * (1.0 - forgotten) + wriggle,
   }
 }

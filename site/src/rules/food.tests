@@ -3,7 +3,7 @@ import random
 const left_inlet = Inlet { place: 270, aim: 0, flow: 5 }
 
 fn afloat(positions: [Vector]) -> Food {
-  floating = positions.map(position => Speck { position: glass.confine(position, 0.0) })
+  floating = positions.map(position => Speck { position: glass.confine(position, speck_radius) })
   Food { floating, released: floating.size }
 }
 

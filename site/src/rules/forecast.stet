@@ -10,7 +10,9 @@ import ./vector { Vector }
 
 // These are counted in steps, of which there are five a second.
 const settled_at = 150
-const second_pinch_at = 300
+const steps_between_pinches = 75
+const tracks_from = 300
+const fed_by = 450
 const last_step = 600
 const steps_between_points = 3
 
@@ -82,7 +84,8 @@ pub fn Trial.run(edit self, steps: Size) -> Forecast? {
 }
 
 fn Trial.take_step(edit self) {
-  if @step == settled_at or @step == second_pinch_at { @tank.feed(@feeding_inlet, edit @rng) }
+  is_feeding_time = settled_at <= @step < fed_by and @step % steps_between_pinches == 0
+  if is_feeding_time { @tank.feed(@feeding_inlet, edit @rng) }
   @tank.advance(longest_step, edit @rng)
   @step += 1
   for jelly in @tank.jellies {
@@ -90,7 +93,7 @@ fn Trial.take_step(edit self) {
   }
 
   if @step % steps_between_points != 0 or @step < settled_at { return }
-  if @step < second_pinch_at {
+  if @step < tracks_from {
     for speck in @tank.food.floating { @food_trail.push(speck.position) }
   } else {
     for i, jelly in @tank.jellies { @tracks[i].points.push(jelly.center) }
@@ -101,9 +104,9 @@ fn Trial.verdict(self, stage: Stage) -> Verdict {
   group = @tank.jellies.filter(jelly => jelly.condition.stage() == stage)
   if group.any(jelly => jelly.knocks > 0) { return :scraping }
 
-  // The trial has a quarter of a day's food, so a third of a day's meals is doing well.
+  // The trial has half of a day's food, so half of a day's meals is doing well.
   meals = group.sum(jelly => jelly.condition.meals)
-  if meals * 3 >= group.size * stage.appetite { return :thriving }
+  if meals * 2 >= group.size * stage.appetite { return :thriving }
   points = @tracks.filter(track => track.stage == stage).flat_map(track => track.points)
   is_central = points.sum(point => point.length()) < middle_radius * F64(points.size)
   if is_central { :stranded } else { :hungry }

@@ -38,3 +38,12 @@ test "in still water, some jellies sink to the glass and others rise to it" {
   expect forecast.knock_spots.any(spot => spot.y < -0.75)
   expect forecast.percent_filtered == 0
 }
+
+test "following the first advice, with any inlet, feeds the hatchlings and tears nobody" {
+  for index in inlet.indexes {
+    var inlets = first_inlets
+    inlets[index].aim = -15
+    (adults, hatchlings) = verdicts(inlets, index)
+    expect hatchlings == :thriving and adults != :scraping
+  }
+}

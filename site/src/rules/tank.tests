@@ -60,7 +60,7 @@ test "whatever the inlets do, everything moves smoothly and stays in the water" 
       expect jelly.center.length() + F64(jelly.condition.length) / 400.0 <= 1.0
     }
 
-    expect tank.food.floating.all(speck => glass.holds(speck.position, 0.0))
+    expect tank.food.floating.all(speck => glass.holds(speck.position, food.speck_radius))
   }
 }
 

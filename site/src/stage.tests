@@ -1,0 +1,93 @@
+// These read the canvas back, with the tank paused so that everything is where it was put.
+import random
+import test_tabs { BrowserTab, TestColor, css, wait }
+import ./helpers { open_tank, pixel_of }
+import ./rules/aquarium { Aquarium, first_inlets }
+import ./rules/condition { Condition }
+import ./rules/tank { Tank }
+
+with test_tabs
+
+fn show_still(tank: Tank) -> BrowserTab {
+  tab = open_tank(saved: Aquarium { tank }, is_still: true)
+  wait(1s)
+  tab
+}
+
+// The colors along a line across the tank.
+fn colors(tab: BrowserTab, from: Vector, to: Vector, count: Size = 30) -> List<TestColor> {
+  (start, end) = (pixel_of(tab, from), pixel_of(tab, to))
+  List.filled_by(count, i => {
+    pixel = start + (end - start) * (F64(i) / F64(count))
+    tab.color_at(css("#tank"), pixel.x, pixel.y)
+  })
+}
+
+// Water and flesh are both bluish gray, with red the least and blue the most, and not far apart.
+fn is_rainbow(color: TestColor) -> Bool {
+  color.r > color.g + 10 or color.g > color.b + 10 or color.b > color.r + 120
+}
+
+// Whether a full-grown, upright jelly shimmers on its left side, and on its right.
+fn shimmering_sides(tab: BrowserTab, center: Vector) -> List<Bool> {
+  [-1.0, 1.0].map(side => {
+    (inner, outer) = (Vector { x: side * 0.012, y: 0.06 }, Vector { x: side * 0.11, y: -0.04 })
+    colors(tab, center + inner, center + outer).any(is_rainbow)
+  })
+}
+
+test "a jelly is drawn where it is, and shimmers only where it's intact" {
+  var torn = Condition { length: 72 }
+  for row in 0..4 {
+    for seat in 0..8 { torn.paddles.tear(row, seat, 1) }
+  }
+
+  (whole_at, torn_at) = (Vector { x: -0.3, y: 0.4 }, Vector { x: 0.4, y: 0.2 })
+  var tank = Tank(first_inlets)
+  tank.add(Condition { length: 72 }, whole_at, 0.0)
+  tank.add(torn, torn_at, 0.0)
+  tab = show_still(tank)
+  expect shimmering_sides(tab, whole_at) == [true, true]
+  expect shimmering_sides(tab, torn_at) == [true, false]
+}
+
+test "a jelly that has just met the glass is limp, and doesn't shimmer at all" {
+  var tank = Tank(first_inlets), rng = random.new(1)
+  tank.add(Condition { length: 72 }, Vector { x: -1.0 }, 0.0)
+  tank.advance(0.01, edit rng)
+  tab = show_still(tank)
+  expect tab.is_visible("Limp after a knock")
+  expect shimmering_sides(tab, tank.jellies[0].center) == [false, false]
+  expect colors(tab, Vector { x: -1.02 }, Vector { x: -1.03 }, count: 1).all(c => c.r > c.b)
+}
+
+test "each floating speck is drawn in amber, where it is" {
+  var tank = Tank(first_inlets), rng = random.new(1)
+  tank.feed(0, edit rng)
+  for _ in 0..30 { tank.advance(0.2, edit rng) }
+  tab = show_still(tank)
+  expect tank.food.floating.size == 30
+  for speck in tank.food.floating {
+    expect colors(tab, speck.position, speck.position, count: 1).all(c => c.r > c.b + 60)
+  }
+}
+
+test "the paths are drawn only when they're asked for, with the hatchlings' inside the adults'" {
+  tab = show_still(Tank(first_inlets))
+  (middle, between, rim) = (Vector { x: -0.2 }, Vector { x: -0.55 }, Vector { x: -0.85 })
+  expect not colors(tab, middle, between, count: 100).any(is_teal)
+  expect not colors(tab, between, rim, count: 100).any(is_violet)
+  tab.click("Show paths")
+  wait(1s)
+  (inner, outer) = (colors(tab, middle, between, count: 100), colors(tab, between, rim, count: 100))
+  expect inner.any(is_teal) and not inner.any(is_violet)
+  expect outer.any(is_violet) and not outer.any(is_teal)
+}
+
+fn is_teal(color: TestColor) -> Bool {
+  color.g > 80 and color.g > color.b - 22 and color.g > color.r + 30
+}
+
+fn is_violet(color: TestColor) -> Bool {
+  color.r > 60 and color.r >= color.g - 5 and color.b > color.r + 30
+}
