@@ -138,18 +138,23 @@ fn draw_paddle(pen: Pen, mark: Mark, combs: Int, darkness: F64) {
 }
 
 fn draw_shimmer(pen: Pen, mark: Mark, combs: Int, glint: Glint) {
-  hue = glint.hue.to_int_clamped(0, 360)
-  pen.global_alpha = 0.26 * glint.brightness
+  // Reading a color is the slowest part of a frame, and the browser remembers those that it has
+  // seen. So the hue is rounded, and the halo and the combs share it.
+  pen.stroke_style = "hsl({(glint.hue / 6.0).to_int_clamped(0, 60) * 6} 100% 60%)"
 
   // The halo has square ends, so that it can't spill onto a torn paddle beside this one.
-  pen.line_cap = :butt
   pen.begin_path()
   segment(pen, mark.from, mark.to)
-  stroke(pen, "hsl({hue} 100% 55%)", 0.11)
-  pen.line_cap = :round
-  pen.global_alpha = glint.brightness
+  pen.line_cap = :butt
+  pen.line_width = 0.11
+  pen.global_alpha = 0.26 * glint.brightness
+  pen.stroke()
+
   trace_combs(pen, mark, combs)
-  stroke(pen, "hsl({hue} 100% 62%)", 0.13 / F64(combs))
+  pen.line_cap = :round
+  pen.line_width = 0.13 / F64(combs)
+  pen.global_alpha = glint.brightness
+  pen.stroke()
   pen.global_alpha = 1
 }
 
