@@ -53,6 +53,10 @@ pub fn Condition.outlook(self) -> Outlook {
 }
 
 pub fn Condition.will_spawn(self) -> Bool {
+  // Only a grown, fed and nearly whole jelly multiplies.
+  claim if result { @length >= adult_length and @meals >= Stage.adult.appetite }
+  claim if result { @paddles.torn_count() <= most_torn_to_thrive }
+
   @stage() == :adult and @outlook() == :thriving and @good_nights + 1 == nights_to_spawn
 }
 
