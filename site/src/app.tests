@@ -20,6 +20,11 @@ test "the three counts always add up to what was released" {
   }
 
   expect ledger(tab).all(count => count > 0)
+
+  // The bar is shared out in the same way.
+  whole = tab.bounding_box(css(".ledger-bar")).width
+  parts = tab.bounding_boxes(css(".ledger-bar span"))
+  expect parts.map(part => (60.0 * part.width / whole).round()) == ledger(tab).map(n => F64(n))
 }
 
 test "the day's food runs out after eight pinches" {

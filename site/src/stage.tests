@@ -51,6 +51,47 @@ test "a jelly is drawn where it is, and shimmers only where it's intact" {
   expect shimmering_sides(tab, torn_at) == [true, false]
 }
 
+fn torn_from(first_seat: Size) -> Condition {
+  var torn = Condition { length: 72 }
+  for row in 0..8 {
+    for seat in first_seat..8 { torn.paddles.tear(row, seat, 1) }
+  }
+
+  torn
+}
+
+test "a jelly is drawn at its true heading and length" {
+  var tank = Tank(first_inlets)
+  tank.add(torn_from(2), Vector {}, 0.8)
+  tab = show_still(tank)
+
+  // Only the tail shimmers, and its tip is 36 mm from the middle, which is 0.18 of the radius.
+  tail = Vector.toward(0.8) * -1.0
+  across = tail.turned_right() * 0.06
+  expect colors(tab, tail * 0.145 - across, tail * 0.145 + across).any(is_rainbow)
+  expect not colors(tab, tail * 0.185 - across, tail * 0.185 + across).any(is_rainbow)
+  expect not colors(tab, tail * 0.09 - across, tail * 0.09 + across).any(is_rainbow)
+}
+
+fn portrait_shimmers(tab: BrowserTab) -> Bool {
+  size = tab.bounding_box(css("#portrait")).width
+  List.filled_by(40, i => size * (0.3 + F64(i) / 100.0)).any(at => {
+    color = tab.color_at(css("#portrait"), at, at)
+    color.a > 100 and is_rainbow(color)
+  })
+}
+
+test "the close-up is a picture of the jelly that's picked" {
+  var tank = Tank(first_inlets)
+  tank.add(Condition { length: 72 }, Vector { x: -0.4 }, 0.0)
+  tank.add(torn_from(0), Vector { x: 0.4 }, 0.0)
+  tab = show_still(tank)
+  expect portrait_shimmers(tab)
+  tab.click(css(".resident .name", text: "Prism"))
+  wait(1s)
+  expect not portrait_shimmers(tab)
+}
+
 test "a jelly that has just met the glass is limp, and doesn't shimmer at all" {
   var tank = Tank(first_inlets), rng = random.new(1)
   tank.add(Condition { length: 72 }, Vector { x: -1.0 }, 0.0)

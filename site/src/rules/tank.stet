@@ -59,6 +59,7 @@ pub fn Tank.feed(edit self, inlet: InletIndex, edit rng: Rng) {
 pub fn Tank.advance(edit self, seconds: F64, edit rng: Rng) {
   require 0.0 <= seconds <= drift.longest_step
   claim @food.released == old @food.released and @jellies.size == old @jellies.size
+  claim @meals_rehomed == old @meals_rehomed
 
   current = Current(@inlets)
   things = @things()
