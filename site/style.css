@@ -105,6 +105,13 @@ body { background: #040812 }
 
 .toolbar { display: flex; align-items: center; justify-content: space-between; margin-top: auto }
 
+/* A small laptop still shows every control without scrolling. */
+@media (min-width: 1041px) and (max-height: 715px) {
+  .room { padding-block: 0.5rem }
+  .panel { gap: 0.6rem }
+  .panel section { gap: 0.35rem }
+}
+
 /* On a tablet the tank sits above two columns, and on a phone above one. */
 @media (max-width: 1040px) {
   .room {

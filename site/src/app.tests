@@ -43,6 +43,14 @@ test "the page fits a phone, with the tank and the food on its first screen" {
   expect tank.width > 320.0 and tank.width == tank.height and button.y + button.height < 700.0
 }
 
+test "every control is in view on a small laptop" {
+  tab = open_tank()
+  tab.resize(1280, 640)
+  wait(1s)
+  last = tab.bounding_box("Guide")
+  expect last.y + last.height <= 640.0
+}
+
 test "random use of a full tank breaks nothing" {
   set_time_limit(120s)
   tab = open_tank(saved: full_aquarium())
