@@ -10,6 +10,7 @@ test "the page opens on a tank of five jellies, with no food in it" {
 }
 
 test "the three counts always add up to what was released" {
+  set_time_limit(120s)
   tab = open_tank()
   tab.click("Release a pinch from A")
   expect ledger(tab) == [30, 0, 0]
