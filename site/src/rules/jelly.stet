@@ -11,6 +11,8 @@ import ./vector { Vector }
 
 // With all its paddles beating, a jelly swims this many tank radii a second.
 const swim_speed = 0.009
+
+// With all of one side's paddles beating, it turns this many radians a second.
 const turn_speed = 0.7
 
 // It keeps to a stroke for this many seconds before it feels around again.
@@ -90,10 +92,14 @@ fn Jelly.move(edit self, current: Current, others: [Thing], seconds: F64) {
   body = @body()
   drifter = if @is_adult() { Drifter.adult } else { Drifter.hatchling }
   carried = drifter.velocity(current, body.center, body.radius, seconds)
-  swum = body.facing * (swim_speed * @condition.paddles.thrust(@stroke))
+  thrust = @condition.paddles.thrust(@stroke)
+  swum = body.facing * (swim_speed * thrust)
   wanted = body.center + (carried + swum + jostle(body, others)) * seconds
   @center = glass.confine(wanted, @radius())
-  @heading = (@heading + (tumble(body, current) + turning(@stroke)) * seconds).floor_mod(tau)
+
+  // Only one side beats in a turn, so a whole side is half of the thrust.
+  spin = tumble(body, current) + turning(@stroke) * (2.0 * thrust)
+  @heading = (@heading + spin * seconds).floor_mod(tau)
 }
 
 table turning(stroke: Stroke) -> F64 {

@@ -45,6 +45,41 @@ test "a speck against its side turns it that way, and one out of reach changes n
   expect after(2, start, [Thing { kind: :speck, center: Vector { x: -0.12 } }]) == after(2, start)
 }
 
+// An adult that faces down the tank, with this many paddles torn on its right and on its left.
+fn torn_adult(on_right: Int, on_left: Int) -> Jelly {
+  var condition = Condition { length: 40 }
+  for i in 0..on_right { condition.paddles.tear(i % 4, i / 4, 1) }
+  for i in 0..on_left { condition.paddles.tear(4 + i % 4, i / 4, 1) }
+  Jelly(0, condition, Vector {}, pi)
+}
+
+// How far it swims in a second of still water, apart from sinking, and how far it turns.
+fn effort(take jelly: Jelly, stroke: Stroke) -> (F64, F64) {
+  jelly = Jelly { ..jelly, stroke, since_knock: 0.0 }
+  jelly.advance(Current([]), [], 1.0)
+  (jelly.center.y - Drifter.adult.sinking, jelly.heading - pi)
+}
+
+fn is_near(found: (F64, F64), wanted: (F64, F64)) -> Bool {
+  (found.0 - wanted.0).abs() < 1e-9 and (found.1 - wanted.1).abs() < 1e-9
+}
+
+test "it swims and turns by the paddles that are intact and beating" {
+  expect is_near(effort(torn_adult(0, 0), :ahead), (0.009, 0.0))
+  expect is_near(effort(torn_adult(8, 8), :ahead), (0.00675, 0.0))
+  expect is_near(effort(torn_adult(0, 0), :right), (0.0045, 0.7))
+  expect is_near(effort(torn_adult(32, 16), :right), (0.00225, 0.35))
+  expect is_near(effort(torn_adult(8, 32), :left), (0.003375, -0.525))
+}
+
+test "with no paddle at work, it neither swims nor turns" {
+  expect is_near(effort(torn_adult(0, 0), :halted), (0.0, 0.0))
+  expect is_near(effort(torn_adult(32, 0), :left), (0.0, 0.0))
+  for stroke in Stroke.all {
+    expect is_near(effort(torn_adult(32, 32), stroke), (0.0, 0.0))
+  }
+}
+
 test "a neighbor that's out of reach changes nothing" {
   start = adult_at(0.0, 0.0, pi)
   expect after(5, start, [adult_at(0.21, 0.05, 0.0).as_thing()]) == after(5, start)
