@@ -5,7 +5,7 @@ import ./condition { Condition }
 import ./current { Current }
 import ./drift { Drifter }
 import ./glass
-import ./paddles { Stroke }
+import ./paddles { Paddles, Stroke }
 import ./senses { Body, Thing }
 import ./vector { Vector }
 
@@ -73,6 +73,14 @@ pub fn Jelly.advance(edit self, current: Current, others: [Thing], seconds: F64)
 
   // Only the glass, or the drain that's set in it, ever tears a paddle.
   claim glass.is_touching(@center, @radius()) or @condition.paddles == old @condition.paddles
+
+  // Its own swimming and turning come from the paddles that are intact and beating.
+  spec before = old self
+  spec stroke = before.next_stroke(others, seconds)
+  spec effort = effort_of(before.condition.paddles, stroke)
+  claim identical(@center, before.center_after(current, others, effort.speed, seconds))
+  claim identical(@heading, before.heading_after(current, effort.turn, seconds))
+  claim @stroke == (if @knocks > before.knocks { :halted } else { stroke })
 
   @choose_stroke(others, seconds)
   @move(current, others, seconds)
@@ -153,4 +161,57 @@ pub fn Jelly.mend(edit self) { @condition.paddles.mend() }
 pub fn Jelly.after_night(self) -> Jelly {
   rested = @condition.after_night()
   Jelly(@id, rested, @center * ((1.0 - rested.radius()) / (1.0 - @radius())), @heading)
+}
+
+// The rest of this file says what `advance` has to do. It's kept apart from the code that does it,
+// so that one slip can't change both.
+
+spec fn Jelly.next_stroke(self, others: [Thing], seconds: F64) -> Stroke {
+  if @since_knock < limp_seconds or @since_stroke + seconds < stroke_seconds { return @stroke }
+  @body().steer([@body().nearest_wall()] + others)
+}
+
+// Where it ends up if it swims mouth first at `speed`.
+spec fn Jelly.center_after(
+  self,
+  current: Current,
+  others: [Thing],
+  speed: F64,
+  seconds: F64,
+) -> Vector {
+  drifter = if @condition.length >= condition.adult_length {
+    Drifter.adult
+  } else {
+    Drifter.hatchling
+  }
+
+  carried = drifter.velocity(current, @center, @radius(), seconds)
+  swum = Vector.toward(@heading) * speed
+  glass.confine(@center + (carried + swum + jostle(@body(), others)) * seconds, @radius())
+}
+
+spec fn Jelly.heading_after(self, current: Current, turn: F64, seconds: F64) -> F64 {
+  (@heading + (tumble(@body(), current) + turn) * seconds).floor_mod(tau)
+}
+
+spec data Effort { speed: F64, turn: F64 }
+
+spec fn effort_of(paddles: Paddles, stroke: Stroke) -> Effort {
+  share = F64(paddles.at_work(stroke)) / 64.0
+  full_turn = match stroke {
+    :left => -turn_speed
+    :right => turn_speed
+    :ahead | :halted => 0.0
+  }
+
+  Effort { speed: swim_speed * share, turn: full_turn * (2.0 * share) }
+}
+
+// A jelly that's limp, or has no paddle left, only drifts.
+pub proof fn nothing_swims_without_paddles(set: Paddles, stroke: Stroke) {
+  require stroke == :halted or set.torn_count() == paddles.paddle_count
+  claim effort_of(set, stroke).speed == 0.0 and effort_of(set, stroke).turn == 0.0
+
+  prove set.at_work(stroke) == 0
+  prove effort_of(set, stroke).turn == 0.0 by { cases stroke }
 }

@@ -46,11 +46,29 @@ pub fn Paddles.shimmers(self, stroke: Stroke, row: Row, seat: Seat) -> Bool {
   is_beating(stroke, row) and @tears[row * row_size + seat] == 0
 }
 
+// How many paddles are both intact and beating.
+pub spec fn Paddles.at_work(self, stroke: Stroke) -> Int {
+  claim 0 <= result <= paddle_count
+  claim if stroke == :halted or @torn_count() == paddle_count { result == 0 }
+
+  range_list(0, paddle_count).count(i => @is_at_work(stroke, i))
+}
+
+spec fn Paddles.is_at_work(self, stroke: Stroke, i: Int) -> Bool {
+  0 <= i < paddle_count and @tears[i] == 0 and is_beating(stroke, i / row_size)
+}
+
 // The share of the paddles that are driving the jelly along.
 pub fn Paddles.thrust(self, stroke: Stroke) -> F64 {
+  claim identical(result, F64(@at_work(stroke)) / 64.0)
+
   var working = 0
   for row in 0..row_count {
+    invariant working == range_list(0, row * row_size).count(i => @is_at_work(stroke, i))
+
     for seat in 0..row_size {
+      invariant working == range_list(0, row * row_size + seat).count(i => @is_at_work(stroke, i))
+
       if @shimmers(stroke, row, seat) { working += 1 }
     }
   }
