@@ -76,16 +76,38 @@ pub fn Jelly.advance(edit self, current: Current, others: [Thing], seconds: F64)
 
   // Its own swimming and turning come from the paddles that are intact and beating.
   spec before = old self
-  spec stroke = before.next_stroke(others, seconds)
+  spec felt = before.body().felt_among(others)
+  spec stroke = before.next_stroke(felt, seconds)
   spec effort = effort_of(before.condition.paddles, stroke)
-  claim identical(@center, before.center_after(current, others, effort.speed, seconds))
+  claim identical(@center, before.center_after(current, felt, effort.speed, seconds))
   claim identical(@heading, before.heading_after(current, effort.turn, seconds))
   claim @stroke == (if @knocks > before.knocks { :halted } else { stroke })
 
-  @choose_stroke(others, seconds)
-  @move(current, others, seconds)
+  touching = @body().felt_among(others)
+  @choose_stroke(touching, seconds)
+  @move(current, touching, seconds)
   @since_knock = min(@since_knock + seconds, knock_seconds)
   if @since_knock >= knock_seconds and glass.is_touching(@center, @radius()) { @knock() }
+}
+
+// The jelly as `advance` leaves it, which a claim can speak of.
+pub fn Jelly.advanced(self, current: Current, others: [Thing], seconds: F64) -> Jelly {
+  var later = self
+  later.advance(current, others, seconds)
+  later
+}
+
+// What isn't touching a jelly makes no difference to it of any kind, however much there is.
+pub proof fn only_touch_matters(jelly: Jelly, current: Current, others: [Thing], seconds: F64) {
+  spec touching = others.filter(thing => jelly.is_against(thing))
+  claim identical(
+    jelly.advanced(current, others, seconds),
+    jelly.advanced(current, touching, seconds),
+  )
+
+  proof filter_same(others, thing => jelly.is_against(thing), thing => jelly.body().touches(thing))
+  proof filter_all(touching, thing => jelly.body().touches(thing))
+  prove identical(jelly.body().felt_among(others), jelly.body().felt_among(touching))
 }
 
 fn Jelly.choose_stroke(edit self, others: [Thing], seconds: F64) {
@@ -214,4 +236,16 @@ pub proof fn nothing_swims_without_paddles(set: Paddles, stroke: Stroke) {
 
   prove set.at_work(stroke) == 0
   prove effort_of(set, stroke).turn == 0.0 by { cases stroke }
+}
+
+pub spec fn Jelly.is_same_but_for_meals(self, other: Jelly) -> Bool {
+  identical(self, Jelly {
+    ..other,
+    condition: Condition { ..other.condition, meals: @condition.meals },
+  })
+}
+
+// The gap between the two is at most 0.004 of the tank's radius, which is 0.8 mm.
+spec fn Jelly.is_against(self, thing: Thing) -> Bool {
+  @center.distance_to(thing.center) <= @condition.radius() + thing.radius + 0.004
 }

@@ -86,6 +86,13 @@ test "a neighbor that's out of reach changes nothing" {
   expect after(5, start, [adult_at(0.15, 0.05, 0.0).as_thing()]).center.x < -0.01
 }
 
+test "a whole day's food and a full tank of neighbors change nothing from out of reach" {
+  start = adult_at(0.0, 0.0, pi)
+  specks = List.filled_by(240, i => Thing { kind: :speck, center: Vector.toward(F64(i)) * 0.3 })
+  neighbors = List.filled_by(11, i => adult_at(0.5, F64(i) / 20.0, 0.0).as_thing())
+  expect after(5, start, neighbors + specks) == after(5, start)
+}
+
 test "a wheel of water tumbles it the same way round" {
   var jelly = adult_at(0.0, 0.0, 1.0)
   jelly.advance(Current([60, 180, 300].map(place => Inlet { place, aim: 70, flow: 4 })), [], 0.1)

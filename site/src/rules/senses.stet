@@ -15,6 +15,10 @@ pub fn Body.touches(self, thing: Thing) -> Bool {
   @center.distance_to(thing.center) <= @radius + thing.radius + glass.contact_gap
 }
 
+pub fn Body.felt_among(self, things: [Thing]) -> List<Thing> {
+  things.filter(thing => @touches(thing))
+}
+
 pub fn Body.nearest_wall(self) -> Thing {
   Thing { kind: :wall, center: Vector.toward(@center.bearing()) }
 }
@@ -23,7 +27,7 @@ pub fn Body.nearest_wall(self) -> Thing {
 pub fn Body.steer(self, things: [Thing]) -> Stroke {
   claim if things.all(thing => not @touches(thing)) { result == :ahead }
 
-  @react(things.filter(thing => @touches(thing)))
+  @react(@felt_among(things))
 }
 
 // Wherever a thing comes in the list, it makes no difference unless it's touching.

@@ -27,3 +27,20 @@ test "it can't tell that it's heading for the glass until it gets there" {
   against = Body { ..body, center: near.center.direction() * 0.9 }
   expect against.steer([against.nearest_wall()]) == :left
 }
+
+type Degrees = Int where 0 <= it < 360
+type Millimeters = Int where 6 <= it <= 36
+
+// The proofs take the wall's place on trust, since they can't follow a sine.
+test "the glass is felt at 0.7 mm and not at 0.9 mm" (bearing: Degrees, size: Millimeters) {
+  (outward, radius) = (Vector.toward(F64(bearing).to_radians()), F64(size) / 200.0)
+  for gap_mm in [0.0, 0.7, 0.9, 6.0, 100.0] {
+    placed = Body { ..body, center: outward * (1.0 - radius - gap_mm / 200.0), radius }
+    expect placed.nearest_wall().center.distance_to(outward) < 1e-9
+    expect placed.touches(placed.nearest_wall()) == (gap_mm < 0.8)
+  }
+}
+
+test "in the very middle, the glass is as far off as ever" {
+  expect body.nearest_wall().center.length() == 1.0 and not body.touches(body.nearest_wall())
+}

@@ -61,10 +61,25 @@ pub fn Tank.advance(edit self, seconds: F64, edit rng: Rng) {
   claim @food.released == old @food.released and @jellies.size == old @jellies.size
   claim @meals_rehomed == old @meals_rehomed
 
+  // Each jelly moves by what's really around it, and `only_touch_matters` says how little that is.
+  claim every i in 0..@jellies.size {
+    @jellies[i].is_same_but_for_meals((old self).moved(i, seconds))
+  }
+
+  spec before = self
   current = Current(@inlets)
   things = @things()
   @food.drift(current, seconds, edit rng)
   for i in 0..@jellies.size {
+    invariant every done in 0..i {
+      @jellies[done].is_same_but_for_meals(before.moved(done, seconds))
+    }
+
+    invariant every waiting in i..@jellies.size {
+      identical(@jellies[waiting], before.jellies[waiting])
+    }
+
+    proof things_are_true(before, i)
     edit jelly = @jellies[i]
     jelly.advance(current, things[..i] + things[i + 1..], seconds)
     if not jelly.condition.is_full() {
@@ -112,4 +127,28 @@ pub fn Tank.rest(edit self) {
   }
 
   for edit jelly in @jellies { jelly.mend() }
+}
+
+spec fn Tank.moved(self, i: Int, seconds: F64) -> Jelly {
+  @jellies[i].advanced(Current(@inlets), @around(i), seconds)
+}
+
+// Every other jelly at its true size, and the middle of every speck. This is written apart from
+// `things`, so that one slip can't change both.
+spec fn Tank.around(self, i: Int) -> [Thing] {
+  (@jellies[..i] + @jellies[i + 1..]).map(other => Thing {
+    kind: :jelly,
+    center: other.center,
+    radius: other.condition.radius(),
+  }) + @food.floating.map(speck => Thing { kind: :speck, center: speck.position, radius: 0.0 })
+}
+
+proof fn things_are_true(tank: Tank, i: Int) {
+  require 0 <= i < tank.jellies.size
+
+  spec handed = tank.things()[..i] + tank.things()[i + 1..]
+  claim identical(handed, tank.around(i))
+
+  prove handed.size == tank.around(i).size
+  prove every at in 0..handed.size { identical(handed[at], tank.around(i)[at]) }
 }

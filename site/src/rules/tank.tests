@@ -64,6 +64,36 @@ test "whatever the inlets do, everything moves smoothly and stays in the water" 
   }
 }
 
+// The narrowest gap between one jelly and any other, or the middle of any speck.
+fn clearance_mm(tank: Tank, jelly: Jelly) -> F64 {
+  to_jellies = tank.jellies
+    .filter(other => other.id != jelly.id)
+    .map(other => other.center.distance_to(jelly.center) - other.radius())
+  to_specks = tank.food.floating.map(speck => speck.position.distance_to(jelly.center))
+  200.0 * (((to_jellies + to_specks).min() else 2.0) - jelly.radius())
+}
+
+test "in a busy tank, a jelly that nothing touches moves as it would alone" {
+  var tank = stocked(wheel(4)), rng = random.new(3), near_misses = 0, steered = 0
+  for step in 0..600 {
+    if step % 150 == 0 { tank.feed(1, edit rng) }
+    before = copy tank
+    tank.advance(0.2, edit rng)
+    for i, jelly in before.jellies {
+      (alone, here) = (jelly.advanced(Current(wheel(4)), [], 0.2), tank.jellies[i])
+      is_as_alone =
+        (here.center, here.heading, here.stroke) == (alone.center, alone.heading, alone.stroke)
+      gap = clearance_mm(before, jelly)
+      expect is_as_alone or gap <= 0.8
+      if 0.8 < gap < 3.0 { near_misses += 1 }
+      if not is_as_alone { steered += 1 }
+    }
+  }
+
+  // The run has to have met both cases, or it shows nothing.
+  expect near_misses > 20 and steered > 20
+}
+
 test "a jelly that's rehomed takes its meals with it, and the food still adds up" {
   var tank = kept_with(wheel(4))
   expect not tank.rehome(0)
