@@ -65,9 +65,20 @@ pub fn Food.drift(edit self, current: Current, seconds: F64, edit rng: Rng) {
   claim @released == old @released and @eaten == old @eaten
   claim every speck in @floating { not speck.is_on_drain() }
 
-  moved = @floating.map(speck => speck.drifted(current, seconds, edit rng))
-  @floating = moved.filter(speck => not speck.is_on_drain())
-  @filtered += moved.count(speck => speck.is_on_drain())
+  @floating = @floating.map(speck => speck.drifted(current, seconds, edit rng))
+  @clear_drain()
+}
+
+fn Food.clear_drain(edit self) {
+  // The filter takes the specks that are at the drain, and leaves every other as it was.
+  claim identical(
+    @floating,
+    (old @floating).filter(speck => not glass.is_on_drain(speck.position, speck_radius)),
+  )
+  claim @released == old @released and @eaten == old @eaten
+
+  @filtered += @floating.count(speck => speck.is_on_drain())
+  @floating.retain(speck => not speck.is_on_drain())
 }
 
 fn Speck.is_on_drain(self) -> Bool { glass.is_on_drain(@position, speck_radius) }
@@ -87,6 +98,11 @@ pub fn Food.give_to(edit self, mouth: Vector, reach: F64) -> Bool {
   claim result == (old @floating).any(speck => speck.position.distance_to(mouth) <= reach)
   claim @eaten == old @eaten + (if result { 1 } else { 0 })
   claim @released == old @released and @filtered == old @filtered
+
+  // The speck that goes is one that the mouth could reach.
+  claim @floating.count(speck => speck.position.distance_to(mouth) <= reach)
+    == (old @floating).count(speck => speck.position.distance_to(mouth) <= reach)
+      - (if result { 1 } else { 0 })
 
   at = @floating.find_where(speck => speck.position.distance_to(mouth) <= reach) else return false
   _ = @floating.swap_remove(at)

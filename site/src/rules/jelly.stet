@@ -56,6 +56,11 @@ pub fn Jelly.as_thing(self) -> Thing { Thing { kind: :jelly, center: @center, ra
 
 // An adult traps food between its lobes, and a hatchling wherever its tentacles reach.
 pub fn Jelly.mouth(self) -> (Vector, F64) {
+  // The whole trap lies within the jelly's own circle. The prover can't follow the heading's sine.
+  tested claim if @heading.abs() < 1e6 {
+    @center.distance_to(result.0) + result.1 <= @radius() + 1e-9
+  }
+
   if not @is_adult() { return (@center, @radius()) }
   (@center + Vector.toward(@heading) * (@radius() * 0.3), @radius() * 0.7)
 }

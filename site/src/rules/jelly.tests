@@ -93,6 +93,19 @@ test "a whole day's food and a full tank of neighbors change nothing from out of
   expect after(5, start, neighbors + specks) == after(5, start)
 }
 
+test "at every size and heading, its mouth reaches the front of its circle and no further" {
+  for length in 12..=72 {
+    for turn in 0..36 {
+      jelly = Jelly(0, Condition { length }, Vector { x: 0.3, y: -0.2 }, F64(turn) * tau / 36.0)
+      (mouth, reach) = jelly.mouth()
+      tip = mouth + Vector.toward(jelly.heading) * reach
+      expect (tip.distance_to(jelly.center) - jelly.radius()).abs() < 1e-9
+      expect mouth.distance_to(jelly.center) + reach < jelly.radius() + 1e-9
+      expect (reach / jelly.radius() - (if length < 36 { 1.0 } else { 0.7 })).abs() < 1e-9
+    }
+  }
+}
+
 test "a wheel of water tumbles it the same way round" {
   var jelly = adult_at(0.0, 0.0, 1.0)
   jelly.advance(Current([60, 180, 300].map(place => Inlet { place, aim: 70, flow: 4 })), [], 0.1)

@@ -82,11 +82,21 @@ pub fn Tank.advance(edit self, seconds: F64, edit rng: Rng) {
     proof things_are_true(before, i)
     edit jelly = @jellies[i]
     jelly.advance(current, things[..i] + things[i + 1..], seconds)
-    if not jelly.condition.is_full() {
-      (mouth, reach) = jelly.mouth()
-      if @food.give_to(mouth, reach) { jelly.swallow() }
-    }
+    offer_food(edit @food, edit jelly)
   }
+}
+
+fn offer_food(edit food: Food, edit jelly: Jelly) {
+  // It eats one speck, exactly when it's hungry and there's one in its trap.
+  spec trap = (old jelly).mouth()
+  spec has_catch = (old food).floating.any(speck => speck.position.distance_to(trap.0) <= trap.1)
+  spec eaten = if has_catch and not (old jelly).condition.is_full() { 1 } else { 0 }
+  claim jelly.condition.meals == old jelly.condition.meals + eaten
+  claim food.eaten == old food.eaten + eaten and food.filtered == old food.filtered
+
+  if jelly.condition.is_full() { return }
+  (mouth, reach) = jelly.mouth()
+  if food.give_to(mouth, reach) { jelly.swallow() }
 }
 
 // Everything in the water, beginning with the jellies in their order.

@@ -94,6 +94,30 @@ test "in a busy tank, a jelly that nothing touches moves as it would alone" {
   expect near_misses > 20 and steered > 20
 }
 
+test "a speck only ever goes into a jelly that it's touching, or down the drain" {
+  var inlets = wheel(5)
+  inlets[2].aim = -20
+  var tank = stocked(inlets), rng = random.new(1)
+  for step in 0..900 {
+    if step % 300 == 0 { tank.feed(2, edit rng) }
+
+    // The same random numbers say where the specks will be when the jellies get to them.
+    var offered = copy tank.food, same_rng = copy rng
+    offered.drift(Current(inlets), 0.2, edit same_rng)
+    meals = tank.jellies.map(jelly => jelly.condition.meals)
+    tank.advance(0.2, edit rng)
+    gone = offered.floating.filter(speck => not tank.food.floating.has(speck))
+    expect tank.food.filtered == offered.filtered and gone.size == tank.food.eaten - offered.eaten
+    for i, jelly in tank.jellies {
+      if jelly.condition.meals == meals[i] { continue }
+      expect jelly.condition.meals == meals[i] + 1
+      expect gone.any(speck => speck.position.distance_to(jelly.center) <= jelly.radius())
+    }
+  }
+
+  expect tank.jellies.all(jelly => jelly.condition.meals > 2) and tank.food.filtered > 0
+}
+
 test "a jelly that's rehomed takes its meals with it, and the food still adds up" {
   var tank = kept_with(wheel(4))
   expect not tank.rehome(0)
