@@ -1,8 +1,10 @@
 import json
-import test_tabs { BrowserTab, becomes_true, css, open_blank_tab, role, wait }
+import test_tabs { BrowserTab, TestColor, becomes_true, css, open_blank_tab, role, wait }
 import ./paint/scene
 import ./rules/aquarium { Aquarium }
 import ./rules/condition { Condition, Length }
+import ./rules/paddles { Stroke }
+import ./rules/tank { Tank }
 import ./rules/vector { Vector }
 
 // Opens the page at a low frame rate, so that a test can wait for minutes.
@@ -30,6 +32,18 @@ pub fn ledger(tab: BrowserTab) -> List<Int> {
 pub fn pixel_of(tab: BrowserTab, point: Vector) -> Vector {
   half = tab.bounding_box(css("#tank")).width / 2.0
   Vector { x: half, y: half } + point * (half / scene.extent)
+}
+
+// Water and flesh are both bluish gray, with red the least and blue the most, and not far apart.
+pub fn is_rainbow(color: TestColor) -> Bool {
+  color.r > color.g + 10 or color.g > color.b + 10 or color.b > color.r + 120
+}
+
+// The tank with every jelly in the middle of one stroke, as a saved one may be.
+pub fn posed(tank: Tank, stroke: Stroke) -> Tank {
+  edited = json.decode<Tank>(json.encode(tank).replace(`"ahead"`, json.encode(stroke)))
+  expect edited.jellies.all(jelly => jelly.stroke == stroke)
+  edited
 }
 
 pub fn pass_night(tab: BrowserTab) {

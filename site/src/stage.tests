@@ -1,7 +1,7 @@
 // These read the canvas back, with the tank paused so that everything is where it was put.
 import random
 import test_tabs { BrowserTab, TestColor, css, wait }
-import ./helpers { open_tank, pixel_of }
+import ./helpers { is_rainbow, open_tank, pixel_of, posed }
 import ./rules/aquarium { Aquarium, first_inlets }
 import ./rules/condition { Condition }
 import ./rules/tank { Tank }
@@ -21,11 +21,6 @@ fn colors(tab: BrowserTab, from: Vector, to: Vector, count: Size = 30) -> List<T
     pixel = start + (end - start) * (F64(i) / F64(count))
     tab.color_at(css("#tank"), pixel.x, pixel.y)
   })
-}
-
-// Water and flesh are both bluish gray, with red the least and blue the most, and not far apart.
-fn is_rainbow(color: TestColor) -> Bool {
-  color.r > color.g + 10 or color.g > color.b + 10 or color.b > color.r + 120
 }
 
 // Whether a full-grown, upright jelly shimmers on its left side, and on its right.
@@ -49,6 +44,16 @@ test "a jelly is drawn where it is, and shimmers only where it's intact" {
   tab = show_still(tank)
   expect shimmering_sides(tab, whole_at) == [true, true]
   expect shimmering_sides(tab, torn_at) == [true, false]
+}
+
+test "a turning jelly shimmers only on the outside of its turn" {
+  var tank = Tank(first_inlets)
+  tank.add(Condition { length: 72 }, Vector {}, 0.0)
+  tab = show_still(posed(tank, :left))
+  expect tab.is_visible("Turning left") and shimmering_sides(tab, Vector {}) == [false, true]
+  tab.close()
+  other = show_still(posed(tank, :right))
+  expect other.is_visible("Turning right") and shimmering_sides(other, Vector {}) == [true, false]
 }
 
 fn torn_from(first_seat: Size) -> Condition {

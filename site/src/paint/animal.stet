@@ -5,6 +5,7 @@ import ../rules/anatomy { Glint, Mark }
 import ../rules/condition { Stage }
 import ../rules/glass
 import ../rules/jelly { Jelly }
+import ../rules/paddles
 import ../rules/vector { Vector }
 import ./shapes { Pen, disc, glow, segment, stroke, trace_through }
 
@@ -34,6 +35,17 @@ pub fn reach(jelly: Jelly) -> F64 { jelly.radius() / half_length(jelly) }
 
 // Draws a jelly in its own frame, which rules/anatomy.stet describes.
 pub fn draw(pen: Pen, jelly: Jelly, light: Light) {
+  // A rainbow is painted only for a paddle that's intact and beating, and as often as there is one.
+  claim before draw_shimmer(_, mark, _, _) {
+    jelly.condition.paddles.tear_at(mark.row, mark.seat) == 0
+      and paddles.is_beating(jelly.stroke, mark.row)
+  }
+
+  claim draw_shimmer.calls.size == jelly.condition.paddles.at_work(jelly.stroke)
+
+  // Every other line is the color of flesh.
+  claim before stroke(_, color, _) { color.starts_with("rgb(196 222 244 / ") }
+
   own_time = light.time + F64(jelly.id) * 1.7
   pen.save()
   pen.global_composite_operation = :lighter

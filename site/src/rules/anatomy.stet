@@ -31,7 +31,12 @@ pub fn skin(stage: Stage, latitude: F64, longitude: F64) -> Vector {
 
 // Every paddle, as it looks when the clock reads `time` seconds.
 pub fn marks(jelly: Jelly, time: F64) -> List<Mark> {
+  // Each paddle has one mark, which looks torn exactly when the paddle is.
   claim result.size == paddles.paddle_count
+  claim every i, mark in result { mark.row == i / row_size and mark.seat == i % row_size }
+  claim every mark in result {
+    (mark.look is :torn) == (jelly.condition.paddles.tear_at(mark.row, mark.seat) > 0)
+  }
 
   // A row shimmers only where it's intact and beating, and always does there.
   claim every mark in result {

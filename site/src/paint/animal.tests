@@ -1,0 +1,110 @@
+// These read the close-up back, since there's nothing behind the jelly there.
+import json
+import test_tabs { BrowserTab, TestColor, css, wait }
+import ../helpers { is_rainbow, open_tank, posed }
+import ../rules/aquarium { Aquarium, first_inlets }
+import ../rules/condition { Condition, Length }
+import ../rules/paddles { Stroke }
+import ../rules/tank { Tank }
+
+with test_tabs
+
+fn open_paused() -> BrowserTab {
+  tab = open_tank(is_still: true)
+  tab.resize(1280, 800, pixel_ratio: 2.0)
+  tab
+}
+
+// Puts one jelly in the close-up, as another tab's save would.
+fn show(tab: BrowserTab, condition: Condition, stroke: Stroke) -> Jelly {
+  var tank = Tank(first_inlets)
+  tank.add(condition, Vector {}, 0.0)
+  aquarium = Aquarium { tank: posed(tank, stroke) }
+  tab.store(:local, "aquarium", json.encode(aquarium))
+  wait(500ms)
+  aquarium.tank.jellies[0]
+}
+
+// The colors at some points in the jelly's own frame.
+fn colors(tab: BrowserTab, jelly: Jelly, points: [Vector]) -> List<TestColor> {
+  half = tab.bounding_box(css("#portrait")).width / 2.0
+  points.map(point => {
+    pixel = Vector { x: half, y: half } + point * (half / (reach(jelly) * 1.08))
+    tab.color_at(css("#portrait"), pixel.x, pixel.y)
+  })
+}
+
+fn paddle_colors(tab: BrowserTab, condition: Condition, stroke: Stroke) -> List<TestColor> {
+  jelly = show(tab, condition, stroke)
+  colors(tab, jelly, anatomy.marks(jelly, 0.0).map(mark => (mark.from + mark.to) / 2.0))
+}
+
+// A word for each row, with a * for each paddle that's lit. The trough of a wave is too dim to tell
+// by its color, so a paddle counts as lit if it differs at all from the limp jelly's.
+fn picture(found: [TestColor], limp: [TestColor]) -> Text {
+  signs = List.filled_by(64, i => if found[i] == limp[i] { "." } else { "*" })
+  signs.chunks(8).map(row => row.join("")).join(" ")
+}
+
+// Rows overlap at the body's edge, so the tears there run across a whole side.
+fn tattered(length: Length) -> Condition {
+  var condition = Condition { length }
+  for row in 0..4 {
+    condition.paddles.tear(row, 2, row + 1)
+    condition.paddles.tear(row + 4, 6, row + 1)
+  }
+
+  condition.paddles.tear(7, 4, 1)
+  condition
+}
+
+fn expect_true_shimmer(tab: BrowserTab, length: Length) {
+  right_side = "**.***** **.***** **.***** **.*****"
+  left_side = "******.* ******.* ******.* ****.*.*"
+  dark_side = "........ ........ ........ ........"
+  limp = paddle_colors(tab, tattered(length), :halted)
+  expect not limp.any(is_rainbow)
+  ahead = paddle_colors(tab, tattered(length), :ahead)
+  expect picture(ahead, limp) == "{right_side} {left_side}"
+  expect ahead.chunks(8).all(row => row.any(is_rainbow))
+  expect picture(paddle_colors(tab, tattered(length), :left), limp) == "{right_side} {dark_side}"
+  expect picture(paddle_colors(tab, tattered(length), :right), limp) == "{dark_side} {left_side}"
+}
+
+test "each paddle of an adult is lit exactly if it's intact and beating" {
+  set_time_limit(120s)
+  expect_true_shimmer(open_paused(), 72)
+}
+
+test "each paddle of a hatchling is lit exactly if it's intact and beating" {
+  set_time_limit(120s)
+  expect_true_shimmer(open_paused(), 35)
+}
+
+test "in the dark too, each paddle is lit exactly if it's intact and beating" {
+  set_time_limit(120s)
+  tab = open_paused()
+  tab.click("Lights out")
+  wait(2100ms)
+  expect_true_shimmer(tab, 72)
+  expect tab.is_visible("The night passes…")
+}
+
+// Whether anything is painted on a ring, whose radius is a share of the jelly's circle's.
+fn is_painted_at(tab: BrowserTab, jelly: Jelly, share: F64) -> Bool {
+  ring = List.filled_by(
+    360,
+    degrees => Vector.toward(F64(degrees).to_radians()) * (reach(jelly) * share),
+  )
+  colors(tab, jelly, ring).any(color => color.a > 0)
+}
+
+test "the flesh and the tentacles fill the circle that's kept inside the glass, and stay in it" {
+  set_time_limit(120s)
+  tab = open_paused()
+  lengths: List<Length> = [12, 35, 72]
+  for length in lengths {
+    jelly = show(tab, Condition { length, meals: 4 }, :ahead)
+    expect is_painted_at(tab, jelly, 0.96) and not is_painted_at(tab, jelly, 1.03)
+  }
+}
