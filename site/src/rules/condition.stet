@@ -41,6 +41,10 @@ pub fn Condition.stage(self) -> Stage {
 
 // The radius of a circle that holds the whole animal.
 pub fn Condition.radius(self) -> glass.Radius {
+  spec reach_mm = F64(@length) / 2.0 + (if @length < 36 { 11.0 } else { 0.0 })
+  claim (result * 200.0 - reach_mm).abs() <= 1e-9
+  claim never panics
+
   (F64(@length) / 2.0 + F64(@stage().tentacles)) / glass.radius_mm
 }
 

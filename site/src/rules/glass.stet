@@ -18,6 +18,12 @@ pub fn holds(center: Vector, radius: F64) -> Bool {
   center.x * center.x + center.y * center.y <= (1.0 - radius) * (1.0 - radius)
 }
 
+// Every claim about the glass rests on `holds`, so this says what it means in another way.
+pub proof fn held_is_inside(center: Vector, radius: Radius) {
+  require holds(center, radius)
+  claim center.length() + radius <= 1.000000001
+}
+
 // Where a body ends up if it's carried toward `wanted`. Everything that moves goes through here.
 pub fn confine(wanted: Vector, radius: Radius) -> Vector {
   claim holds(result, radius)
@@ -36,8 +42,15 @@ pub fn confine(wanted: Vector, radius: Radius) -> Vector {
 // The width of the water between a body and the glass.
 pub fn gap(center: Vector, radius: F64) -> F64 { 1.0 - radius - center.length() }
 
-pub fn is_touching(center: Vector, radius: F64) -> Bool { gap(center, radius) < contact_gap }
+pub fn is_touching(center: Vector, radius: F64) -> Bool {
+  // That's within 0.8 mm.
+  claim result == (1.0 - radius - center.length() < 0.004)
+
+  gap(center, radius) < contact_gap
+}
 
 pub fn is_on_drain(center: Vector, radius: F64) -> Bool {
+  claim if result { is_touching(center, radius) }
+
   is_touching(center, radius) and center.bearing().abs() < drain_half_angle
 }

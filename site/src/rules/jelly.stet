@@ -75,12 +75,23 @@ pub fn Jelly.swallow(edit self) {
 pub fn Jelly.advance(edit self, current: Current, others: [Thing], seconds: F64) {
   claim @id == old @id and @condition.meals == old @condition.meals
   claim @condition.length == old @condition.length
+  claim @condition.good_nights == old @condition.good_nights
 
   // Only the glass, or the drain that's set in it, ever tears a paddle.
   claim glass.is_touching(@center, @radius()) or @condition.paddles == old @condition.paddles
 
-  // Its own swimming and turning come from the paddles that are intact and beating.
+  // It's knocked whenever it touches the glass, unless it was in the last five seconds.
   spec before = old self
+  spec rested = min(before.since_knock + seconds, 5.0)
+  claim if rested >= 5.0 and glass.is_touching(@center, @radius()) {
+    @knocks == before.knocks + 1 and @since_knock == 0.0 and @is_torn_from(before.condition.paddles)
+  } else {
+    @knocks == before.knocks
+      and identical(@since_knock, rested)
+      and @condition.paddles == before.condition.paddles
+  }
+
+  // Its own swimming and turning come from the paddles that are intact and beating.
   spec felt = before.body().felt_among(others)
   spec stroke = before.next_stroke(felt, seconds)
   spec effort = effort_of(before.condition.paddles, stroke)
@@ -164,11 +175,21 @@ fn jostle(body: Body, others: [Thing]) -> Vector {
 
 // Tears the paddles that met the glass: two of them, or a whole side's width on the drain.
 fn Jelly.knock(edit self) {
+  claim @is_torn_from(old @condition.paddles)
+
   (facing, outward) = (Vector.toward(@heading), @center.direction())
   first_row = if facing.cross(outward) > 0.0 { 0 } else { 4 }
   seat = (3.5 + 3.5 * facing.dot(outward)).to_int_clamped(0, paddles.row_size - 2)
   if glass.is_on_drain(@center, @radius()) {
     for i in 0..4 {
+      invariant @condition.paddles.is_no_better_than(old @condition.paddles)
+      invariant @condition.paddles.torn_count() <= (old @condition.paddles).torn_count() + i
+      invariant if (old @condition.paddles).torn_count() == 0 {
+        @condition.paddles.torn_count() == i and every row: paddles.Row {
+          row < first_row + i or @condition.paddles.tear_at(row, seat) == 0
+        }
+      }
+
       @condition.paddles.tear(first_row + i, seat, paddles.deepest_tear)
     }
   } else {
@@ -253,4 +274,13 @@ pub spec fn Jelly.is_same_but_for_meals(self, other: Jelly) -> Bool {
 // The gap between the two is at most 0.004 of the tank's radius, which is 0.8 mm.
 spec fn Jelly.is_against(self, thing: Thing) -> Bool {
   @center.distance_to(thing.center) <= @condition.radius() + thing.radius + 0.004
+}
+
+// A knock hits two paddles, or four on the drain, which may be torn already. It mends none.
+spec fn Jelly.is_torn_from(self, earlier: Paddles) -> Bool {
+  hit = if glass.is_on_drain(@center, @radius()) { 4 } else { 2 }
+  newly_torn = @condition.paddles.torn_count() - earlier.torn_count()
+  newly_torn <= hit
+    and (earlier.torn_count() > 0 or newly_torn == hit)
+    and @condition.paddles.is_no_better_than(earlier)
 }

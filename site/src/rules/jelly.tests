@@ -34,6 +34,28 @@ test "the glass tears two paddles on the side that met it, and the jelly goes li
   expect after(2, jelly).stroke != :halted
 }
 
+// The nights that each paddle of the first row on either side needs, from the tail to the mouth.
+fn first_tears(heading: F64) -> List<Int> {
+  torn = after(1, adult_at(0.0, 0.9, heading)).condition.paddles
+  List.filled_by(8, seat => torn.tear_at(0, seat) + torn.tear_at(4, seat))
+}
+
+test "the glass tears the end that met it, for two nights and three" {
+  expect first_tears(0.1) == [3, 2, 0, 0, 0, 0, 0, 0]
+  expect first_tears(pi / 2.0) == [0, 0, 0, 3, 2, 0, 0, 0]
+  expect first_tears(pi - 0.1) == [0, 0, 0, 0, 0, 0, 3, 2]
+}
+
+test "one that lies on the glass is limp for a second and a half, and torn every five" {
+  var jelly = adult_at(0.0, 0.9, pi), limp_steps = List<Int>()
+  for step in 0..24 {
+    jelly.advance(Current([]), [], 0.25)
+    if jelly.stroke == :halted { limp_steps.push(step) }
+  }
+
+  expect limp_steps == [0, 1, 2, 3, 4, 5, 6, 20, 21, 22, 23] and jelly.knocks == 2
+}
+
 test "the drain tears four" {
   jelly = after(1, Jelly(0, Condition { length: 12 }, glass.drain, pi / 2.0))
   expect torn_rows(jelly) == [4, 5, 6, 7] and jelly.condition.paddles.nights_to_mend() == 4

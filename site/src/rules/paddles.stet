@@ -35,7 +35,11 @@ pub fn Paddles.new() -> Paddles { Paddles { tears: [0; paddle_count] } }
 
 pub fn Paddles.tear_at(self, row: Row, seat: Seat) -> Tear { @tears[row * row_size + seat] }
 
-pub fn Paddles.torn_count(self) -> Int { @tears.count(tear => tear > 0) }
+pub fn Paddles.torn_count(self) -> Int {
+  claim result == paddle_count - @tears.count(tear => tear == 0)
+
+  @tears.count(tear => tear > 0)
+}
 
 pub fn Paddles.nights_to_mend(self) -> Int { @tears.max() else 0 }
 
@@ -76,10 +80,16 @@ pub fn Paddles.thrust(self, stroke: Stroke) -> F64 {
   F64(working) / F64(paddle_count)
 }
 
+pub spec fn Paddles.is_no_better_than(self, earlier: Paddles) -> Bool {
+  every i in 0..paddle_count { @tears[i] >= earlier.tears[i] }
+}
+
 // Tears one paddle. A tear that's already deeper stays as it is.
 pub fn Paddles.tear(edit self, row: Row, seat: Seat, depth: Tear) {
   claim @tear_at(row, seat) == max(depth, old @tear_at(row, seat))
   claim every i in 0..paddle_count { i == row * row_size + seat or @tears[i] == (old @tears)[i] }
+  claim @torn_count()
+    == old @torn_count() + (if old @tear_at(row, seat) == 0 and depth > 0 { 1 } else { 0 })
 
   @tears[row * row_size + seat] = max(depth, @tear_at(row, seat))
 }
