@@ -10,11 +10,15 @@ import ./panels/forecast { Outlook }
 import ./panels/inlets { InletControls }
 import ./panels/residents { Residents }
 import ./panels/toolbar { Toolbar }
+import ./rules/tank { Tank }
 import ./stage { Stage }
 
 // Nothing is given up unless the keeper has said yes.
 claim before keeper.rehome(_) { dialog.confirm returned true }
 claim before keeper.start_over() { dialog.confirm returned true }
+
+// Nor can a handler go around the keeper to the tank itself.
+claim before Tank.rehome(_, _) { dialog.confirm returned true }
 
 view Page() {
   <main

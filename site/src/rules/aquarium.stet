@@ -45,6 +45,9 @@ fn travel_worn() -> Paddles {
 }
 
 pub fn Aquarium.pass_night(edit self) {
+  claim identical(@tank, after_night(old @tank)) and @day == old @day + 1
+  claim @has_written_up(old self)
+
   evening = copy @tank
   @tank.pass_night()
   @write_up(evening)
@@ -65,13 +68,40 @@ fn Aquarium.write_up(edit self, evening: Tank) {
 
 // Notes that the keeper is here, and returns true if a night has passed since they last were.
 pub fn Aquarium.look_in(edit self, now: Moment) -> Bool {
-  claim result == (old @seen_at is some(then) and now - then >= time_between_visits)
+  claim result == (old @seen_at is some(then) and now - then >= 1h)
 
   // However long the keeper stays away, it costs the jellies only one night.
   claim @day == old @day + (if result { 1 } else { 0 })
+  spec is_fed = old @tank.food.released > 0
+  claim if result and is_fed { identical(@tank, after_night(old @tank)) }
+  claim if result and not is_fed { identical(@tank, after_rest(old @tank)) }
+  claim if result { @has_written_up(old self) } else { identical(@tank, old @tank) }
+
+  // The night isn't passed a second time on the next look.
+  claim @seen_at == now
 
   is_new_visit = @seen_at is some(then) and now - then >= time_between_visits
   if is_new_visit { @pass_night_alone() }
   @seen_at = now
   is_new_visit
+}
+
+// The tank after one night of each kind, which a claim can speak of.
+fn after_night(take tank: Tank) -> Tank {
+  tank.pass_night()
+  tank
+}
+
+fn after_rest(take tank: Tank) -> Tank {
+  tank.rest()
+  tank
+}
+
+// The diary's newest entry is for the day that has ended, and accounts for all of its food.
+spec fn Aquarium.has_written_up(self, evening: Aquarium) -> Bool {
+  entry = @diary.first() else return false
+  food = evening.tank.food
+  entry.day == evening.day
+    and entry.eaten == food.eaten
+    and entry.eaten + entry.filtered == food.released
 }

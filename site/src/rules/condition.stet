@@ -61,6 +61,9 @@ pub fn Condition.will_spawn(self) -> Bool {
   claim if result { @length >= adult_length and @meals >= Stage.adult.appetite }
   claim if result { @paddles.torn_count() <= most_torn_to_thrive }
 
+  // It does so on its second thriving night in a row.
+  claim result == (@length >= 36 and @is_thriving() and @good_nights == 1)
+
   @stage() == :adult and @outlook() == :thriving and @good_nights + 1 == nights_to_spawn
 }
 
@@ -76,6 +79,15 @@ pub fn Condition.after_night(self) -> Condition {
   }
 
   claim result.meals == 0
+  claim if @is_thriving() {
+    result.length == min(@length + (if @length < 36 { 6 } else { 3 }), 72)
+  }
+
+  claim if not @is_thriving() {
+    result.length == (if @meals == 0 { max(@length - 1, 12) } else { @length })
+  }
+
+  claim (result.good_nights == 1) == (@length >= 36 and @is_thriving() and @good_nights == 0)
 
   length = match @outlook() {
     :thriving => min(@length + @stage().growth, full_length)
@@ -88,4 +100,9 @@ pub fn Condition.after_night(self) -> Condition {
   var mended = @paddles
   mended.mend()
   Condition { length, paddles: mended, good_nights }
+}
+
+// The README's numbers, written out so that a slip in a constant can't change a claim too.
+spec fn Condition.is_thriving(self) -> Bool {
+  @meals >= (if @length < 36 { 4 } else { 10 }) and @paddles.torn_count() <= 6
 }

@@ -84,6 +84,10 @@ pub spec fn Paddles.is_no_better_than(self, earlier: Paddles) -> Bool {
   every i in 0..paddle_count { @tears[i] >= earlier.tears[i] }
 }
 
+pub spec fn Paddles.is_a_night_on_from(self, earlier: Paddles) -> Bool {
+  every i in 0..paddle_count { @tears[i] == max(0, earlier.tears[i] - 1) }
+}
+
 // Tears one paddle. A tear that's already deeper stays as it is.
 pub fn Paddles.tear(edit self, row: Row, seat: Seat, depth: Tear) {
   claim @tear_at(row, seat) == max(depth, old @tear_at(row, seat))

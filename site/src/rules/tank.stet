@@ -46,6 +46,14 @@ pub fn Tank.add(edit self, condition: Condition, near: Vector, heading: F64) {
 pub fn Tank.rehome(edit self, id: Size) -> Bool {
   claim @jellies.size == (if result { capacity - 1 } else { old @jellies.size })
 
+  // Only the one that's named goes, and a refusal changes nothing.
+  claim result == (old @jellies.size == capacity and (old @jellies).any(jelly => jelly.id == id))
+  claim identical(
+    @jellies.filter(jelly => jelly.id != id),
+    (old @jellies).filter(jelly => jelly.id != id),
+  )
+  claim result or identical(self, old self)
+
   if @has_room() { return false }
   at = @jellies.find_where(jelly => jelly.id == id) else return false
   @meals_rehomed += @jellies.remove(at).condition.meals
@@ -116,6 +124,12 @@ pub fn Tank.pass_night(edit self) {
   // There's a hatchling for each healthy parent, as long as there's room.
   spec parents = (old @jellies).count(jelly => jelly.condition.will_spawn())
   claim @jellies.size == min(old @jellies.size + parents, capacity)
+  claim every i in old @jellies.size..@jellies.size {
+    @jellies[i].condition == Condition { length: 12 }
+  }
+
+  // The morning has clear water and a whole ration.
+  claim @food.released == 0
 
   spawning = @jellies.filter(jelly => jelly.condition.will_spawn())
   @jellies = @jellies.map(jelly => jelly.after_night())
@@ -134,6 +148,8 @@ pub fn Tank.rest(edit self) {
   claim every i, jelly in old @jellies {
     @jellies[i].condition.length == jelly.condition.length
       and @jellies[i].condition.good_nights == jelly.condition.good_nights
+      and @jellies[i].id == jelly.id
+      and @jellies[i].condition.paddles.is_a_night_on_from(jelly.condition.paddles)
   }
 
   for edit jelly in @jellies { jelly.mend() }
