@@ -78,6 +78,18 @@ test "a jelly is drawn at its true heading and length" {
   expect not colors(tab, tail * 0.09 - across, tail * 0.09 + across).any(is_rainbow)
 }
 
+test "a hatchling is drawn at its true length, and not at that of its tentacles" {
+  var tank = Tank(first_inlets)
+  tank.add(Condition { length: 35 }, Vector {}, 0.0)
+  tab = show_still(tank)
+
+  // Its tail is 0.0875 of the radius from its middle, and its tentacles reach to 0.1425.
+  (left, right) = (Vector { x: -0.08 }, Vector { x: 0.08 })
+  (inside, beyond) = (Vector { y: 0.07 }, Vector { y: 0.095 })
+  expect colors(tab, inside + left, inside + right, count: 60).any(is_rainbow)
+  expect not colors(tab, beyond + left, beyond + right, count: 60).any(is_rainbow)
+}
+
 fn portrait_shimmers(tab: BrowserTab) -> Bool {
   size = tab.bounding_box(css("#portrait")).width
   List.filled_by(40, i => size * (0.3 + F64(i) / 100.0)).any(at => {

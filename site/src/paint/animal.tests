@@ -90,6 +90,11 @@ test "in the dark too, each paddle is lit exactly if it's intact and beating" {
   expect tab.is_visible("The night passes…")
 }
 
+test "the circle that it's drawn in is its body, and a hatchling's 11 mm of tentacle" {
+  expect (reach(Jelly(0, Condition { length: 22 }, Vector {}, 0.0)) - 2.0).abs() < 1e-9
+  expect (reach(Jelly(0, Condition { length: 36 }, Vector {}, 0.0)) - 1.0).abs() < 1e-9
+}
+
 // Whether anything is painted on a ring, whose radius is a share of the jelly's circle's.
 fn is_painted_at(tab: BrowserTab, jelly: Jelly, share: F64) -> Bool {
   ring = List.filled_by(

@@ -16,3 +16,12 @@ test "each paddle has one mark, and a torn one looks torn" {
   expect Set.of(all.map(mark => (mark.row, mark.seat))).size == 64
   expect all.filter(mark => mark.look == :torn).map(mark => (mark.row, mark.seat)) == [(5, 2)]
 }
+
+// If they overlapped, an intact paddle's shimmer would cover a torn one.
+test "a row's paddles lie end to end, from the tail to the mouth" (length: Length, time: u16) {
+  for row in marks(jelly_of(Condition { length }), F64(time) / 10.0).chunks(8) {
+    expect row[0].from.y > 0.8 and row[7].to.y < -0.6
+    expect row.all(mark => mark.to.y < mark.from.y)
+    for seat in 1..8 { expect row[seat - 1].to.distance_to(row[seat].from) < 1e-9 }
+  }
+}

@@ -39,3 +39,21 @@ test "a mouth gets the speck that it reaches, and only once" {
   expect not food.give_to(Vector { x: 0.45 }, 0.06)
   expect food.eaten == 1 and food.floating.all(speck => speck.position.x <= 0.0)
 }
+
+type Degrees = Int where 0 <= it < 360
+
+// The proof only says that a speck is inside, which would allow one to come back in elsewhere.
+test "a speck that's flung at the glass stops against it" (bearing: Degrees) {
+  outward = Vector.toward(F64(bearing).to_radians())
+  var rng = random.new(1)
+  flung = Speck { position: glass.confine(outward * 0.98, speck_radius), velocity: outward }
+  expect flung.drifted(Current([]), 0.2, edit rng).position.distance_to(outward * 0.993) < 0.01
+}
+
+test "a speck is carried as prey is, and not as a jelly" {
+  (current, start) = (Current([left_inlet]), Vector { x: 0.3, y: 0.4 })
+  var food = afloat([start]), rng = random.new(1)
+  food.drift(current, 0.2, edit rng)
+  carried = Drifter.prey.velocity(current, start, speck_radius, 0.2)
+  expect food.floating[0].position.distance_to(start + carried * 0.2) < 1e-12
+}

@@ -13,6 +13,11 @@ test "a position that isn't a number is put back in the water" {
 test "only what touches the top of the glass is on the drain" {
   expect is_on_drain(Vector.toward(0.2), 0.0) and is_on_drain(Vector.toward(-0.2) * 0.9, 0.1)
   expect not is_on_drain(Vector.toward(0.3), 0.0)
+  for side in [-1.0, 1.0] {
+    expect is_on_drain(Vector.toward(side * 0.239), 0.0)
+      and not is_on_drain(Vector.toward(side * 0.241), 0.0)
+  }
+
   expect not is_on_drain(Vector.toward(0.0) * 0.9, 0.0)
   expect not is_on_drain(Vector { x: 0.0, y: 1.0 }, 0.0)
 }

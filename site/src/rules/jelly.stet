@@ -99,6 +99,12 @@ pub fn Jelly.advance(edit self, current: Current, others: [Thing], seconds: F64)
   claim identical(@heading, before.heading_after(current, effort.turn, seconds))
   claim @stroke == (if @knocks > before.knocks { :halted } else { stroke })
 
+  // It never keeps to a stroke for long, so a turn ends soon after the touch that began it.
+  claim identical(
+    @since_stroke,
+    if before.is_set_on_stroke(seconds) { before.since_stroke + seconds } else { 0.0 },
+  )
+
   touching = @body().felt_among(others)
   @choose_stroke(touching, seconds)
   @move(current, touching, seconds)
@@ -214,8 +220,12 @@ pub fn Jelly.after_night(self) -> Jelly {
 // The rest of this file says what `advance` has to do. It's kept apart from the code that does it,
 // so that one slip can't change both.
 
+spec fn Jelly.is_set_on_stroke(self, seconds: F64) -> Bool {
+  @since_knock < 1.5 or @since_stroke + seconds < 0.6
+}
+
 spec fn Jelly.next_stroke(self, others: [Thing], seconds: F64) -> Stroke {
-  if @since_knock < limp_seconds or @since_stroke + seconds < stroke_seconds { return @stroke }
+  if @is_set_on_stroke(seconds) { return @stroke }
   @body().steer([@body().nearest_wall()] + others)
 }
 

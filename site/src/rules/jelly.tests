@@ -59,12 +59,38 @@ test "one that lies on the glass is limp for a second and a half, and torn every
 test "the drain tears four" {
   jelly = after(1, Jelly(0, Condition { length: 12 }, glass.drain, pi / 2.0))
   expect torn_rows(jelly) == [4, 5, 6, 7] and jelly.condition.paddles.nights_to_mend() == 4
+  head_on = after(1, Jelly(0, Condition { length: 12 }, glass.drain, 0.1))
+  for row in 4..8 { expect head_on.condition.paddles.tear_at(row, 6) == 4 }
+}
+
+test "each knock on one side tears the next row" {
+  start = adult_at(0.0, 0.9, pi / 2.0)
+  rows = List.filled_by(5, knocks => torn_rows(after(1, Jelly { ..start, knocks })))
+  expect rows == [[0, 0], [1, 1], [2, 2], [3, 3], [0, 0]]
 }
 
 test "a speck against its side turns it that way, and one out of reach changes nothing" {
   start = adult_at(0.0, 0.0, pi)
   expect after(2, start, [Thing { kind: :speck, center: Vector { x: -0.08 } }]).heading > pi + 0.5
   expect after(2, start, [Thing { kind: :speck, center: Vector { x: -0.12 } }]) == after(2, start)
+}
+
+test "it stops turning within a second of losing touch" {
+  turning_jelly =
+    after(1, adult_at(0.0, 0.0, pi), [Thing { kind: :speck, center: Vector { x: -0.08 } }])
+  expect turning_jelly.stroke == :right and after(1, turning_jelly).stroke == :ahead
+}
+
+test "a neighbor that overlaps it pushes it away, and a speck doesn't" {
+  start = adult_at(0.0, 0.0, pi)
+  beside = Vector { x: 0.05 }
+  expect start.advanced(Current([]), [Thing { kind: :speck, center: beside }], 0.1)
+    == start.advanced(Current([]), [], 0.1)
+  expect start.advanced(
+    Current([]),
+    [Thing { kind: :jelly, center: beside, radius: 0.1 }],
+    0.1,
+  ).center.x < -0.001
 }
 
 // An adult that faces down the tank, with this many paddles torn on its right and on its left.
@@ -137,4 +163,5 @@ test "a wheel of water tumbles it the same way round" {
 test "growing doesn't press it against the glass" {
   jelly = Jelly(0, Condition { length: 40, meals: 10 }, Vector { x: 0.89 }, 0.0).after_night()
   expect jelly.condition.length == 43 and not glass.is_touching(jelly.center, jelly.radius())
+  expect jelly.center.distance_to(Vector { x: 0.89 }) < 0.01
 }
