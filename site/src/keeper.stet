@@ -104,6 +104,14 @@ task save_on_leaving {
   }
 }
 
+// A paused tank has no drifting to save, but another window has to know that the keeper is here.
+task save_while_watched {
+  loop {
+    await sleep(1m)
+    if Window.is_visible() { save() }
+  }
+}
+
 task warn_if_unreadable {
   if @saved.is_unreadable {
     toasts.show(

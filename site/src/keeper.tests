@@ -45,6 +45,16 @@ test "a tab that's hidden for a while is paused, and after an hour a night passe
   expect tab.texts(css("#day")) == ["Day 2"]
 }
 
+test "a keeper who's watching a paused tank isn't taken to be away by a second window" {
+  set_time_limit(120s)
+  first = open_tank(saved: Aquarium { ..Aquarium(), seen_at: Clock.now() - 59m }, is_still: true)
+  first.set_frame_rate(1)
+  wait(70s)
+  second = open_tank(is_still: true)
+  wait(1s)
+  expect first.texts(css("#day")) == ["Day 1"] and second.texts(css("#day")) == ["Day 1"]
+}
+
 test "two tabs share one ration, and both turning the lights out is one night" {
   set_time_limit(120s)
   (first, second) = (open_tank(), open_tank())
