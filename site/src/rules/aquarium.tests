@@ -1,4 +1,6 @@
 import random
+import ./inlet { InletIndex }
+import ./names
 
 // A day on which the last inlet cuts across the wheel, and the whole ration is given.
 fn spend_good_day(edit aquarium: Aquarium) {
@@ -71,4 +73,55 @@ test "leaving after feeding brings growth, and leaving before it costs nothing" 
   expect aquarium.diary[0].sentences() == ["3 paddles mended."]
   spend_good_day(edit aquarium)
   expect aquarium.look_in(now + 48h) and lengths(aquarium) == [69, 60, 51, 30, 24, 12]
+}
+
+type Deed =
+  | aim(InletIndex, Inlet)
+  | feed(InletIndex)
+  | watch
+  | lights_out
+  | go_away
+  | fill_up
+  | rehome(u8)
+
+type Deeds = List<Deed> where it.size <= 12
+
+fn carry_out(deed: Deed, edit aquarium: Aquarium, edit rng: random.Rng) {
+  match deed {
+    :aim(index, inlet) => aquarium.tank.inlets[index] = inlet
+    :feed(index) => aquarium.tank.feed(index, edit rng)
+    :watch => for _ in 0..40 { aquarium.tank.advance(0.2, edit rng) }
+    :lights_out => aquarium.pass_night()
+    :go_away => _ = aquarium.look_in((aquarium.seen_at else Clock.now()) + 2h)
+    :fill_up => while aquarium.tank.has_room() {
+      // They start against the glass, where a rounding in the save would put them outside.
+      aquarium.tank.add(Condition { length: 70 }, Vector.toward(rng.float() * 6.0), 0.0)
+    }
+    :rehome(id) => _ = aquarium.tank.rehome(id % 16)
+  }
+}
+
+// A save that breaks a claim is refused, and the keeper would lose the whole tank.
+test "whatever the keeper does, the save reads back and no two jellies share a name" (
+  deeds: Deeds,
+) {
+  var aquarium = Aquarium { ..Aquarium(), seen_at: Clock.now() }, rng = random.new(1)
+  for deed in deeds {
+    carry_out(deed, edit aquarium, edit rng)
+    expect json.try_decode<Aquarium>(json.encode(aquarium)) == aquarium
+    ids = aquarium.tank.jellies.map(jelly => jelly.id)
+    expect Set.of(ids.map(names.name_of)).size == ids.size
+  }
+}
+
+test "a save with a jelly or a speck outside the glass is refused" {
+  var aquarium = Aquarium(), rng = random.new(1)
+  aquarium.tank.feed(0, edit rng)
+  saved = json.encode(aquarium)
+  for place in [aquarium.tank.jellies[0].center, aquarium.tank.food.floating[0].position] {
+    expect json.try_decode<Aquarium>(saved.replace(json.encode(place), json.encode(place * 1.01)))
+      is not none
+    expect json.try_decode<Aquarium>(saved.replace(json.encode(place), json.encode(place * 1.5)))
+      is none
+  }
 }
