@@ -127,8 +127,6 @@ pub proof fn only_touch_matters(jelly: Jelly, current: Current, others: [Thing],
     jelly.advanced(current, touching, seconds),
   )
 
-  proof filter_same(others, thing => jelly.is_against(thing), thing => jelly.body().touches(thing))
-  proof filter_all(touching, thing => jelly.body().touches(thing))
   prove identical(jelly.body().felt_among(others), jelly.body().felt_among(touching))
 }
 
@@ -270,7 +268,6 @@ pub proof fn nothing_swims_without_paddles(set: Paddles, stroke: Stroke) {
   require stroke == :halted or set.torn_count() == paddles.paddle_count
   claim effort_of(set, stroke).speed == 0.0 and effort_of(set, stroke).turn == 0.0
 
-  prove set.at_work(stroke) == 0
   prove effort_of(set, stroke).turn == 0.0 by { cases stroke }
 }
 

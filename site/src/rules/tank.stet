@@ -174,7 +174,4 @@ proof fn things_are_true(tank: Tank, i: Int) {
 
   spec handed = tank.things()[..i] + tank.things()[i + 1..]
   claim identical(handed, tank.around(i))
-
-  prove handed.size == tank.around(i).size
-  prove every at in 0..handed.size { identical(handed[at], tank.around(i)[at]) }
 }
