@@ -21,7 +21,12 @@ The Guide button explains more, and lists the keys. The tank is saved in your br
 
 ## What the brief left open
 
-- The glass tears two paddles at a knock, and the drain four. A tear mends in two to four nights.
+- Things touch when they're within 0.8 mm. A jelly counts as a circle that holds its body, and a
+  hatchling's 11 mm of tentacle. It feels and eats a speck by the speck's middle.
+- A jelly chooses a stroke every 0.6 seconds, and turns by resting one side's rows. It swims and turns
+  in proportion to the paddles that are intact and beating.
+- The glass tears two paddles at a knock, and the drain four. The jelly is then limp for a second and a
+  half, and safe from another knock for five. A tear mends in two to four nights.
 - A jelly thrives if it's full and has at most six torn paddles. It then grows 3 mm in the night, up
   to 72 mm, or 6 mm if it's a hatchling. It's an adult from 36 mm.
 - An adult spawns on every second thriving night in a row. The tank holds twelve, and a full tank can
@@ -35,25 +40,33 @@ The Guide button explains more, and lists the keys. The tank is saved in your br
 
 | Rule | Proved | Only tested |
 |-|-|-|
-| Currents never carry anything through the glass | Every jelly and speck, taken as a circle, is wholly inside the glass at all times, and a step leaves each mote of silt inside it. | The current itself only slides along the glass, and nothing jumps about. A jelly's paddles lie within its circle. |
-| A jelly steers only by what touches it | Something that isn't touching a jelly makes no difference to the stroke that it chooses, and with nothing touching, it swims ahead. | Which way it turns, and that something out of reach doesn't move it in any other way. |
-| Every speck is floating, eaten or filtered out | The three counts add up to what was released that day. The eaten count equals the jellies' meals, with those of any that was rehomed. A diary entry accounts for all of its day's food. | That the specks filtered by day are the ones at the drain, and that the page shows the counts and draws each speck. |
-| A row shimmers only where it's intact and beating | In the list of paddles that the painter is given, one shimmers exactly when it's intact and its row is beating. A limp jelly has none that do. | The painting, by reading pixels back. |
-| Jellies tear against the glass and the drain | As a jelly moves, its paddles change only if it's touching the glass, which has the drain in it. | Which paddles tear, and that they do. |
-| Healthy jellies lengthen and multiply, and rows mend | At lights out, a jelly grows exactly when it's full, nearly whole and not yet full size, and every tear gets one night nearer to whole. Only full, nearly whole adults spawn. No jelly is lost. | How much they grow, which nights they spawn on, and mending while you're away. |
+| Currents never carry anything through the glass | Every jelly and speck, taken as a circle, is wholly inside the glass at all times, and a step leaves each mote of silt inside it. A jelly's circle is as wide as its body and tentacles. | The current itself only slides along the glass, and nothing jumps about. Silt starts inside. A jelly's paddles, flesh and tentacles are drawn within its circle. |
+| A jelly steers only by what touches it | In each step of the tank, a jelly goes by the true places of the specks and the other jellies, and those jellies' true sizes. Those that are more than 0.8 mm off make no difference to its stroke, heading or place, however many there are. Unless it's limp, it chooses afresh every 0.6 seconds, and with nothing touching, it swims ahead. | Where it takes the glass to be, which way it turns, and how a neighbor pushes it. |
+| A jelly swims with its paddles | Its own speed and its rate of turn are in proportion to the paddles that are intact and beating. One that's limp, or has none left, neither swims nor turns by itself. | Which rows beat in which stroke, and how the water carries and tumbles it. |
+| Every speck is floating, eaten or filtered out | The three counts add up to what was released that day. The eaten count equals the jellies' meals, with those of any that was rehomed. A jelly that's offered food eats one speck, from its trap, exactly when it's hungry and there's one there. The filter takes exactly the specks at the drain. Each night's diary entry accounts for all of that day's food. | That the trap lies within the jelly's circle, so that it eats only what it touches. That each step offers every jelly food, and loses a speck in no other way. How wide the drain is, and that the page shows the counts and draws each speck. |
+| A row shimmers only where it's intact and beating | Each paddle has one mark, which shimmers exactly when it's intact and its row is beating. The painter calls for a rainbow only for such a paddle, and as many times as there are of them. A limp jelly has none. | Where each paddle lies, and what reaches the canvas. Every paddle is read back in every stroke, for an adult and a hatchling, and for the adult in the dark. |
+| Jellies tear against the glass and the drain | A moving jelly is knocked exactly when it's touching the glass and has had five seconds since its last knock. That leaves it limp, and tears two paddles, or four on the drain, or no more than that if it's torn already. Nothing else changes its paddles as it moves. | Which paddles tear, and how deeply. |
+| Healthy jellies lengthen and multiply, and rows mend | At lights out, each jelly grows, shrinks and spawns by the numbers above, and every tear gets one night nearer to whole. Each parent has one whole, 12 mm hatchling, while there's room. No jelly is lost. | That the tank holds twelve, where the jellies wake up, and the diary's news of them. |
+| Time away is one night | After an hour or more, the tank passes exactly one night, which only mends if nothing was fed. A shorter time leaves it as it was. | That the page notes when you're there, with one tab or two. |
 
-It's also proved that time away counts as one day at most, and that the page rehomes a jelly or starts
-over only after a yes. The proofs assume that Stet's page runtime behaves as its model says.
+It's also proved that the page rehomes a jelly or starts over only after a yes, and that rehoming takes
+only the jelly that was named.
 
-How the three kinds drift, the forecast, dragging, the keys, saving and two tabs at once are only
-tested. That the flesh and tentacles are drawn within a jelly's circle was only looked at. The water is
-a smooth formula, and not a fluid simulation.
+The proofs are about calls that return, and assume that Stet's page runtime behaves as its model says.
+They can't follow a sine, which is why the trap, the glass's nearest point and the paddles' places are
+left to tests.
+
+A save is checked as it's read, and refused if its food doesn't add up or something in it is outside
+the glass. That the page's own saves always read back is only tested. So are how the three kinds drift,
+the forecast, dragging, the keys and two tabs at once. The water is a smooth formula, and not a fluid
+simulation.
 
 ## The code
 
 Everything is in site/src.
 
-- `rules/` has no vars or views. Start at `tank.stet`, and then `jelly.stet` and `current.stet`.
+- `rules/` has no vars or views. Start at `tank.stet`, and then `jelly.stet` and `current.stet`. Their
+  `spec` functions say again what the code has to do, and are kept apart from it on purpose.
 - `paint/` draws on the canvas, starting from `scene.stet`.
 - `keeper.stet` holds the aquarium and saves it, and `clock.stet` runs the frames.
 - `app.stet`, `stage.stet`, `handles.stet` and `panels/` are the views.
