@@ -118,6 +118,17 @@ test "a speck only ever goes into a jelly that it's touching, or down the drain"
   expect tank.jellies.all(jelly => jelly.condition.meals > 2) and tank.food.filtered > 0
 }
 
+test "every jelly in a full tank gets its chance at the food, a speck at a time" {
+  var tank = Tank(wheel(0)), rng = random.new(1)
+  while tank.has_room() {
+    tank.add(Condition { length: 35 }, tank.inlets[0].mouth() * 0.85, 0.0)
+  }
+
+  tank.feed(0, edit rng)
+  tank.advance(0.01, edit rng)
+  expect tank.jellies.map(jelly => Int(jelly.condition.meals)) == List.filled(12, 1)
+}
+
 test "a jelly that's rehomed takes its meals with it, and the food still adds up" {
   var tank = kept_with(wheel(4))
   expect not tank.rehome(0)
