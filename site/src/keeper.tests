@@ -18,6 +18,14 @@ test "a reload keeps the inlets, the food, the day and the diary" {
   expect tab.texts(css(".diary h3")) == ["Day 1"]
 }
 
+test "closing the page as the lights fade still ends the day" {
+  tab = open_tank()
+  tab.click("Lights out")
+  wait(1s)
+  tab.close()
+  expect open_tank().texts(css("#day")) == ["Day 2"]
+}
+
 test "coming back after days away passes one night, once" {
   tab = open_tank(saved: Aquarium { ..Aquarium(), seen_at: Clock.now() - 72h })
   wait(1s)
