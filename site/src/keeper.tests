@@ -1,6 +1,6 @@
 import json
-import test_tabs { css, open_blank_tab, wait }
-import ./helpers { ledger, open_tank, pass_night }
+import test_tabs { BrowserTab, css, open_blank_tab, wait }
+import ./helpers { full_aquarium, ledger, open_tank, pass_night }
 
 with test_tabs
 
@@ -104,4 +104,45 @@ test "an open tank survives its save being spoiled" {
   wait(4s)
   tab.reload()
   expect tab.texts(css("#day")) == ["Day 2"]
+}
+
+// Everything that a keeper can do, and what the page shows once they've done it on the third day
+// of a full tank.
+table Deed   | day: Int | flow: Int | specks: Int | jellies: Int {
+  aim        | 3        | 7         | 0           | 12
+  feed       | 3        | 4         | 30          | 12
+  lights_out | 4        | 4         | 0           | 12
+  rehome     | 3        | 4         | 0           | 11
+  start_over | 1        | 4         | 0           | 5
+}
+
+fn open_third_day() -> BrowserTab { open_tank(saved: Aquarium { ..full_aquarium(), day: 3 }) }
+
+fn carry_out(deed: Deed, tab: BrowserTab) {
+  match deed {
+    :aim => tab.type("Flow", "7")
+    :feed => tab.click("Release a pinch from A")
+    :lights_out => tab.click("Lights out")
+    :rehome => for button in ["Find Opal a new home", "Send Opal"] { tab.click(button) }
+    :start_over => for button in ["Guide", "Start a new tank", "Start over"] { tab.click(button) }
+  }
+}
+
+fn expect_done(deed: Deed, tab: BrowserTab) {
+  expect tab.texts(css("#day")) == ["Day {deed.day}"] and tab.value("Flow") == "{deed.flow}"
+  expect ledger(tab).sum() == deed.specks and tab.count(css(".resident")) == deed.jellies
+}
+
+test "whatever the keeper does is done once, however soon they leave" {
+  set_time_limit(120s)
+  deed = each(Deed.all)
+  tab = open_third_day()
+  carry_out(deed, tab)
+  is_closed = each(true, false)
+  if is_closed { tab.close() } else { tab.hide() }
+  next = open_tank()
+  expect_done(deed, next)
+  next.set_frame_rate(1)
+  wait(3s)
+  expect_done(deed, next)
 }
