@@ -20,6 +20,9 @@ pub var chosen_inlet: InletIndex = 0
 
 var watched_id: Size = 0
 
+// The day that the lights are fading on, until its night has been passed.
+var ending_day: Size? = none
+
 // The jelly in the close-up.
 pub live watched = @aquarium.tank.jellies.first_where(jelly => jelly.id == @watched_id)
   else @aquarium.tank.jellies.first()
@@ -45,13 +48,18 @@ pub fn feed() {
 pub action turn_lights_out() {
   skip if running
 
-  // Another tab may end the day while the lights are still fading here.
-  day = @aquarium.day
+  @ending_day = @aquarium.day
   await sleep(2s)
-  if @aquarium.day == day { @aquarium.pass_night() }
-  save()
+  end_day()
   await sleep(2.5s)
   tell_news("Good morning.")
+}
+
+// Another tab may have ended the day while the lights were still fading here.
+fn end_day() {
+  if @ending_day.take() != @aquarium.day { return }
+  @aquarium.pass_night()
+  save()
 }
 
 pub fn rehome(id: Size) -> Bool {
@@ -62,6 +70,7 @@ pub fn rehome(id: Size) -> Bool {
 
 pub fn start_over() {
   turn_lights_out.stop()
+  @ending_day = none
   @aquarium = Aquarium()
   @watched_id = 0
   save()
@@ -97,10 +106,13 @@ fn take_up_saved() {
   @unsaved_seconds = 0.0
 }
 
+// The page may never run again, so a night that has been asked for can't wait for the dark.
 task save_on_leaving {
   loop {
     await Window.wait_for(["visibilitychange"])
-    if not Window.is_visible() { save() }
+    if Window.is_visible() { continue }
+    end_day()
+    save()
   }
 }
 

@@ -39,4 +39,6 @@ test "starting over at dusk doesn't put the new tank through a night" {
   tab.click("Start over")
   wait(6s)
   expect tab.texts(css("#day")) == ["Day 1"] and tab.is_enabled("Lights out")
+  tab.reload()
+  expect tab.texts(css("#day")) == ["Day 1"]
 }
