@@ -146,3 +146,13 @@ test "whatever the keeper does is done once, however soon they leave" {
   wait(3s)
   expect_done(deed, next)
 }
+
+test "an inlet stays put when another window's routine save crosses with its own" {
+  tab = open_tank()
+  wait(4s)
+  routine = tab.stored(:local, "aquarium")
+  tab.type("Flow", "7")
+  tab.store(:local, "aquarium", routine)
+  tab.reload()
+  expect tab.value("Flow") == "7"
+}
