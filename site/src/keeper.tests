@@ -156,3 +156,36 @@ test "an inlet stays put when another window's routine save crosses with its own
   tab.reload()
   expect tab.value("Flow") == "7"
 }
+
+test "whatever the keeper does outlasts a save from a window that hadn't heard of it" {
+  set_time_limit(120s)
+  deed = each(Deed.all)
+  tab = open_third_day()
+  tab.set_frame_rate(1)
+
+  // The other window has heard of an earlier deed, so only the last one sets the two apart.
+  tab.type("Aim", "50")
+  routine = tab.stored(:local, "aquarium")
+  carry_out(deed, tab)
+  wait(2100ms)
+  tab.store(:local, "aquarium", routine)
+  expect_done(deed, tab)
+  expect_done(deed, open_tank())
+}
+
+test "a window that missed what the keeper did doesn't save over it" {
+  set_time_limit(120s)
+  deed = each(Deed.all)
+  behind = open_third_day()
+  behind.set_frame_rate(1)
+  other = open_blank_tab(browser: "elsewhere")
+  other.set_frame_rate(1)
+  other.store(:local, "aquarium", behind.stored(:local, "aquarium"))
+  other.visit("/")
+  carry_out(deed, other)
+  other.hide()
+  behind.store(:local, "aquarium", other.stored(:local, "aquarium"), is_heard: false)
+  wait(1s)
+  behind.reload()
+  expect_done(deed, behind)
+}
