@@ -36,13 +36,13 @@ pub fn choose_inlet(index: InletIndex) { @chosen_inlet = index }
 pub fn set_inlet(index: InletIndex, inlet: Inlet) {
   if @aquarium.tank.inlets[index] == inlet { return }
   @aquarium.tank.inlets[index] = inlet
-  save()
+  save_deed()
 }
 
 pub fn feed() {
   if @is_night { return }
   @aquarium.tank.feed(@chosen_inlet, edit @rng)
-  save()
+  save_deed()
 }
 
 pub action turn_lights_out() {
@@ -59,21 +59,21 @@ pub action turn_lights_out() {
 fn end_day() {
   if @ending_day.take() != @aquarium.day { return }
   @aquarium.pass_night()
-  save()
+  save_deed()
 }
 
 pub fn rehome(id: Size) -> Bool {
   has_gone = @aquarium.tank.rehome(id)
-  save()
+  save_deed()
   has_gone
 }
 
 pub fn start_over() {
   turn_lights_out.stop()
   @ending_day = none
-  @aquarium = Aquarium()
+  @aquarium = Aquarium { ..Aquarium(), deeds: @aquarium.deeds }
   @watched_id = 0
-  save()
+  save_deed()
 }
 
 // The page calls this on every frame that it's shown, so a long gap is time spent away.
@@ -95,14 +95,24 @@ pub fn advance(seconds: F64) {
   if @unsaved_seconds >= save_interval { save() }
 }
 
+fn save_deed() {
+  @aquarium.deeds += 1
+  save()
+}
+
 fn save() {
-  @saved.set(@aquarium)
+  mine = copy @aquarium
+  @saved.change(stored => if not mine.is_behind(stored) { stored = copy mine })
   @unsaved_seconds = 0.0
 }
 
-// If what's saved has been cleared or spoiled, the tank that's here is the better one to keep.
 fn take_up_saved() {
-  @aquarium = @saved.found else return
+  // If what's saved has been cleared or spoiled, the tank that's here is the better one to keep.
+  found = @saved.found else return
+
+  // Storage has no lock, so another window may save before it hears of the keeper's last deed.
+  if found.is_behind(@aquarium) { return save() }
+  @aquarium = found
   @unsaved_seconds = 0.0
 }
 

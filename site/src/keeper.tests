@@ -185,7 +185,8 @@ test "a window that missed what the keeper did doesn't save over it" {
   carry_out(deed, other)
   other.hide()
   behind.store(:local, "aquarium", other.stored(:local, "aquarium"), is_heard: false)
-  wait(1s)
+  wait(15s)
+  expect_done(deed, behind)
   behind.reload()
   expect_done(deed, behind)
 }

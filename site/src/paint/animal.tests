@@ -15,11 +15,11 @@ fn open_paused() -> BrowserTab {
   tab
 }
 
-// Puts one jelly in the close-up, as another tab's save would.
+// Puts one jelly in the close-up, as the save of a tab that's ahead of this one would.
 fn show(tab: BrowserTab, condition: Condition, stroke: Stroke) -> Jelly {
   var tank = Tank(first_inlets)
   tank.add(condition, Vector {}, 0.0)
-  aquarium = Aquarium { tank: posed(tank, stroke) }
+  aquarium = Aquarium { tank: posed(tank, stroke), deeds: 100 }
   tab.store(:local, "aquarium", json.encode(aquarium))
   wait(500ms)
   aquarium.tank.jellies[0]

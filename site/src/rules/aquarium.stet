@@ -19,8 +19,16 @@ pub const first_inlets: Inlets = [
   Inlet { place: 300, aim: 70, flow: 4 },
 ]
 
-// The diary has its newest entry first.
-pub data Aquarium { tank: Tank, day: Size = 1, diary: List<Entry> = [], seen_at: Moment? = none }
+// The diary has its newest entry first. `deeds` counts everything that the keeper has done in this
+// browser, even to an earlier tank.
+pub data Aquarium {
+  tank: Tank,
+  day: Size = 1,
+  diary: List<Entry> = [],
+  seen_at: Moment? = none,
+  deeds: Size = 0,
+}
+
 pub Aquarium is Json
 
 // The first animals include one that's about to spawn and one that's mending, so that the first
@@ -43,6 +51,9 @@ fn travel_worn() -> Paddles {
 
   worn
 }
+
+// Whether this window's copy lacks something that the keeper has done to another's.
+pub fn Aquarium.is_behind(self, other: Aquarium) -> Bool { @deeds < other.deeds }
 
 pub fn Aquarium.pass_night(edit self) {
   claim identical(@tank, after_night(old @tank)) and @day == old @day + 1
