@@ -87,6 +87,7 @@ pub fn Aquarium.look_in(edit self, now: Moment) -> Bool {
   claim if result and is_fed { identical(@tank, after_night(old @tank)) }
   claim if result and not is_fed { identical(@tank, after_rest(old @tank)) }
   claim if result { @has_written_up(old self) } else { identical(@tank, old @tank) }
+  claim result or identical(@diary, old @diary)
 
   // The night isn't passed a second time on the next look.
   claim @seen_at == now
@@ -108,11 +109,13 @@ fn after_rest(take tank: Tank) -> Tank {
   tank
 }
 
-// The diary's newest entry is for the day that has ended, and accounts for all of its food.
+// The diary's newest entry is for the day that has ended, and accounts for all of its food. The
+// 29 entries before it are kept.
 spec fn Aquarium.has_written_up(self, evening: Aquarium) -> Bool {
   entry = @diary.first() else return false
   food = evening.tank.food
   entry.day == evening.day
     and entry.eaten == food.eaten
     and entry.eaten + entry.filtered == food.released
+    and identical(@diary[1..], evening.diary[..min(evening.diary.size, 29)])
 }

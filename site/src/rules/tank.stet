@@ -54,6 +54,9 @@ pub fn Tank.rehome(edit self, id: Size) -> Bool {
   )
   claim result or identical(self, old self)
 
+  // The water is left as it was, and the name isn't handed out again.
+  claim @inlets == old @inlets and identical(@food, old @food) and @next_id == old @next_id
+
   if @has_room() { return false }
   at = @jellies.find_where(jelly => jelly.id == id) else return false
   @meals_rehomed += @jellies.remove(at).condition.meals
@@ -61,13 +64,15 @@ pub fn Tank.rehome(edit self, id: Size) -> Bool {
 }
 
 pub fn Tank.feed(edit self, inlet: InletIndex, edit rng: Rng) {
+  claim @inlets == old @inlets and identical(@jellies, old @jellies)
+
   @food.release(@inlets[inlet], edit rng)
 }
 
 pub fn Tank.advance(edit self, seconds: F64, edit rng: Rng) {
   require 0.0 <= seconds <= drift.longest_step
   claim @food.released == old @food.released and @jellies.size == old @jellies.size
-  claim @meals_rehomed == old @meals_rehomed
+  claim @meals_rehomed == old @meals_rehomed and @inlets == old @inlets
 
   // Each jelly moves by what's really around it, and `only_touch_matters` says how little that is.
   claim every i in 0..@jellies.size {
@@ -128,8 +133,8 @@ pub fn Tank.pass_night(edit self) {
     @jellies[i].condition == Condition { length: 12 }
   }
 
-  // The morning has clear water and a whole ration.
-  claim @food.released == 0
+  // The morning has clear water and a whole ration, and the inlets are as the keeper left them.
+  claim @food.released == 0 and @inlets == old @inlets
 
   spawning = @jellies.filter(jelly => jelly.condition.will_spawn())
   @jellies = @jellies.map(jelly => jelly.after_night())
@@ -145,6 +150,7 @@ pub fn Tank.pass_night(edit self) {
 // A night on which tears mend, and nothing else happens.
 pub fn Tank.rest(edit self) {
   claim @jellies.size == old @jellies.size
+  claim @inlets == old @inlets and identical(@food, old @food)
   claim every i, jelly in old @jellies {
     @jellies[i].condition.length == jelly.condition.length
       and @jellies[i].condition.good_nights == jelly.condition.good_nights
