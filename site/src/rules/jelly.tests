@@ -63,6 +63,27 @@ test "the drain tears four" {
   for row in 4..8 { expect head_on.condition.paddles.tear_at(row, 6) == 4 }
 }
 
+type Degrees = Int where 0 <= it < 360
+
+// The proof would let a jelly that's torn already come to no more harm.
+test "a knock tears a torn jelly just where it would a whole one" (
+  worn: Paddles,
+  heading: Degrees,
+  is_drain: Bool,
+) {
+  place = if is_drain { glass.drain } else { Vector { y: 1.0 } }
+  whole = Jelly(0, Condition { length: 40 }, place, F64(heading).to_radians())
+  torn = Jelly { ..whole, condition: Condition { length: 40, paddles: worn } }
+  fresh = whole.advanced(Current([]), [], 0.0).condition.paddles
+  found = torn.advanced(Current([]), [], 0.0).condition.paddles
+  expect fresh.torn_count() == (if is_drain { 4 } else { 2 })
+  for row in 0..8 {
+    for seat in 0..8 {
+      expect found.tear_at(row, seat) == max(worn.tear_at(row, seat), fresh.tear_at(row, seat))
+    }
+  }
+}
+
 test "each knock on one side tears the next row" {
   start = adult_at(0.0, 0.9, pi / 2.0)
   rows = List.filled_by(5, knocks => torn_rows(after(1, Jelly { ..start, knocks })))
