@@ -109,6 +109,42 @@ test "the close-up is a picture of the jelly that's picked" {
   expect not portrait_shimmers(tab)
 }
 
+fn run_for_a_moment(tab: BrowserTab) {
+  tab.click("Real time")
+  wait(1s)
+  tab.click("Pause")
+  wait(1s)
+}
+
+fn portrait_colors(tab: BrowserTab) -> List<TestColor> {
+  size = tab.bounding_box(css("#portrait")).width
+  List.filled_by(40, i => tab.color_at(css("#portrait"), size * (0.3 + F64(i) / 100.0), size / 2.0))
+}
+
+test "the colors run along the rows while the tank runs, and hold still while it's paused" {
+  var tank = Tank(first_inlets)
+  tank.add(Condition { length: 72 }, Vector {}, 0.0)
+  tab = show_still(tank)
+  before = portrait_colors(tab)
+  wait(1s)
+  expect portrait_colors(tab) == before
+  run_for_a_moment(tab)
+  expect tab.is_visible("Swimming ahead") and portrait_colors(tab) != before
+}
+
+test "the silt comes and goes on the canvas as the water moves" {
+  tab = show_still(Tank(first_inlets))
+  (left, right) = (Vector { x: -0.8, y: 0.25 }, Vector { x: 0.5, y: 0.25 })
+  run_for_a_moment(tab)
+  before = colors(tab, left, right, count: 300)
+  run_for_a_moment(tab)
+  after = colors(tab, left, right, count: 300)
+
+  // The shafts of light sway too, but they're much fainter than a streak.
+  changes = List.filled_by(300, i => (Int(after[i].b) - Int(before[i].b)).abs())
+  expect changes.count(change => change > 15) >= 5
+}
+
 test "a jelly that has just met the glass is limp, and doesn't shimmer at all" {
   var tank = Tank(first_inlets), rng = random.new(1)
   tank.add(Condition { length: 72 }, Vector { x: -1.0 }, 0.0)
