@@ -9,6 +9,22 @@ are experimental, and it has only been tried in Chromium.
     stet prove
     stet release        # writes the site to site/dist
 
+## Questions for the owner
+
+1. **Should a jelly touch things with its outline?** It's taken as a circle. So the glass can tear a
+   full-grown adult that's side on with about 9 mm of water between them, and a hatchling feels and
+   eats specks 11 mm ahead of its body. An outline would be truer, but the flows would need retuning.
+2. **Should feeding and then leaving cost anything?** A keeper who releases a pinch and leaves for an
+   hour finds that every jelly that hadn't eaten yet has shrunk. One who gave nothing finds that none
+   has. The alternative is that nobody shrinks in a night that passes while you're away.
+3. **Should the forecast try the keeper's own animals?** It tries eight typical ones for two minutes.
+   About one setting in ten that it calls safe still tears one of the first five jellies within five
+   minutes, and a full tank can be torn where it says "This suits everyone". A trial of the real
+   animals would be nearer, but its answer would change as they drift.
+4. **May a whole row's light fall on a torn one?** The body is clear, and its rows overlap toward the
+   ends. Up to three of a torn row's eight paddles can then lie under a neighbor's rainbow. The
+   alternative is to dim the neighbor there, though it's intact and beating.
+
 ## How to use it
 
 1. **Aim the inlets.** Drag a letter round the rim, and its ring to set the aim and flow, or use the
@@ -34,6 +50,9 @@ The Guide button explains more, and lists the keys. The tank is saved in your br
 - A jelly that ate nothing shrinks by 1 mm, down to 12 mm. None dies.
 - The tank stands still while the page is closed or hidden. Being away for an hour or more passes
   one night, however long it was. If you hadn't fed them yet that day, they only mend.
+- Lights out passes the night after two seconds, or at once if you leave the page before then.
+- Every window shows the same tank. If two save at once, the one that has seen more of what you did
+  wins. Only if you act in both at the same instant can one of the two deeds be lost.
 - Food that's still floating at night is filtered out. The pale streaks are silt, and aren't food.
 
 ## Its rules, and how they're checked
@@ -44,13 +63,14 @@ The Guide button explains more, and lists the keys. The tank is saved in your br
 | A jelly steers only by what touches it | In each step of the tank, a jelly goes by the true places of the specks and the other jellies, and those jellies' true sizes. Those that are more than 0.8 mm off make no difference to its stroke, heading or place, however many there are. Unless it's limp, it chooses afresh every 0.6 seconds, and with nothing touching, it swims ahead. | Where it takes the glass to be, which way it turns, and how a neighbor pushes it. |
 | A jelly swims with its paddles | Its own speed and its rate of turn are in proportion to the paddles that are intact and beating. One that's limp, or has none left, neither swims nor turns by itself. | Which rows beat in which stroke, and how the water carries and tumbles it. |
 | Every speck is floating, eaten or filtered out | The three counts add up to what was released that day. The eaten count equals the jellies' meals, with those of any that was rehomed. A jelly that's offered food eats one speck, from its trap, exactly when it's hungry and there's one there. The filter takes exactly the specks at the drain. Each night's diary entry accounts for all of that day's food. | That the trap lies within the jelly's circle, so that it eats only what it touches. That each step offers every jelly food, and loses a speck in no other way. How wide the drain is, and that the page shows the counts and draws each speck. |
-| A row shimmers only where it's intact and beating | Each paddle has one mark, which shimmers exactly when it's intact and its row is beating. The painter calls for a rainbow only for such a paddle, and as many times as there are of them. A limp jelly has none. | Where each paddle lies, and what reaches the canvas. Every paddle is read back in every stroke, for an adult and a hatchling, and for the adult in the dark. |
-| Jellies tear against the glass and the drain | A moving jelly is knocked exactly when it's touching the glass and has had five seconds since its last knock. That leaves it limp, and tears two paddles, or four on the drain, or no more than that if it's torn already. Nothing else changes its paddles as it moves. | Which paddles tear, and how deeply. |
+| A row shimmers only where it's intact and beating | Each paddle has one mark, which shimmers exactly when it's intact and its row is beating. The painter calls for a rainbow only for such a paddle, and as many times as there are of them. A limp jelly has none. | Where each paddle lies, and what reaches the canvas. Every paddle is read back in every stroke, for an adult and a hatchling, and for the adult in the dark, with tears that no other row lies over. That the colors move. |
+| Jellies tear against the glass and the drain | A moving jelly is knocked exactly when it's touching the glass and has had five seconds since its last knock. That leaves it limp, and tears two paddles, or four on the drain, or no more than that if it's torn already. Nothing else changes its paddles as it moves. | Which paddles tear, and how deeply. That a torn jelly tears again just where a whole one would. |
 | Healthy jellies lengthen and multiply, and rows mend | At lights out, each jelly grows, shrinks and spawns by the numbers above, and every tear gets one night nearer to whole. Each parent has one whole, 12 mm hatchling, while there's room. No jelly is lost. | That the tank holds twelve, where the jellies wake up, and the diary's news of them. |
 | Time away is one night | After an hour or more, the tank passes exactly one night, which only mends if nothing was fed. A shorter time leaves it as it was. | That the page notes when you're there, with one tab or two. |
 
 It's also proved that the page rehomes a jelly or starts over only after a yes, and that rehoming takes
-only the jelly that was named.
+only the jelly that was named. Drifting, feeding, rehoming and nights leave the inlets as they were, and
+a night keeps the diary's latest 29 entries beside its own.
 
 The proofs are about calls that return, and assume that Stet's page runtime behaves as its model says.
 They can't follow a sine, which is why the trap, the glass's nearest point and the paddles' places are
@@ -58,8 +78,8 @@ left to tests.
 
 A save is checked as it's read, and refused if its food doesn't add up or something in it is outside
 the glass. That the page's own saves always read back is only tested. So are how the three kinds drift,
-the forecast, dragging, the keys and two tabs at once. The water is a smooth formula, and not a fluid
-simulation.
+the forecast, dragging and the keys, and that what you do outlasts leaving at once or another window's
+save. The water is a smooth formula, and not a fluid simulation.
 
 ## The code
 
