@@ -9,22 +9,6 @@ are experimental, and it has only been tried in Chromium.
     stet prove
     stet release        # writes the site to site/dist
 
-## Questions for the owner
-
-1. **Should a jelly touch things with its outline?** It's taken as a circle. So the glass can tear a
-   full-grown adult that's side on with about 9 mm of water between them, and a hatchling feels and
-   eats specks 11 mm ahead of its body. An outline would be truer, but the flows would need retuning.
-2. **Should feeding and then leaving cost anything?** A keeper who releases a pinch and leaves for an
-   hour finds that every jelly that hadn't eaten yet has shrunk. One who gave nothing finds that none
-   has. The alternative is that nobody shrinks in a night that passes while you're away.
-3. **Should the forecast try the keeper's own animals?** It tries eight typical ones for two minutes.
-   About one setting in ten that it calls safe still tears one of the first five jellies within five
-   minutes, and a full tank can be torn where it says "This suits everyone". A trial of the real
-   animals would be nearer, but its answer would change as they drift.
-4. **May a whole row's light fall on a torn one?** The body is clear, and its rows overlap toward the
-   ends. Up to three of a torn row's eight paddles can then lie under a neighbor's rainbow. The
-   alternative is to dim the neighbor there, though it's intact and beating.
-
 ## How to use it
 
 1. **Aim the inlets.** Drag a letter round the rim, and its ring to set the aim and flow, or use the
@@ -37,10 +21,12 @@ The Guide button explains more, and lists the keys. The tank is saved in your br
 
 ## What the brief left open
 
-- Things touch when they're within 0.8 mm. A jelly counts as a circle that holds its body, and a
-  hatchling's 11 mm of tentacle. It feels and eats a speck by the speck's middle.
-- A jelly chooses a stroke every 0.6 seconds, and turns by resting one side's rows. It swims and turns
-  in proportion to the paddles that are intact and beating.
+- A jelly touches things as a circle, which holds its body and a hatchling's 11 mm of tentacle. So the
+  glass can tear one that's side on, with water still showing between them.
+- Things touch when they're within 0.8 mm. A jelly feels and eats a speck by the speck's middle.
+- A jelly chooses a stroke every 0.6 seconds, and turns by resting one side's rows. It swims in
+  proportion to the paddles that are intact and beating, and a torn jelly turns in proportion to them too.
+- The body is clear, so an intact row's light may show through it where that row crosses a torn one.
 - The glass tears two paddles at a knock, and the drain four. The jelly is then limp for a second and a
   half, and safe from another knock for five. A tear mends in two to four nights.
 - A jelly thrives if it's full and has at most six torn paddles. It then grows 3 mm in the night, up
