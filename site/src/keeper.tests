@@ -53,6 +53,25 @@ test "a tab that's hidden for a while is paused, and after an hour a night passe
   expect tab.texts(css("#day")) == ["Day 2"]
 }
 
+test "releasing one pinch and leaving for an hour shrinks nobody" {
+  tab = open_tank(is_still: true)
+  wait(1s)
+  tab.click("Release a pinch from A")
+  tab.hide()
+  wait(61m)
+  tab.show()
+  wait(1s)
+  expect tab.texts(css("#day")) == ["Day 2"] and ledger(tab) == [0, 0, 0]
+  for (name, length) in [("Opal", 66), ("Prism", 57), ("Wisp", 48), ("Pip", 24), ("Dot", 18)] {
+    tab.click(css(".resident .name", text: name))
+    expect tab.has_text(css(".close-up hgroup"), "{length} mm")
+  }
+
+  tab.click("Diary")
+  expect tab.texts(css(".diary small")) == ["0 eaten, 30 filtered"]
+  expect tab.texts(css(".diary p")) == ["3 paddles mended."]
+}
+
 test "a keeper who's watching a paused tank isn't taken to be away by a second window" {
   set_time_limit(120s)
   first = open_tank(saved: Aquarium { ..Aquarium(), seen_at: Clock.now() - 59m }, is_still: true)
