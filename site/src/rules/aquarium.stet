@@ -89,6 +89,12 @@ pub fn Aquarium.look_in(edit self, now: Moment) -> Bool {
   claim if result { @has_written_up(old self) } else { identical(@tank, old @tank) }
   claim result or identical(@diary, old @diary)
 
+  // Being away never sets a jelly back, whatever it had been fed.
+  claim @tank.jellies.size >= old @tank.jellies.size
+  claim every i, jelly in old @tank.jellies {
+    @tank.jellies[i].id == jelly.id and @tank.jellies[i].condition.is_no_worse_than(jelly.condition)
+  }
+
   // The night isn't passed a second time on the next look.
   claim @seen_at == now
 

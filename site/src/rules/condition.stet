@@ -106,3 +106,9 @@ pub fn Condition.after_night(self) -> Condition {
 spec fn Condition.is_thriving(self) -> Bool {
   @meals >= (if @length < 36 { 4 } else { 10 }) and @paddles.torn_count() <= 6
 }
+
+// It hasn't shrunk, and an adult's run of thriving nights has gone on, or else ended in spawning.
+pub spec fn Condition.is_no_worse_than(self, earlier: Condition) -> Bool {
+  keeps_run = earlier.length < 36 or @good_nights >= earlier.good_nights or earlier.will_spawn()
+  @length >= earlier.length and keeps_run
+}
