@@ -33,9 +33,10 @@ The Guide button explains more, and lists the keys. The tank is saved in your br
   to 72 mm, or 6 mm if it's a hatchling. It's an adult from 36 mm.
 - An adult spawns on every second thriving night in a row. The tank holds twelve, and a full tank can
   send one jelly to a new home.
-- A jelly that ate nothing shrinks by 1 mm, down to 12 mm. None dies.
+- At lights out, a jelly that ate nothing shrinks by 1 mm, down to 12 mm. None dies.
 - The tank stands still while the page is closed or hidden. Being away for an hour or more passes
-  one night, however long it was. If you hadn't fed them yet that day, they only mend.
+  one night, however long it was. A jelly that's thriving then grows and spawns as at lights out.
+  Any other only mends, and keeps its length and its run of thriving nights.
 - Lights out passes the night after two seconds, or at once if you leave the page before then.
 - Every window shows the same tank. If two save at once, the one that has seen more of what you did
   wins. Only if you act in both at the same instant can one of the two deeds be lost.
@@ -52,7 +53,7 @@ The Guide button explains more, and lists the keys. The tank is saved in your br
 | A row shimmers only where it's intact and beating | Each paddle has one mark, which shimmers exactly when it's intact and its row is beating. The painter calls for a rainbow only for such a paddle, and as many times as there are of them. A limp jelly has none. | Where each paddle lies, and what reaches the canvas. Every paddle is read back in every stroke, for an adult and a hatchling, and for the adult in the dark, with tears that no other row lies over. That the colors move. |
 | Jellies tear against the glass and the drain | A moving jelly is knocked exactly when it's touching the glass and has had five seconds since its last knock. That leaves it limp, and tears two paddles, or four on the drain, or no more than that if it's torn already. Nothing else changes its paddles as it moves. | Which paddles tear, and how deeply. That a torn jelly tears again just where a whole one would. |
 | Healthy jellies lengthen and multiply, and rows mend | At lights out, each jelly grows, shrinks and spawns by the numbers above, and every tear gets one night nearer to whole. Each parent has one whole, 12 mm hatchling, while there's room. No jelly is lost. | That the tank holds twelve, where the jellies wake up, and the diary's news of them. |
-| Time away is one night | After an hour or more, the tank passes exactly one night, which only mends if nothing was fed. A shorter time leaves it as it was. | That the page notes when you're there, with one tab or two. |
+| Time away is one night, and does no harm | After an hour or more, the tank passes exactly one night. A thriving jelly grows and spawns as at lights out, and any other only mends. None shrinks, and an adult's run of thriving nights ends only when it's due to spawn. A shorter time leaves the tank as it was. | That the page notes when you're there, with one tab or two. |
 
 It's also proved that the page rehomes a jelly or starts over only after a yes, and that rehoming takes
 only the jelly that was named. Drifting, feeding, rehoming and nights leave the inlets as they were, and

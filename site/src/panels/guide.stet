@@ -22,11 +22,11 @@ pub view Guide(on.close) {
       </li>
       <li>
         <strong>"Turn the lights out. "</strong>
-        "A full jelly with no more than {most_torn_to_thrive} torn paddles grows overnight, and an adult spawns after two such nights in a row. Torn paddles stay dark for up to four nights."
+        "A full jelly with no more than {most_torn_to_thrive} torn paddles is thriving. It grows overnight, and an adult spawns after two such nights in a row. One that ate nothing shrinks, but none ever dies. Torn paddles stay dark for up to four nights."
       </li>
     </ol>
     <p>
-      "The tank is kept in this browser. If you're away for an hour or more, one night passes. A jelly that misses a whole day's feeding shrinks, but none ever dies."
+      "The tank is kept in this browser. If you're away for an hour or more, one night passes. A jelly that's thriving then grows and spawns as at lights out. Any other only mends, and keeps its length and its run of thriving nights."
     </p>
     <shortcuts.Sheet class="keys" commands={commands.all}/>
     <footer>

@@ -1,6 +1,6 @@
 // Everything that lasts from one visit to the next.
 import json { Json }
-import ./condition { Condition }
+import ./condition { Condition, Night }
 import ./diary { Entry }
 import ./inlet { Inlet, Inlets }
 import ./paddles { Paddles }
@@ -56,22 +56,15 @@ fn travel_worn() -> Paddles {
 pub fn Aquarium.is_behind(self, other: Aquarium) -> Bool { @deeds < other.deeds }
 
 pub fn Aquarium.pass_night(edit self) {
-  claim identical(@tank, after_night(old @tank)) and @day == old @day + 1
+  claim identical(@tank, after_night(old @tank, :lights_out)) and @day == old @day + 1
   claim @has_written_up(old self)
 
-  evening = copy @tank
-  @tank.pass_night()
-  @write_up(evening)
+  @end_day(:lights_out)
 }
 
-// A keeper who left before the day's first pinch hasn't starved anyone, so then they only mend.
-fn Aquarium.pass_night_alone(edit self) {
+fn Aquarium.end_day(edit self, night: Night) {
   evening = copy @tank
-  if @tank.food.released == 0 { @tank.rest() } else { @tank.pass_night() }
-  @write_up(evening)
-}
-
-fn Aquarium.write_up(edit self, evening: Tank) {
+  @tank.pass_night(night)
   @diary.insert(0, Entry(@day, evening, @tank))
   @diary.truncate(diary_size)
   @day += 1
@@ -81,11 +74,9 @@ fn Aquarium.write_up(edit self, evening: Tank) {
 pub fn Aquarium.look_in(edit self, now: Moment) -> Bool {
   claim result == (old @seen_at is some(then) and now - then >= 1h)
 
-  // However long the keeper stays away, it costs the jellies only one night.
+  // However long the keeper stays away, only one night passes.
   claim @day == old @day + (if result { 1 } else { 0 })
-  spec is_fed = old @tank.food.released > 0
-  claim if result and is_fed { identical(@tank, after_night(old @tank)) }
-  claim if result and not is_fed { identical(@tank, after_rest(old @tank)) }
+  claim if result { identical(@tank, after_night(old @tank, :away)) }
   claim if result { @has_written_up(old self) } else { identical(@tank, old @tank) }
   claim result or identical(@diary, old @diary)
 
@@ -99,19 +90,14 @@ pub fn Aquarium.look_in(edit self, now: Moment) -> Bool {
   claim @seen_at == now
 
   is_new_visit = @seen_at is some(then) and now - then >= time_between_visits
-  if is_new_visit { @pass_night_alone() }
+  if is_new_visit { @end_day(:away) }
   @seen_at = now
   is_new_visit
 }
 
-// The tank after one night of each kind, which a claim can speak of.
-fn after_night(take tank: Tank) -> Tank {
-  tank.pass_night()
-  tank
-}
-
-fn after_rest(take tank: Tank) -> Tank {
-  tank.rest()
+// The tank after one night, which a claim can speak of.
+fn after_night(take tank: Tank, night: Night) -> Tank {
+  tank.pass_night(night)
   tank
 }
 

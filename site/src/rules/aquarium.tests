@@ -75,6 +75,63 @@ test "leaving after feeding brings growth, and leaving before it costs nothing" 
   expect aquarium.look_in(now + 48h) and lengths(aquarium) == [69, 60, 51, 30, 24, 12]
 }
 
+// The first five, after these meals. Opal and Prism each have one thriving night behind them.
+fn evening_with(meals: [Int]) -> Aquarium {
+  var aquarium = Aquarium { ..Aquarium(), seen_at: Clock.now() }
+  aquarium.tank = Tank(first_inlets)
+  for i, jelly in Aquarium().tank.jellies {
+    condition = Condition { ..jelly.condition, good_nights: if i < 2 { 1 } else { 0 } }
+    aquarium.tank.add(condition, jelly.center, jelly.heading)
+  }
+
+  serve(edit aquarium, meals)
+  aquarium
+}
+
+// Releases a pinch, of which each jelly eats just so many specks. The rest go down the drain.
+fn serve(edit aquarium: Aquarium, meals: [Int]) {
+  var saved = json.encode(aquarium.tank)
+  for i, count in meals {
+    jelly = aquarium.tank.jellies[i]
+    fed = json.encode(jelly).replace(`"meals":0`, "\"meals\":{count}")
+    saved = saved.replace(json.encode(jelly), fed)
+  }
+
+  eaten = meals.sum()
+  ledger = "\"released\":30,\"eaten\":{eaten},\"filtered\":{30 - eaten}"
+  aquarium.tank = json.decode<Tank>(saved.replace(`"released":0,"eaten":0,"filtered":0`, ledger))
+}
+
+// Who hatches at lights out, after a day of these meals.
+fn hatched_after(edit aquarium: Aquarium, meals: [Int]) -> Text {
+  serve(edit aquarium, meals)
+  aquarium.pass_night()
+  names.listed(aquarium.diary[0].hatched)
+}
+
+test "a run of thriving nights outlasts a pinch that was left uneaten" {
+  var aquarium = Aquarium { ..Aquarium(), seen_at: Clock.now() }, rng = random.new(1)
+  aquarium.tank.feed(0, edit rng)
+  expect aquarium.look_in(Clock.now() + 61m) and lengths(aquarium) == [66, 57, 48, 24, 18]
+  expect hatched_after(edit aquarium, [10]) == "Iris" and lengths(aquarium)[0] == 69
+}
+
+test "while the keeper is away, the thriving grow and spawn, and the rest only mend" {
+  var aquarium = evening_with([10, 3])
+  expect aquarium.look_in(Clock.now() + 72h) and aquarium.day == 2
+  expect lengths(aquarium) == [69, 57, 48, 24, 18, 12]
+  expect aquarium.diary[0].sentences() == ["Iris hatched.", "Opal grew.", "3 paddles mended."]
+  expect hatched_after(edit aquarium, [0, 10]) == "Halo"
+}
+
+test "at lights out, the starved shrink, and the peckish lose their run" {
+  var aquarium = evening_with([10, 3])
+  aquarium.pass_night()
+  expect lengths(aquarium) == [69, 57, 47, 23, 17, 12] and aquarium.diary[0].hatched == [5]
+  expect hatched_after(edit aquarium, [0, 10]) == ""
+  expect hatched_after(edit aquarium, [0, 10]) == "Halo"
+}
+
 type Deed =
   | aim(InletIndex, Inlet)
   | feed(InletIndex)

@@ -23,6 +23,9 @@ pub table Stage | appetite: Int | growth: Int | tentacles: Int {
   adult         | 10            | 3           | 0
 }
 
+// A night passes when the keeper turns the lights out, or while they're away.
+pub type Night = lights_out | away
+
 // What the coming night will do to a jelly, as things stand.
 pub type Outlook = thriving | too_torn | peckish | starving
 
@@ -100,6 +103,22 @@ pub fn Condition.after_night(self) -> Condition {
   var mended = @paddles
   mended.mend()
   Condition { length, paddles: mended, good_nights }
+}
+
+// The jelly after a night on which its tears mend, and nothing else happens to it.
+pub fn Condition.only_mended(self) -> Condition {
+  var mended = @paddles
+  mended.mend()
+  Condition { ..self, paddles: mended, meals: 0 }
+}
+
+// What each kind of night has to make of a jelly.
+pub spec fn Condition.is_morning_after(self, evening: Condition, night: Night) -> Bool {
+  if night == :lights_out or evening.is_thriving() { return self == evening.after_night() }
+  @length == evening.length
+    and @good_nights == evening.good_nights
+    and @meals == 0
+    and @paddles.is_a_night_on_from(evening.paddles)
 }
 
 // The README's numbers, written out so that a slip in a constant can't change a claim too.

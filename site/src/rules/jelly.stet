@@ -1,7 +1,7 @@
 // One comb jelly, as it drifts, swims and meets the glass.
 import json { Json }
 import math { tau }
-import ./condition { Condition }
+import ./condition { Condition, Night }
 import ./current { Current }
 import ./drift { Drifter }
 import ./glass
@@ -207,10 +207,14 @@ fn Jelly.knock(edit self) {
   @stroke = :halted
 }
 
-pub fn Jelly.mend(edit self) { @condition.paddles.mend() }
+pub fn Jelly.after_night(self, night: Night) -> Jelly {
+  claim result.id == @id and result.condition.is_morning_after(@condition, night)
 
-// A jelly that has grown is moved in a little, so that it doesn't wake up against the glass.
-pub fn Jelly.after_night(self) -> Jelly {
+  if night == :away and @condition.outlook() != :thriving {
+    return Jelly { ..self, condition: @condition.only_mended() }
+  }
+
+  // A jelly that has grown is moved in a little, so that it doesn't wake up against the glass.
   rested = @condition.after_night()
   Jelly(@id, rested, @center * ((1.0 - rested.radius()) / (1.0 - @radius())), @heading)
 }

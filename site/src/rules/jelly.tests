@@ -182,7 +182,8 @@ test "a wheel of water tumbles it the same way round" {
 }
 
 test "growing doesn't press it against the glass" {
-  jelly = Jelly(0, Condition { length: 40, meals: 10 }, Vector { x: 0.89 }, 0.0).after_night()
+  evening = Jelly(0, Condition { length: 40, meals: 10 }, Vector { x: 0.89 }, 0.0)
+  jelly = evening.after_night(each(Night.all))
   expect jelly.condition.length == 43 and not glass.is_touching(jelly.center, jelly.radius())
   expect jelly.center.distance_to(Vector { x: 0.89 }) < 0.01
 }

@@ -1,7 +1,7 @@
 // The whole aquarium: its inlets, its jellies and the day's food.
 import json { Json }
 import random { Rng }
-import ./condition { Condition }
+import ./condition { Condition, Night }
 import ./current { Current }
 import ./drift
 import ./food { Food }
@@ -119,11 +119,11 @@ fn Tank.things(self) -> List<Thing> {
 }
 
 // The filter clears away the food that's left, the jellies grow and mend, and some of them spawn.
-pub fn Tank.pass_night(edit self) {
+pub fn Tank.pass_night(edit self, night: Night) {
   // Nobody is lost in the night.
   claim @jellies.size >= old @jellies.size
   claim every i, jelly in old @jellies {
-    @jellies[i].id == jelly.id and @jellies[i].condition == jelly.condition.after_night()
+    @jellies[i].id == jelly.id and @jellies[i].condition.is_morning_after(jelly.condition, night)
   }
 
   // There's a hatchling for each healthy parent, as long as there's room.
@@ -137,7 +137,7 @@ pub fn Tank.pass_night(edit self) {
   claim @food.released == 0 and @inlets == old @inlets
 
   spawning = @jellies.filter(jelly => jelly.condition.will_spawn())
-  @jellies = @jellies.map(jelly => jelly.after_night())
+  @jellies = @jellies.map(jelly => jelly.after_night(night))
   @food = Food()
   @meals_rehomed = 0
   for born, parent in spawning {
@@ -145,20 +145,6 @@ pub fn Tank.pass_night(edit self) {
 
     @add(Condition { length: condition.hatching_length }, parent.center * 0.5, parent.heading)
   }
-}
-
-// A night on which tears mend, and nothing else happens.
-pub fn Tank.rest(edit self) {
-  claim @jellies.size == old @jellies.size
-  claim @inlets == old @inlets and identical(@food, old @food)
-  claim every i, jelly in old @jellies {
-    @jellies[i].condition.length == jelly.condition.length
-      and @jellies[i].condition.good_nights == jelly.condition.good_nights
-      and @jellies[i].id == jelly.id
-      and @jellies[i].condition.paddles.is_a_night_on_from(jelly.condition.paddles)
-  }
-
-  for edit jelly in @jellies { jelly.mend() }
 }
 
 spec fn Tank.moved(self, i: Int, seconds: F64) -> Jelly {
