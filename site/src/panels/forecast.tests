@@ -9,6 +9,22 @@ fn lines(tab: BrowserTab) -> List<Text> {
   tab.texts(css(".forecast dd"))
 }
 
+// Sets the aim and flow of A, B and C in turn, which leaves C chosen.
+fn set_inlets(tab: BrowserTab, settings: [(Int, Int)]) {
+  for i, (aim, flow) in settings {
+    tab.click(role(:tab, ["A", "B", "C"][i]))
+    tab.type("Aim", "{aim}")
+    tab.type("Flow", "{flow}")
+  }
+}
+
+test "a setting that will tear Prism isn't said to suit everyone" {
+  tab = open_tank(is_still: true)
+  set_inlets(tab, [(30, 4), (60, 3), (-5, 6)])
+  expect lines(tab)[0] == "scrape the glass"
+  expect not tab.has_text(css(".advice"), "This suits everyone")
+}
+
 test "the forecast follows the inlets" {
   tab = open_tank()
   expect lines(tab)[..2] == ["drift through the food", "stranded in the middle"]
