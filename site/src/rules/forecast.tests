@@ -1,5 +1,7 @@
 import ./aquarium { Aquarium, first_inlets }
+import ./condition { Length }
 import ./inlet { Flow, Inlet }
+import ./paddles
 
 fn wheel(flow: Flow, last_aim: inlet.Aim = 70) -> Inlets {
   [
@@ -45,5 +47,57 @@ test "following the first advice, with any inlet, feeds the hatchlings and tears
     inlets[index].aim = -15
     (adults, hatchlings) = verdicts(inlets, index)
     expect hatchlings == :thriving and adults != :scraping
+  }
+}
+
+// A jelly that's anywhere in the tank, in any state of repair. Its place is in millimeters.
+data Resident {
+  length: Length,
+  paddles: paddles.Paddles,
+  x: Int where -150 <= it <= 150,
+  y: Int where -150 <= it <= 150,
+  heading: Int where 0 <= it < 360,
+}
+
+type Residents = List<Resident> where it.size <= tank.capacity
+
+fn stocked(inlets: Inlets, residents: [Resident]) -> Tank {
+  var kept = Tank(inlets)
+  for resident in residents {
+    place = Vector { x: F64(resident.x), y: F64(resident.y) } / 200.0
+    condition = Condition { length: resident.length, paddles: resident.paddles }
+    kept.add(condition, place, F64(resident.heading).to_radians())
+  }
+
+  kept
+}
+
+// The real tank after two minutes, with a pinch at 30, 45, 60 and 75 seconds.
+fn two_minutes_on(take kept: Tank, feeding_inlet: InletIndex) -> Tank {
+  var rng = random.new(1)
+  for step in 0..600 {
+    if step is 150 | 225 | 300 | 375 { kept.feed(feeding_inlet, edit rng) }
+    kept.advance(0.2, edit rng)
+  }
+
+  kept
+}
+
+test "whatever is in the tank, the forecast tells what becomes of it" (
+  inlets: Inlets,
+  feeding_inlet: InletIndex,
+  residents: Residents,
+) {
+  set_time_limit(120s)
+  kept = stocked(inlets, residents)
+  forecast = forecast_of(kept.inlets, feeding_inlet)
+  later = two_minutes_on(kept, feeding_inlet)
+  for (stage, verdict) in [(Stage.adult, forecast.adults), (Stage.hatchling, forecast.hatchlings)] {
+    group = later.jellies.filter(jelly => jelly.condition.stage() == stage)
+    if group.is_empty() { continue }
+    expect (verdict == :scraping) == group.any(jelly => jelly.knocks > 0)
+    is_fed = group.all(jelly => jelly.condition.meals > 0)
+      and 2 * group.sum(jelly => jelly.condition.meals) >= group.size * stage.appetite
+    expect (verdict == :thriving) == (is_fed and verdict != :scraping)
   }
 }
