@@ -167,7 +167,7 @@ test "each floating speck is drawn in amber, where it is" {
 }
 
 test "the paths are drawn only when they're asked for, with the hatchlings' inside the adults'" {
-  tab = show_still(Tank(first_inlets))
+  tab = show_still(Aquarium().tank)
   (middle, between, rim) = (Vector { x: -0.2 }, Vector { x: -0.55 }, Vector { x: -0.85 })
   expect not colors(tab, middle, between, count: 100).any(is_teal)
   expect not colors(tab, between, rim, count: 100).any(is_violet)

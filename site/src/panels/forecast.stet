@@ -1,4 +1,4 @@
-// Says how the inlets suit each kind of animal, a moment after they change.
+// Says how the inlets suit the keeper's jellies, a moment after either changes.
 import ../keeper
 import ../rules/forecast { Forecast, Trial, Verdict }
 import ../rules/inlet { letter_of }
@@ -12,15 +12,19 @@ var shows_paths = false
 // The forecast that's to be drawn on the tank, if any.
 pub live drawn = if @shows_paths { @latest } else { none }
 
+// A change to any of these calls for a new trial. Drifting and feeding change none of them.
 live inlets = keeper.aquarium.tank.inlets
+live day = keeper.aquarium.day
+live residents = keeper.aquarium.tank.jellies.map(jelly => jelly.id)
+live tank_number = keeper.aquarium.tank_number
 
 pub fn toggle_paths() { @shows_paths = not @shows_paths }
 
 task try_inlets {
-  restart on @inlets, keeper.chosen_inlet
+  restart on @inlets, keeper.chosen_inlet, @day, @residents, @tank_number
 
   @is_stale = true
-  var trial = Trial(@inlets, keeper.chosen_inlet)
+  var trial = Trial(keeper.aquarium.tank, keeper.chosen_inlet)
   loop {
     await sleep(4ms)
     if trial.run(steps_at_a_time) is some(finished) {

@@ -1,6 +1,10 @@
+import json
 import test_tabs { BrowserTab, css, role, wait }
-import ../helpers { open_tank }
-import ../rules/aquarium { first_inlets }
+import ../helpers { ledger, open_tank, pass_night }
+import ../rules/aquarium { Aquarium, first_inlets }
+import ../rules/condition { Condition }
+import ../rules/tank { Tank }
+import ../rules/vector { Vector }
 
 with test_tabs
 
@@ -25,6 +29,104 @@ test "a setting that will tear Prism isn't said to suit everyone" {
   expect not tab.has_text(css(".advice"), "This suits everyone")
 }
 
+// Hiding the tab makes it save.
+fn saved_tank(tab: BrowserTab) -> Tank {
+  tab.hide()
+  saved = json.decode<Aquarium>(tab.stored(:local, "aquarium") else "")
+  tab.show()
+  saved.tank
+}
+
+test "a forecast changes nothing in the real tank, though its jellies are torn and fed" {
+  tab = open_tank(is_still: true)
+  set_inlets(tab, [(30, 4), (60, 3), (-5, 6)])
+  expect lines(tab)[0] == "scrape the glass"
+  kept = saved_tank(tab)
+  expect kept.jellies == Aquarium().tank.jellies and kept.food == Aquarium().tank.food
+  expect tab.is_visible("8 of 8 pinches left")
+}
+
+test "a setting that suits everyone still does once the day's food has been released" {
+  tab = open_tank(is_still: true)
+  set_inlets(tab, [(70, 5), (70, 5), (-20, 5)])
+  before = lines(tab)
+  expect before[..2] == ["drift through the food", "drift through the food"]
+  expect tab.has_text(css(".advice"), "This suits everyone")
+  for _ in 0..8 { tab.click("Release a pinch from C") }
+  for letter in ["A", "C"] { tab.click(role(:tab, letter)) }
+  expect lines(tab) == before and tab.has_text(css(".advice"), "This suits everyone")
+  set_inlets(tab, [(45, 4), (70, 4), (70, 4)])
+  expect lines(tab)[1] == "stranded in the middle"
+}
+
+test "a kind that's absent is said to be" {
+  var kept = Tank(first_inlets)
+  kept.add(Condition { length: 20 }, Vector {}, 0.0)
+  tab = open_tank(saved: Aquarium { tank: kept }, is_still: true)
+  expect lines(tab)[..2] == ["none in the tank", "stranded in the middle"]
+}
+
+// Opal starts against the glass, and the rest are hatchlings. The current soon takes her off it.
+fn with_opal_on_glass(count: Int) -> Aquarium {
+  var kept = Tank(first_inlets)
+  kept.add(Condition { length: 50 }, Vector { y: 1.0 }, 3.1)
+  for i in 1..count {
+    kept.add(Condition { length: 12 }, Vector.toward(F64(i)) * 0.3, 0.0)
+  }
+
+  Aquarium { tank: kept }
+}
+
+type Occasion = reload | inlet | choice | lights_out | time_away | rehoming | new_tank
+
+fn bring_about(occasion: Occasion, tab: BrowserTab) {
+  match occasion {
+    :reload => tab.reload()
+    :inlet => tab.type("Aim", "46")
+    :choice => tab.click(role(:tab, "B"))
+    :lights_out => pass_night(tab)
+    :time_away => {
+      tab.hide()
+      wait(61m)
+      tab.show()
+    }
+    :rehoming => {
+      tab.click(css(".resident .name", text: "Pip"))
+      for button in ["Find Pip a new home", "Send Pip"] { tab.click(button) }
+    }
+    :new_tank => for button in ["Guide", "Start a new tank", "Start over"] { tab.click(button) }
+  }
+}
+
+test "it's worked out afresh on each occasion that calls for it, and not for drifting or feeding" {
+  set_time_limit(120s)
+  occasion = each(Occasion.all)
+
+  // With five, a new tank has the same inlets, day and names as the old one.
+  tab = open_tank(
+    saved: with_opal_on_glass(if occasion == :rehoming { 12 } else { 5 }),
+    is_still: true,
+  )
+  before = lines(tab)
+  expect before[0] == "scrape the glass"
+  tab.click("Four times as fast")
+  wait(2s)
+  tab.click("Release a pinch from A")
+  tab.click("Pause")
+  expect lines(tab) == before and ledger(tab).sum() == 30
+  bring_about(occasion, tab)
+  wait(500ms)
+  expect lines(tab)[0] is "drift through the food" | "miss most of the food"
+}
+
+test "a new tank in one window is forecast in the other too" {
+  first = open_tank(saved: with_opal_on_glass(5), is_still: true)
+  second = open_tank(is_still: true)
+  expect lines(second)[0] == "scrape the glass"
+  bring_about(:new_tank, first)
+  expect lines(second)[0] == "drift through the food"
+}
+
 test "the forecast follows the inlets" {
   tab = open_tank()
   expect lines(tab)[..2] == ["drift through the food", "stranded in the middle"]
@@ -39,10 +141,10 @@ test "the forecast follows the inlets" {
 }
 
 test "it's for food from the chosen inlet" {
-  tab = open_tank()
+  tab = open_tank(is_still: true)
   from_a = lines(tab)[2]
   tab.click(role(:tab, "C"))
-  var trial = Trial(first_inlets, 2)
+  var trial = Trial(Aquarium().tank, 2)
   percent = trial.run(600)?.percent_filtered else panic("the trial didn't end")
   expect lines(tab)[2] == "{percent}% down the drain" and lines(tab)[2] != from_a
   expect tab.is_visible("Food from C")

@@ -20,13 +20,14 @@ pub const first_inlets: Inlets = [
 ]
 
 // The diary has its newest entry first. `deeds` counts everything that the keeper has done in this
-// browser, even to an earlier tank.
+// browser, even to an earlier tank. `tank_number` tells a new tank from the last, in every window.
 pub data Aquarium {
   tank: Tank,
   day: Size = 1,
   diary: List<Entry> = [],
   seen_at: Moment? = none,
   deeds: Size = 0,
+  tank_number: Size = 1,
 }
 
 pub Aquarium is Json

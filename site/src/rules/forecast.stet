@@ -1,10 +1,9 @@
-// What a setting of the inlets will do, found by trying it for two minutes on a stand-in tank. That
-// runs by the real rules, but with typical animals, so it's a guide and not a promise.
+// What a setting of the inlets will do, found by trying it for two minutes on a copy of the tank.
+// It's a guide and not a promise, since a knock can come later, or with other feeding.
 import random { Rng }
-import ./condition { Condition, Stage }
+import ./condition { Stage }
 import ./drift { longest_step }
-import ./inlet { InletIndex, Inlets }
-import ./jelly { Jelly }
+import ./inlet { InletIndex }
 import ./tank { Tank }
 import ./vector { Vector }
 
@@ -24,6 +23,7 @@ pub table Verdict | words: Str {
   stranded        | "stranded in the middle"
   hungry          | "miss most of the food"
   thriving        | "drift through the food"
+  absent          | "none in the tank"
 }
 
 pub data Track { stage: Stage, points: List<Vector> = [] }
@@ -39,11 +39,11 @@ pub data Forecast {
 
 // A hint about the worst problem.
 pub table advice(adults: Verdict, hatchlings: Verdict) -> Str {
-  :scraping | _         => "Only a steady sweep along the glass holds adults off it. Too slow and they sink, too fast and they're flung."
-  _         | :scraping => "Hatchlings fetch up where the water is slack. Keep it moving all the way round."
-  _         | :stranded => "Hatchlings gather in the eddy's eye. Aim one inlet across it, a little against the turn, and feed from there."
-  :thriving | :thriving => "This suits everyone. Feed a pinch at a time, as the hungry ones come by."
-  _         | _         => "Everyone is safe, but the food passes some by. Try another aim, or feed from another inlet."
+  :scraping            | _                    => "Only a steady sweep along the glass holds adults off it. Too slow and they sink, too fast and they're flung."
+  _                    | :scraping            => "Hatchlings fetch up where the water is slack. Keep it moving all the way round."
+  _                    | :stranded            => "Hatchlings gather in the eddy's eye. Aim one inlet across it, a little against the turn, and feed from there."
+  :thriving or :absent | :thriving or :absent => "This suits everyone. Feed a pinch at a time, as the hungry ones come by."
+  _                    | _                    => "Everyone is safe, but the food passes some by. Try another aim, or feed from another inlet."
 }
 
 // A trial is run a little at a time, so that the page needn't stall for it.
@@ -57,20 +57,32 @@ pub type Trial {
   knock_spots: List<Vector> = [],
 }
 
-pub fn Trial.new(inlets: Inlets, feeding_inlet: InletIndex) -> Trial {
-  var tank = Tank(inlets)
-  for i in 0..4 {
-    turn = F64(i)
-    tank.add(Condition { length: 45 + 7 * i }, Vector.toward(0.5 + 1.57 * turn) * 0.55, 2.0 * turn)
-    tank.add(Condition { length: 12 + 6 * i }, Vector.toward(1.3 + 1.57 * turn) * 0.28, -turn)
+pub fn Trial.new(real: Tank, feeding_inlet: InletIndex) -> Trial {
+  // It has the keeper's own jellies, as and where they are, with today's meals and knocks left out.
+  claim result.tank.inlets == real.inlets and result.tank.food.released == 0
+  claim result.tank.jellies.size == real.jellies.size
+  claim every i, tried in result.tank.jellies {
+    tried.id == real.jellies[i].id
+      and identical(tried.center, real.jellies[i].center)
+      and identical(tried.heading, real.jellies[i].heading)
+      and tried.condition.length == real.jellies[i].condition.length
+      and tried.condition.paddles == real.jellies[i].condition.paddles
+      and tried.condition.meals == 0
+      and tried.knocks == 0
   }
 
-  tracks = tank.jellies.map(jelly => Track { stage: jelly.condition.stage() })
-  Trial { tank, feeding_inlet, rng: random.new(1), tracks }
+  tracks = real.jellies.map(jelly => Track { stage: jelly.condition.stage() })
+  Trial { tank: real.for_trial(), feeding_inlet, rng: random.new(1), tracks }
 }
 
 // Runs up to `steps` more of the trial, and returns the forecast once it's over.
 pub fn Trial.run(edit self, steps: Size) -> Forecast? {
+  // A setting is never praised if any jelly was knocked or ate nothing.
+  claim if result is some(forecast)
+      and advice(forecast.adults, forecast.hatchlings).starts_with("This suits everyone") {
+    every jelly in @tank.jellies { jelly.knocks <= 0 and jelly.condition.meals > 0 }
+  }
+
   for _ in 0..min(steps, last_step - @step) { @take_step() }
   if @step < last_step { return none }
   Forecast {
@@ -102,11 +114,13 @@ fn Trial.take_step(edit self) {
 
 fn Trial.verdict(self, stage: Stage) -> Verdict {
   group = @tank.jellies.filter(jelly => jelly.condition.stage() == stage)
+  if group.is_empty() { return :absent }
   if group.any(jelly => jelly.knocks > 0) { return :scraping }
 
   // The trial has half of a day's food, so half of a day's meals is doing well.
   meals = group.sum(jelly => jelly.condition.meals)
-  if meals * 2 >= group.size * stage.appetite { return :thriving }
+  has_each_eaten = group.all(jelly => jelly.condition.meals > 0)
+  if has_each_eaten and meals * 2 >= group.size * stage.appetite { return :thriving }
   points = @tracks.filter(track => track.stage == stage).flat_map(track => track.points)
   is_central = points.sum(point => point.length()) < middle_radius * F64(points.size)
   if is_central { :stranded } else { :hungry }

@@ -1,6 +1,6 @@
 import ./aquarium { Aquarium, first_inlets }
-import ./condition { Length }
-import ./inlet { Flow, Inlet }
+import ./condition { Condition, Length }
+import ./inlet { Flow, Inlet, Inlets }
 import ./paddles
 
 fn wheel(flow: Flow, last_aim: inlet.Aim = 70) -> Inlets {
@@ -11,13 +11,26 @@ fn wheel(flow: Flow, last_aim: inlet.Aim = 70) -> Inlets {
   ]
 }
 
-fn forecast_of(inlets: Inlets, feeding_inlet: InletIndex) -> Forecast {
-  var trial = Trial(inlets, feeding_inlet)
+fn new_tank(inlets: Inlets) -> Tank {
+  var kept = Aquarium().tank
+  kept.inlets = inlets
+  kept
+}
+
+// The aim and flow of A, B and C, at their first places.
+fn aimed(settings: [(inlet.Aim, Flow)]) -> Inlets {
+  var inlets = first_inlets
+  for i, (aim, flow) in settings { inlets[i] = Inlet { ..inlets[i], aim, flow } }
+  inlets
+}
+
+fn forecast_of(kept: Tank, feeding_inlet: InletIndex) -> Forecast {
+  var trial = Trial(kept, feeding_inlet)
   trial.run(last_step) else panic("the trial didn't end")
 }
 
 fn verdicts(inlets: Inlets, feeding_inlet: InletIndex) -> (Verdict, Verdict) {
-  forecast = forecast_of(inlets, feeding_inlet)
+  forecast = forecast_of(new_tank(inlets), feeding_inlet)
   (forecast.adults, forecast.hatchlings)
 }
 
@@ -29,13 +42,13 @@ test "each kind of flow gets its own verdict" {
 }
 
 test "a trial gives the same forecast however it's cut up" {
-  var trial = Trial(wheel(4), 1)
+  var trial = Trial(new_tank(wheel(4)), 1)
   for _ in 0..8 { expect trial.run(70) is none }
-  expect trial.run(70) == forecast_of(wheel(4), 1)
+  expect trial.run(70) == forecast_of(new_tank(wheel(4)), 1)
 }
 
 test "in still water, some jellies sink to the glass and others rise to it" {
-  forecast = forecast_of(wheel(0), 1)
+  forecast = forecast_of(new_tank(wheel(0)), 1)
   expect forecast.knock_spots.any(spot => spot.y > 0.75)
   expect forecast.knock_spots.any(spot => spot.y < -0.75)
   expect forecast.percent_filtered == 0
@@ -48,6 +61,59 @@ test "following the first advice, with any inlet, feeds the hatchlings and tears
     (adults, hatchlings) = verdicts(inlets, index)
     expect hatchlings == :thriving and adults != :scraping
   }
+}
+
+test "a setting that suits the first five can tear twelve full-grown adults" {
+  inlets = aimed([(30, 6), (55, 7), (-15, 6)])
+  var grown = Tank(inlets)
+  for i in 0..12 {
+    reach = if i % 2 == 0 { 0.65 } else { 0.35 }
+    grown.add(Condition { length: 72 }, Vector.toward(F64(30 * i).to_radians()) * reach, 0.0)
+  }
+
+  forecast = forecast_of(grown, 2)
+  expect (forecast.adults, forecast.hatchlings) == (:scraping, :absent)
+  expect verdicts(inlets, 2).0 == :thriving
+}
+
+test "a kind that's absent has no bearing on the advice" {
+  for verdict in Verdict.all {
+    expect advice(verdict, :absent) == advice(verdict, :thriving)
+    expect advice(:absent, verdict) == advice(:thriving, verdict)
+  }
+}
+
+test "a kind doesn't drift through the food if one of them gets none, however well the rest eat" {
+  kept = new_tank(wheel(4))
+  meals = two_minutes_on(kept, 0).jellies.map(jelly => Int(jelly.condition.meals))
+  expect meals[..3] == [10, 10, 0] and forecast_of(kept, 0).adults == :hungry
+}
+
+test "a knock from before the trial doesn't count, even one that has only just come" {
+  var kept = Tank(first_inlets), rng = random.new(1)
+  kept.add(Condition { length: 50 }, Vector { y: 1.0 }, 3.1)
+  expect forecast_of(kept, 0).adults == :scraping
+  kept.advance(0.01, edit rng)
+  expect kept.jellies[0].knocks == 1 and kept.jellies[0].since_knock == 0.0
+  forecast = forecast_of(kept, 0)
+  expect forecast.adults == :thriving and forecast.knock_spots.is_empty()
+}
+
+test "the trial's jellies start hungry and get its own food, whatever has been fed today" {
+  var kept = new_tank(wheel(5, last_aim: -20)), rng = random.new(1)
+  for step in 0..900 {
+    if step % 100 == 0 { kept.feed(2, edit rng) }
+    kept.advance(0.2, edit rng)
+  }
+
+  expect kept.food.pinches_left() == 0 and not kept.food.floating.is_empty()
+  expect kept.jellies.all(jelly => jelly.condition.is_full())
+  var trial = Trial(kept, 2)
+  expect trial.run(last_step)?.adults == :thriving and trial.tank.food.released == 120
+
+  // With nothing turning the food toward them, this morning's meals don't help the hatchlings.
+  kept.inlets = first_inlets
+  expect forecast_of(kept, 0).hatchlings == :stranded
 }
 
 // A jelly that's anywhere in the tank, in any state of repair. Its place is in millimeters.
@@ -90,10 +156,11 @@ test "whatever is in the tank, the forecast tells what becomes of it" (
 ) {
   set_time_limit(120s)
   kept = stocked(inlets, residents)
-  forecast = forecast_of(kept.inlets, feeding_inlet)
+  forecast = forecast_of(kept, feeding_inlet)
   later = two_minutes_on(kept, feeding_inlet)
   for (stage, verdict) in [(Stage.adult, forecast.adults), (Stage.hatchling, forecast.hatchlings)] {
     group = later.jellies.filter(jelly => jelly.condition.stage() == stage)
+    expect (verdict == :absent) == group.is_empty()
     if group.is_empty() { continue }
     expect (verdict == :scraping) == group.any(jelly => jelly.knocks > 0)
     is_fed = group.all(jelly => jelly.condition.meals > 0)

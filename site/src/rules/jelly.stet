@@ -207,6 +207,11 @@ fn Jelly.knock(edit self) {
   @stroke = :halted
 }
 
+// The jelly just as it is, but hungry, and with its knocks counted from now.
+pub fn Jelly.for_trial(self) -> Jelly {
+  Jelly { ..self, condition: Condition { ..@condition, meals: 0 }, knocks: 0 }
+}
+
 pub fn Jelly.after_night(self, night: Night) -> Jelly {
   claim result.id == @id and result.condition.is_morning_after(@condition, night)
 

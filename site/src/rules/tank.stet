@@ -27,6 +27,11 @@ pub Tank is Json
 
 pub fn Tank.new(inlets: Inlets) -> Tank { Tank { inlets } }
 
+// A copy to try the inlets on, as if nothing had been fed today.
+pub fn Tank.for_trial(self) -> Tank {
+  Tank { inlets: @inlets, jellies: @jellies.map(jelly => jelly.for_trial()), next_id: @next_id }
+}
+
 pub fn Tank.has_room(self) -> Bool { @jellies.size < capacity }
 
 // The nearest jelly that's at a point, or close enough for a finger to have meant it.
