@@ -43,9 +43,9 @@ The Guide button explains more, and lists the keys. The tank is saved in your br
   wins. Only if you act in both at the same instant can one of the two deeds be lost.
 - The forecast runs a copy of the tank for two minutes. Its jellies start where yours are, with their
   sizes and tears, but hungry. They get four pinches of its own, whatever you've fed today.
-- A kind "scrapes the glass" if any of them is knocked in that trial. Otherwise it "drifts through the
-  food" if each of them ate, and together they had half of a day's meals. A kind that's absent has no
-  bearing on the advice.
+- A kind "scrapes the glass" if any of them is knocked in that trial, and those are named. Otherwise it
+  "drifts through the food" if each of them ate, and together they had half of a day's meals. A kind
+  that's absent has no bearing on the advice.
 - The forecast is worked out afresh when the page opens, when an inlet or the choice of inlet changes,
   and after a night, a rehoming or a new tank. Drifting and feeding don't change it.
 - Food that's still floating at night is filtered out. The pale streaks are silt, and aren't food.
@@ -62,7 +62,7 @@ The Guide button explains more, and lists the keys. The tank is saved in your br
 | Jellies tear against the glass and the drain | A moving jelly is knocked exactly when it's touching the glass and has had five seconds since its last knock. That leaves it limp, and tears two paddles, or four on the drain, or no more than that if it's torn already. Nothing else changes its paddles as it moves. | Which paddles tear, and how deeply. That a torn jelly tears again just where a whole one would. |
 | Healthy jellies lengthen and multiply, and rows mend | At lights out, each jelly grows, shrinks and spawns by the numbers above, and every tear gets one night nearer to whole. Each parent has one whole, 12 mm hatchling, while there's room. No jelly is lost. | That the tank holds twelve, where the jellies wake up, and the diary's news of them. |
 | Time away is one night, and does no harm | After an hour or more, the tank passes exactly one night. A thriving jelly grows and spawns as at lights out, and any other only mends. None shrinks, and an adult's run of thriving nights ends only when it's due to spawn. A shorter time leaves the tank as it was. | That the page notes when you're there, with one tab or two. |
-| The forecast is for your own jellies | Its trial starts with your inlets and every one of your jellies, at its place, size and tears, with no meals or knocks. The advice isn't "This suits everyone" if any of them ends the trial knocked or unfed. | That each verdict is what becomes of the tank in two minutes, when it's worked out afresh, that the page shows it, and that it changes nothing in the real tank. |
+| The forecast is for your own jellies | Its trial starts with your inlets and every one of your jellies, at its place, size and tears, with no meals or knocks. The advice isn't "This suits everyone" if any of them ends the trial knocked or unfed. | That the verdicts and the names are what becomes of the tank in two minutes, when it's worked out afresh, that the page shows it, and that it changes nothing in the real tank. |
 
 It's also proved that the page rehomes a jelly or starts over only after a yes, and that rehoming takes
 only the jelly that was named. Drifting, feeding, rehoming and nights leave the inlets as they were, and

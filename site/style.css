@@ -106,10 +106,11 @@ body { background: #040812 }
 .toolbar { display: flex; align-items: center; justify-content: space-between; margin-top: auto }
 
 /* A small laptop still shows every control without scrolling. */
-@media (min-width: 1041px) and (max-height: 715px) {
+@media (min-width: 1041px) and (max-height: 760px) {
   .room { padding-block: 0.5rem }
-  .panel { gap: 0.6rem }
-  .panel section { gap: 0.35rem }
+  .panel { gap: 0.45rem }
+  .panel section { gap: 0.25rem }
+  .panel .sliders { gap: 0 }
 }
 
 /* On a tablet the tank sits above two columns, and on a phone above one. */

@@ -1,5 +1,10 @@
 import test_tabs { css, role, wait }
 import ./helpers { full_aquarium, ledger, open_tank }
+import ./rules/aquarium { Aquarium }
+import ./rules/condition { Condition }
+import ./rules/inlet { Inlet }
+import ./rules/names
+import ./rules/vector { Vector }
 
 with test_tabs
 
@@ -50,6 +55,20 @@ test "every control is in view on a small laptop" {
   wait(1s)
   last = tab.bounding_box("Guide")
   expect last.y + last.height <= 640.0
+}
+
+test "the controls stay put and in view when the forecast names all twelve" {
+  var tank = Tank([Inlet { place: 60, aim: 70, flow: 10 }; 3])
+  while tank.has_room() { tank.add(Condition { length: 72 }, Vector { y: 1.0 }, 3.1) }
+  tab = open_tank(saved: Aquarium { tank }, is_still: true)
+  height = each(640, 761)
+  tab.resize(1280, height)
+  before = tab.bounding_box("Lights out")
+  wait(1s)
+  expect tab.texts(css(".knocked"))
+    == ["{names.listed(List.filled_by(12, id => id))} would be knocked."]
+  last = tab.bounding_box("Guide")
+  expect tab.bounding_box("Lights out") == before and last.y + last.height <= F64(height)
 }
 
 test "random use of a full tank breaks nothing" {

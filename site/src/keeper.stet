@@ -71,7 +71,12 @@ pub fn rehome(id: Size) -> Bool {
 pub fn start_over() {
   turn_lights_out.stop()
   @ending_day = none
-  @aquarium = Aquarium { ..Aquarium(), deeds: @aquarium.deeds, tank_number: @aquarium.tank_number + 1 }
+  @aquarium = Aquarium {
+    ..Aquarium(),
+    deeds: @aquarium.deeds,
+    tank_number: @aquarium.tank_number + 1,
+  }
+
   @watched_id = 0
   save_deed()
 }

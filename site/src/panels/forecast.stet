@@ -2,6 +2,7 @@
 import ../keeper
 import ../rules/forecast { Forecast, Trial, Verdict }
 import ../rules/inlet { letter_of }
+import ../rules/names { listed }
 
 const steps_at_a_time = 30
 
@@ -44,6 +45,7 @@ pub view Outlook() {
         "Show paths"
       </label>
     </header>
+    <small class="horizon">"Your jellies, over the next two minutes"</small>
     <dl class.stale={@is_stale} aria-live="polite">
       <Line name="Adults" kind="adult" verdict={@latest?.adults}/>
       <Line name="Hatchlings" kind="hatchling" verdict={@latest?.hatchlings}/>
@@ -55,7 +57,13 @@ pub view Outlook() {
       </div>
     </dl>
     <p class="advice">
-      if @latest is some(latest) { {forecast.advice(latest.adults, latest.hatchlings)} }
+      if @latest is some(latest) {
+        if not latest.knocked.is_empty() {
+          <span class="knocked">"{listed(latest.knocked)} would be knocked. "</span>
+        }
+
+        {forecast.advice(latest.adults, latest.hatchlings)}
+      }
     </p>
   </section>
 }

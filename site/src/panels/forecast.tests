@@ -27,6 +27,8 @@ test "a setting that will tear Prism isn't said to suit everyone" {
   set_inlets(tab, [(30, 4), (60, 3), (-5, 6)])
   expect lines(tab)[0] == "scrape the glass"
   expect not tab.has_text(css(".advice"), "This suits everyone")
+  expect tab.texts(css(".knocked")) == ["Prism would be knocked."]
+  expect tab.is_visible("Your jellies, over the next two minutes")
 }
 
 // Hiding the tab makes it save.
@@ -51,7 +53,7 @@ test "a setting that suits everyone still does once the day's food has been rele
   set_inlets(tab, [(70, 5), (70, 5), (-20, 5)])
   before = lines(tab)
   expect before[..2] == ["drift through the food", "drift through the food"]
-  expect tab.has_text(css(".advice"), "This suits everyone")
+  expect tab.has_text(css(".advice"), "This suits everyone") and tab.count(css(".knocked")) == 0
   for _ in 0..8 { tab.click("Release a pinch from C") }
   for letter in ["A", "C"] { tab.click(role(:tab, letter)) }
   expect lines(tab) == before and tab.has_text(css(".advice"), "This suits everyone")

@@ -28,9 +28,11 @@ pub table Verdict | words: Str {
 
 pub data Track { stage: Stage, points: List<Vector> = [] }
 
+// `knocked` has the ids of the jellies that met the glass.
 pub data Forecast {
   adults: Verdict,
   hatchlings: Verdict,
+  knocked: List<Size>,
   percent_filtered: Int,
   tracks: List<Track>,
   food_trail: List<Vector>,
@@ -88,6 +90,7 @@ pub fn Trial.run(edit self, steps: Size) -> Forecast? {
   Forecast {
     adults: @verdict(:adult),
     hatchlings: @verdict(:hatchling),
+    knocked: @tank.jellies.filter(jelly => jelly.knocks > 0).map(jelly => jelly.id),
     percent_filtered: 100 * @tank.food.filtered / max(1, @tank.food.released),
     tracks: @tracks,
     food_trail: @food_trail,

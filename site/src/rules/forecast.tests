@@ -73,7 +73,8 @@ test "a setting that suits the first five can tear twelve full-grown adults" {
 
   forecast = forecast_of(grown, 2)
   expect (forecast.adults, forecast.hatchlings) == (:scraping, :absent)
-  expect verdicts(inlets, 2).0 == :thriving
+  young = forecast_of(new_tank(inlets), 2)
+  expect young.adults == :thriving and young.knocked.is_empty()
 }
 
 test "a kind that's absent has no bearing on the advice" {
@@ -158,6 +159,8 @@ test "whatever is in the tank, the forecast tells what becomes of it" (
   kept = stocked(inlets, residents)
   forecast = forecast_of(kept, feeding_inlet)
   later = two_minutes_on(kept, feeding_inlet)
+  torn = later.jellies.filter(jelly => jelly.knocks > 0)
+  expect forecast.knocked == torn.map(jelly => jelly.id)
   for (stage, verdict) in [(Stage.adult, forecast.adults), (Stage.hatchling, forecast.hatchlings)] {
     group = later.jellies.filter(jelly => jelly.condition.stage() == stage)
     expect (verdict == :absent) == group.is_empty()
