@@ -10,12 +10,12 @@ import ./vector { Vector }
 // These are counted in steps, of which there are five a second.
 const settled_at = 150
 const steps_between_pinches = 75
-const tracks_from = 300
+const halfway = 300
 const fed_by = 450
 const last_step = 600
 const steps_between_points = 3
 
-// A group that stays this near the middle, on average, is stranded there if it goes hungry.
+// A group that goes hungry is stranded if it averages this near the middle in the second minute.
 const middle_radius = 0.45
 
 pub table Verdict | words: Str {
@@ -26,7 +26,8 @@ pub table Verdict | words: Str {
   absent          | "none in the tank"
 }
 
-pub data Track { stage: Stage, points: List<Vector> = [] }
+// One jelly's path, from where it is to where the trial leaves it.
+pub data Track { stage: Stage, points: List<Vector> }
 
 // `knocked` has the ids of the jellies that met the glass.
 pub data Forecast {
@@ -73,7 +74,7 @@ pub fn Trial.new(real: Tank, feeding_inlet: InletIndex) -> Trial {
       and tried.knocks == 0
   }
 
-  tracks = real.jellies.map(jelly => Track { stage: jelly.condition.stage() })
+  tracks = real.jellies.map(jelly => Track { stage: jelly.condition.stage(), points: [jelly.center] })
   Trial { tank: real.for_trial(), feeding_inlet, rng: random.new(1), tracks }
 }
 
@@ -107,11 +108,10 @@ fn Trial.take_step(edit self) {
     if jelly.since_knock == 0.0 { @knock_spots.push(jelly.center.direction()) }
   }
 
-  if @step % steps_between_points != 0 or @step < settled_at { return }
-  if @step < tracks_from {
+  if @step % steps_between_points != 0 { return }
+  for i, jelly in @tank.jellies { @tracks[i].points.push(jelly.center) }
+  if @step < halfway {
     for speck in @tank.food.floating { @food_trail.push(speck.position) }
-  } else {
-    for i, jelly in @tank.jellies { @tracks[i].points.push(jelly.center) }
   }
 }
 
@@ -124,7 +124,7 @@ fn Trial.verdict(self, stage: Stage) -> Verdict {
   meals = group.sum(jelly => jelly.condition.meals)
   has_each_eaten = group.all(jelly => jelly.condition.meals > 0)
   if has_each_eaten and meals * 2 >= group.size * stage.appetite { return :thriving }
-  points = @tracks.filter(track => track.stage == stage).flat_map(track => track.points)
+  points = @tracks.filter(track => track.stage == stage).flat_map(track => track.points[halfway / steps_between_points..])
   is_central = points.sum(point => point.length()) < middle_radius * F64(points.size)
   if is_central { :stranded } else { :hungry }
 }

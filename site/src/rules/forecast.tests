@@ -90,6 +90,15 @@ test "a kind doesn't drift through the food if one of them gets none, however we
   expect meals[..3] == [10, 10, 0] and forecast_of(kept, 0).adults == :hungry
 }
 
+test "whether a kind is stranded goes by where it ends up, and not where it starts" {
+  var kept = Tank(wheel(3))
+  kept.add(Condition { length: 12 }, Vector { y: -0.8 }, 1.5)
+  forecast = forecast_of(kept, 0)
+  points = forecast.tracks[0].points
+  expect points.sum(point => point.length()) > middle_radius * F64(points.size)
+  expect forecast.hatchlings == :stranded
+}
+
 test "a knock from before the trial doesn't count, even one that has only just come" {
   var kept = Tank(first_inlets), rng = random.new(1)
   kept.add(Condition { length: 50 }, Vector { y: 1.0 }, 3.1)
@@ -161,6 +170,8 @@ test "whatever is in the tank, the forecast tells what becomes of it" (
   later = two_minutes_on(kept, feeding_inlet)
   torn = later.jellies.filter(jelly => jelly.knocks > 0)
   expect forecast.knocked == torn.map(jelly => jelly.id)
+  ends = forecast.tracks.map(track => (track.points.first(), track.points.last()))
+  expect ends == List.filled_by(residents.size, i => (some(kept.jellies[i].center), some(later.jellies[i].center)))
   for (stage, verdict) in [(Stage.adult, forecast.adults), (Stage.hatchling, forecast.hatchlings)] {
     group = later.jellies.filter(jelly => jelly.condition.stage() == stage)
     expect (verdict == :absent) == group.is_empty()
