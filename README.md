@@ -43,7 +43,8 @@ The Guide button explains more, and lists the keys. The tank is saved in your br
   wins. Only if you act in both at the same instant can one of the two deeds be lost.
 - The forecast runs a copy of the tank for two minutes. Its jellies start where yours are, with their
   sizes and tears, but hungry. They get four pinches of its own, whatever you've fed today.
-- Its paths run from where each jelly was when it was worked out.
+- Its paths run from where each jelly was when it was worked out. Green hatching shows where its food
+  goes, since only real food is amber.
 - A kind "scrapes the glass" if any of them is knocked in that trial, and those are named. Otherwise it
   "drifts through the food" if each of them ate, and together they had half of a day's meals. A kind
   that's absent has no bearing on the advice.

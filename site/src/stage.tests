@@ -178,6 +178,23 @@ test "the paths are drawn only when they're asked for, with the hatchlings' insi
   expect outer.any(is_violet) and not outer.any(is_teal)
 }
 
+test "the food's trail is drawn as lines, and in nothing like the amber of a speck" {
+  tab = show_still(Tank(first_inlets))
+
+  // This runs along one line of the hatching, where the food sweeps past the glass.
+  (from, to) = (Vector { x: 0.52, y: 0.72 }, Vector { x: 0.72, y: 0.52 })
+  expect not colors(tab, from, to).any(is_olive)
+  tab.click("Show paths")
+  wait(1s)
+  expect colors(tab, from, to).all(is_olive)
+  across = colors(tab, Vector { x: 0.5, y: 0.5 }, Vector { x: 0.68, y: 0.68 }, count: 100)
+  expect not across.all(is_olive) and across.all(color => color.r < color.g)
+}
+
+fn is_olive(color: TestColor) -> Bool {
+  color.r > 24 and color.g > color.r and color.g + 10 > color.b
+}
+
 fn is_teal(color: TestColor) -> Bool {
   color.g > 80 and color.g > color.b - 22 and color.g > color.r + 30
 }

@@ -11,7 +11,8 @@ dd { margin: 0; color: var(--muted-foreground); text-align: end }
 dt::before { content: ""; width: 0.6rem; height: 3px; border-radius: 2px; background: var(--tone) }
 .adult { --tone: #c4a5ff }
 .hatchling { --tone: #6ee7d8 }
-.prey { --tone: var(--food) }
+.prey { --tone: repeating-linear-gradient(135deg, #bed678 0 1px, transparent 1px 3px) }
+.prey::before { height: 0.6rem; border-radius: 0 }
 
 .verdict-thriving { color: var(--good) }
 .verdict-stranded,

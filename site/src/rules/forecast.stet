@@ -18,6 +18,19 @@ const steps_between_points = 3
 // A group that goes hungry is stranded if it averages this near the middle in the second minute.
 const middle_radius = 0.45
 
+// The food's trail is the squares of this width that it passes through.
+pub const patch_width = 0.04
+
+pub data Patch { column: Int, row: Int }
+
+fn patch_at(point: Vector) -> Patch {
+  column = (point.x / patch_width).round().to_int() else panic("a speck has no place")
+  row = (point.y / patch_width).round().to_int() else panic("a speck has no place")
+  Patch { column, row }
+}
+
+pub fn Patch.center(self) -> Vector { Vector { x: F64(@column), y: F64(@row) } * patch_width }
+
 pub table Verdict | words: Str {
   scraping        | "scrape the glass"
   stranded        | "stranded in the middle"
@@ -36,7 +49,7 @@ pub data Forecast {
   knocked: List<Size>,
   percent_filtered: Int,
   tracks: List<Track>,
-  food_trail: List<Vector>,
+  food_trail: Set<Patch>,
   knock_spots: List<Vector>,
 }
 
@@ -56,7 +69,7 @@ pub type Trial {
   rng: Rng,
   step: Size = 0,
   tracks: List<Track>,
-  food_trail: List<Vector> = [],
+  food_trail: Set<Patch> = Set(),
   knock_spots: List<Vector> = [],
 }
 
@@ -111,7 +124,7 @@ fn Trial.take_step(edit self) {
   if @step % steps_between_points != 0 { return }
   for i, jelly in @tank.jellies { @tracks[i].points.push(jelly.center) }
   if @step < halfway {
-    for speck in @tank.food.floating { @food_trail.push(speck.position) }
+    for speck in @tank.food.floating { _ = @food_trail.add(patch_at(speck.position)) }
   }
 }
 
