@@ -23,7 +23,8 @@ The Guide button explains more, and lists the keys. The tank is saved in your br
 ## What the brief left open
 
 - A jelly touches things as a circle, which holds its body and a hatchling's 11 mm of tentacle. So the
-  glass can tear one that's side on, with water still showing between them.
+  glass can tear one that's side on, with water still showing between them. The watched jelly is
+  marked with its circle.
 - Things touch when they're within 0.8 mm. A jelly feels and eats a speck by the speck's middle.
 - A jelly chooses a stroke every 0.6 seconds, and turns by resting one side's rows. It swims in
   proportion to the paddles that are intact and beating, and a torn jelly turns in proportion to them too.
@@ -56,7 +57,7 @@ The Guide button explains more, and lists the keys. The tank is saved in your br
 
 | Rule | Proved | Only tested |
 |-|-|-|
-| Currents never carry anything through the glass | Every jelly and speck, taken as a circle, is wholly inside the glass at all times, and a step leaves each mote of silt inside it. A jelly's circle is as wide as its body and tentacles. | The current itself only slides along the glass, and nothing jumps about. Silt starts inside. A jelly's paddles, flesh and tentacles are drawn within its circle. |
+| Currents never carry anything through the glass | Every jelly and speck, taken as a circle, is wholly inside the glass at all times, and a step leaves each mote of silt inside it. A jelly's circle is as wide as its body and tentacles. | The current itself only slides along the glass, and nothing jumps about. Silt starts inside. A jelly's paddles, flesh and tentacles are drawn within its circle, and that's the circle that marks the watched one. |
 | A jelly steers only by what touches it | In each step of the tank, a jelly goes by the true places of the specks and the other jellies, and those jellies' true sizes. Those that are more than 0.8 mm off make no difference to its stroke, heading or place, however many there are. Unless it's limp, it chooses afresh every 0.6 seconds, and with nothing touching, it swims ahead. | Where it takes the glass to be, which way it turns, and how a neighbor pushes it. |
 | A jelly swims with its paddles | Its own speed and its rate of turn are in proportion to the paddles that are intact and beating. One that's limp, or has none left, neither swims nor turns by itself. | Which rows beat in which stroke, and how the water carries and tumbles it. |
 | Every speck is floating, eaten or filtered out | The three counts add up to what was released that day. The eaten count equals the jellies' meals, with those of any that was rehomed. A jelly that's offered food eats one speck, from its trap, exactly when it's hungry and there's one there. The filter takes exactly the specks at the drain. Each night's diary entry accounts for all of that day's food. | That the trap lies within the jelly's circle, so that it eats only what it touches. That each step offers every jelly food, and loses a speck in no other way. How wide the drain is, and that the page shows the counts and draws each speck. |

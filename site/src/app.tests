@@ -77,3 +77,10 @@ test "random use of a full tank breaks nothing" {
   tab.run_random_steps(60)
   expect ledger(tab).sum() % 30 == 0
 }
+
+test "the guide says what the circle is, and what a night away does" {
+  tab = open_tank(is_still: true)
+  tab.click("Guide")
+  expect tab.has_text(css(".guide"), "A jelly touches things as that circle")
+  expect tab.has_text(css(".guide"), "Any other only mends, and keeps its length and its run")
+}

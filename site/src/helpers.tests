@@ -46,6 +46,14 @@ pub fn posed(tank: Tank, stroke: Stroke) -> Tank {
   edited
 }
 
+// Hiding the tab makes it save.
+pub fn saved_tank(tab: BrowserTab) -> Tank {
+  tab.hide()
+  saved = json.decode<Aquarium>(tab.stored(:local, "aquarium") else "")
+  tab.show()
+  saved.tank
+}
+
 pub fn pass_night(tab: BrowserTab) {
   tab.click("Lights out")
   wait(6s)

@@ -1,9 +1,10 @@
 // These read the canvas back, with the tank paused so that everything is where it was put.
 import random
 import test_tabs { BrowserTab, TestColor, css, wait }
-import ./helpers { is_rainbow, open_tank, pixel_of, posed }
+import ./helpers { is_rainbow, open_tank, pixel_of, posed, saved_tank }
 import ./rules/aquarium { Aquarium, first_inlets }
 import ./rules/condition { Condition }
+import ./rules/jelly { Jelly }
 import ./rules/tank { Tank }
 
 with test_tabs
@@ -143,6 +144,30 @@ test "the silt comes and goes on the canvas as the water moves" {
   // The shafts of light sway too, but they're much fainter than a streak.
   changes = List.filled_by(300, i => (Int(after[i].b) - Int(before[i].b)).abs())
   expect changes.count(change => change > 15) >= 5
+}
+
+// How many of twelve points on a ring round a jelly are bright white.
+fn white_points(tab: BrowserTab, jelly: Jelly, radius_mm: F64) -> Int {
+  ring = List.filled_by(
+    12,
+    i => jelly.center + Vector.toward(F64(30 * i + 15).to_radians()) * (radius_mm / 200.0),
+  )
+  ring.count(point => colors(tab, point, point, count: 1).all(c => c.r > 130 and not is_rainbow(c)))
+}
+
+test "the watched jelly is marked with the circle that it touches things by, which follows it" {
+  tab = show_still(Aquarium().tank)
+  (opal, pip) = (Aquarium().tank.jellies[0], Aquarium().tank.jellies[3])
+  expect white_points(tab, opal, 33.0) == 12 and white_points(tab, opal, 35.0) == 0
+  expect white_points(tab, pip, 23.0) == 0
+
+  // Pip is 24 mm long, and has 11 mm of tentacle.
+  tab.click(css(".resident .name", text: "Pip"))
+  wait(1s)
+  expect white_points(tab, pip, 23.0) == 12 and white_points(tab, opal, 33.0) == 0
+  run_for_a_moment(tab)
+  moved = saved_tank(tab).jellies[3]
+  expect moved.center.distance_to(pip.center) > 0.03 and white_points(tab, moved, 23.0) == 12
 }
 
 test "a jelly that has just met the glass is limp, and doesn't shimmer at all" {

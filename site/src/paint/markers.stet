@@ -1,16 +1,12 @@
 // Draws the marks that point things out: which jelly is being watched, and which was just knocked.
 import browser
-import math { tau }
 import ../rules/jelly { Jelly, limp_seconds }
-import ./shapes { Pen, glow, stroke }
+import ./shapes { Pen, circle, glow, stroke }
 
+// This is the circle by which it touches things.
 pub fn draw_watched(pen: Pen, jelly: Jelly) {
-  for corner in 0..4 {
-    middle = (F64(corner) + 0.5) * tau / 4.0
-    pen.begin_path()
-    pen.arc(jelly.center.x, jelly.center.y, jelly.radius() + 0.02, middle - 0.16, middle + 0.16)
-    stroke(pen, "rgb(196 222 244 / 0.3)", 0.004)
-  }
+  circle(pen, jelly.center, jelly.radius())
+  stroke(pen, "rgb(214 232 250 / 0.85)", 0.007)
 }
 
 // The rim flushes red where a jelly has met it. That's kept off the animal, to leave it colorless.

@@ -1,6 +1,5 @@
-import json
 import test_tabs { BrowserTab, css, role, wait }
-import ../helpers { ledger, open_tank, pass_night }
+import ../helpers { ledger, open_tank, pass_night, saved_tank }
 import ../rules/aquarium { Aquarium, first_inlets }
 import ../rules/condition { Condition }
 import ../rules/tank { Tank }
@@ -29,14 +28,6 @@ test "a setting that will tear Prism isn't said to suit everyone" {
   expect not tab.has_text(css(".advice"), "This suits everyone")
   expect tab.texts(css(".knocked")) == ["Prism would be knocked."]
   expect tab.is_visible("Your jellies, over the next two minutes")
-}
-
-// Hiding the tab makes it save.
-fn saved_tank(tab: BrowserTab) -> Tank {
-  tab.hide()
-  saved = json.decode<Aquarium>(tab.stored(:local, "aquarium") else "")
-  tab.show()
-  saved.tank
 }
 
 test "a forecast changes nothing in the real tank, though its jellies are torn and fed" {

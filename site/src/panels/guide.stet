@@ -26,6 +26,9 @@ pub view Guide(on.close) {
       </li>
     </ol>
     <p>
+      "The white circle marks the jelly that you're watching. A jelly touches things as that circle, which holds its body and any tentacles, so it's knocked when the circle meets the glass."
+    </p>
+    <p>
       "The tank is kept in this browser. If you're away for an hour or more, one night passes. A jelly that's thriving then grows and spawns as at lights out. Any other only mends, and keeps its length and its run of thriving nights."
     </p>
     <shortcuts.Sheet class="keys" commands={commands.all}/>
