@@ -24,6 +24,9 @@ pub fn draw(pen: Pen, forecast: Forecast) {
 fn hatch(pen: Pen, trail: Set<Patch>) {
   corner = Vector { x: patch_width, y: -patch_width } / 2.0
   pen.begin_path()
-  for patch in trail { segment(pen, patch.center() - corner, patch.center() + corner) }
+  for patch in trail {
+    segment(pen, patch.center() - corner, patch.center() + corner)
+  }
+
   stroke(pen, "rgb(190 214 120 / 0.36)", 0.004)
 }

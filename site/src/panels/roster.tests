@@ -1,5 +1,5 @@
 import test_tabs { css, role, wait }
-import ../helpers { ledger, open_tank, pixel_of }
+import ../helpers { full_aquarium, ledger, open_tank, pixel_of }
 import ../rules/vector { Vector }
 
 with test_tabs
@@ -33,4 +33,12 @@ test "there's a dot for each speck of appetite, and a lit one for each that's be
   }
 
   expect ledger(tab)[1] > 0 and tab.count(css(".meals .eaten")) == ledger(tab)[1]
+}
+
+test "the twelfth jelly shows at 1366 by 768" {
+  tab = open_tank(saved: full_aquarium(), is_still: true)
+  tab.resize(1366, 768)
+  last = tab.bounding_box(css(".resident .name", text: "Vela"))
+  panel = tab.bounding_box(css(".residents .panel"))
+  expect last.y + last.height <= min(panel.y + panel.height, 768.0)
 }

@@ -87,7 +87,8 @@ pub fn Trial.new(real: Tank, feeding_inlet: InletIndex) -> Trial {
       and tried.knocks == 0
   }
 
-  tracks = real.jellies.map(jelly => Track { stage: jelly.condition.stage(), points: [jelly.center] })
+  tracks =
+    real.jellies.map(jelly => Track { stage: jelly.condition.stage(), points: [jelly.center] })
   Trial { tank: real.for_trial(), feeding_inlet, rng: random.new(1), tracks }
 }
 
@@ -137,7 +138,9 @@ fn Trial.verdict(self, stage: Stage) -> Verdict {
   meals = group.sum(jelly => jelly.condition.meals)
   has_each_eaten = group.all(jelly => jelly.condition.meals > 0)
   if has_each_eaten and meals * 2 >= group.size * stage.appetite { return :thriving }
-  points = @tracks.filter(track => track.stage == stage).flat_map(track => track.points[halfway / steps_between_points..])
+  points = @tracks
+    .filter(track => track.stage == stage)
+    .flat_map(track => track.points[halfway / steps_between_points..])
   is_central = points.sum(point => point.length()) < middle_radius * F64(points.size)
   if is_central { :stranded } else { :hungry }
 }

@@ -171,7 +171,10 @@ test "whatever is in the tank, the forecast tells what becomes of it" (
   torn = later.jellies.filter(jelly => jelly.knocks > 0)
   expect forecast.knocked == torn.map(jelly => jelly.id)
   ends = forecast.tracks.map(track => (track.points.first(), track.points.last()))
-  expect ends == List.filled_by(residents.size, i => (some(kept.jellies[i].center), some(later.jellies[i].center)))
+  expect ends == List.filled_by(
+    residents.size,
+    i => (some(kept.jellies[i].center), some(later.jellies[i].center)),
+  )
   for (stage, verdict) in [(Stage.adult, forecast.adults), (Stage.hatchling, forecast.hatchlings)] {
     group = later.jellies.filter(jelly => jelly.condition.stage() == stage)
     expect (verdict == :absent) == group.is_empty()
