@@ -42,3 +42,22 @@ test "the twelfth jelly shows at 1366 by 768" {
   panel = tab.bounding_box(css(".residents .panel"))
   expect last.y + last.height <= min(panel.y + panel.height, 768.0)
 }
+
+test "every jelly's row shows without scrolling, on any laptop and whoever is watched" {
+  set_time_limit(120s)
+  tab = open_tank(saved: full_aquarium(), is_still: true)
+  for (width, height) in [
+    (1041, 640), (1041, 761), (1280, 640), (1366, 768), (1920, 640), (1920, 761),
+  ] {
+    tab.resize(width, height)
+    for name in ["Opal", "Wisp", "Halo"] {
+      tab.click(css(".resident .name", text: name))
+      (rows, panel) =
+        (tab.bounding_boxes(css(".resident")), tab.bounding_box(css(".residents .panel")))
+      expect tab.bounding_box(css(".close-up")).y >= panel.y
+        and panel.y + panel.height <= F64(height)
+      expect rows.size == 12 and rows.all(row => row.height >= 20.0)
+      expect rows[11].y + rows[11].height <= panel.y + panel.height
+    }
+  }
+}
