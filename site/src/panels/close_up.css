@@ -16,3 +16,9 @@ h3 { font-family: var(--font-heading); font-size: 1.4rem; font-weight: 400 }
 p { grid-column: 1 / -1; margin: 0; color: var(--muted-foreground) }
 .tonight { color: var(--foreground) }
 button { grid-column: 1 / -1; justify-self: start; font-size: inherit }
+
+/* On a small laptop, the picture gives up some room to the roster. */
+@media (min-width: 1041px) and (max-height: 715px) {
+  .close-up { grid-template-columns: 5rem 1fr; padding-block: 0.4rem }
+  canvas { margin-bottom: 0 }
+}

@@ -1,11 +1,21 @@
-.roster { display: grid; gap: 1px; margin: 0; padding: 0; list-style: none }
+/* The rows close up when the window is short, so that a full tank's all show. */
+.roster {
+  display: grid;
+  grid-auto-rows: minmax(1.3rem, 1.9rem);
+  gap: 1px;
+  min-height: 0;
+  margin: 0;
+  padding: 0;
+  list-style: none;
+}
 
 .resident {
   display: flex;
   align-items: center;
   gap: 0.5rem;
   width: 100%;
-  padding: 0.3rem 0.75rem;
+  height: 100%;
+  padding: 0 0.75rem;
   border-radius: 8px;
   font-size: 0.9rem;
 }
