@@ -1,4 +1,4 @@
-import test_tabs { css, role, wait }
+import test_tabs { BrowserTab, css, role, wait }
 import ./helpers { full_aquarium, ledger, open_tank }
 import ./rules/aquarium { Aquarium }
 import ./rules/condition { Condition }
@@ -55,6 +55,20 @@ test "every control is in view on a small laptop" {
   wait(1s)
   last = tab.bounding_box("Guide")
   expect last.y + last.height <= 640.0
+}
+
+fn is_in_view(tab: BrowserTab, selector: Str, width: Int, height: Int) -> Bool {
+  box = tab.bounding_box(css(selector))
+  0.0 <= box.x
+    and box.x + box.width <= F64(width)
+    and 0.0 <= box.y
+    and box.y + box.height <= F64(height)
+}
+
+test "at 800 by 390, the whole tank and the Aim slider are both in view" {
+  tab = open_tank(is_still: true)
+  tab.resize(800, 390)
+  expect is_in_view(tab, "#tank", 800, 390) and is_in_view(tab, "[aria-label=Aim]", 800, 390)
 }
 
 test "the controls stay put and in view when the forecast names all twelve" {
