@@ -71,6 +71,28 @@ test "at 800 by 390, the whole tank and the Aim slider are both in view" {
   expect is_in_view(tab, "#tank", 800, 390) and is_in_view(tab, "[aria-label=Aim]", 800, 390)
 }
 
+test "in any short, wide window, the whole tank stays in view beside whichever control is in use" {
+  set_time_limit(120s)
+  tab = open_tank(saved: full_aquarium(), is_still: true)
+  controls = [
+    "[aria-label=Flow]",
+    "[aria-label=Aim]",
+    "[aria-label=Place]",
+    ".paths input",
+    ".roster li:last-child button",
+  ]
+  for (width, height) in [(568, 320), (800, 390), (932, 430), (1040, 715), (1200, 390)] {
+    tab.resize(width, height)
+    for control in controls {
+      tab.focus(css(control))
+      expect is_in_view(tab, control, width, height) and is_in_view(tab, "#tank", width, height)
+    }
+
+    expect tab.bounding_box(css("#tank")).height > 0.8 * F64(height)
+    expect not tab.overflows_horizontally(css("html"))
+  }
+}
+
 test "the controls stay put and in view when the forecast names all twelve" {
   var tank = Tank([Inlet { place: 60, aim: 70, flow: 10 }; 3])
   while tank.has_room() { tank.add(Condition { length: 72 }, Vector { y: 1.0 }, 3.1) }
