@@ -132,3 +132,22 @@ body { background: #040812 }
 @media (max-width: 620px) {
   .room { grid-template: "masthead" "stage" "controls" "residents" / minmax(0, 1fr); padding: 0.75rem }
 }
+
+/* A short, wide window keeps the tank in view, and scrolls everything else beside it. */
+@media (max-width: 1040px) and (max-height: 715px) and (orientation: landscape) {
+  .room {
+    grid-template:
+      "stage masthead" "stage controls" "stage residents"
+      / minmax(0, 1fr) clamp(17rem, 42vw, 22rem);
+    gap: 0.5rem;
+    padding: 0.5rem 0.75rem;
+    background: radial-gradient(circle at 30% 50dvh, #0b1a33, var(--background) 60dvh);
+  }
+
+  .masthead { text-align: start }
+  .masthead h1 { font-size: 1.25rem }
+  .panel { gap: 0.6rem }
+  .panel section { gap: 0.35rem }
+  .stage { position: sticky; top: 0.5rem; height: calc(100dvh - 1rem) }
+  .toasts { --toasts-inset: auto 1rem 1rem auto }
+}
