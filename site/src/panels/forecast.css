@@ -1,8 +1,7 @@
 .paths { gap: 0.4rem; color: var(--muted-foreground); font-size: 0.8rem }
 .horizon { margin-top: -0.3rem }
 
-dl { display: grid; gap: 0.1rem; margin: 0; font-size: 0.85rem; transition: opacity 0.2s }
-dl.stale { opacity: 0.55 }
+dl { display: grid; gap: 0.1rem; margin: 0; font-size: 0.85rem }
 dl div { display: flex; justify-content: space-between; gap: 0.5rem }
 dt { display: flex; align-items: center; gap: 0.4rem; color: inherit; font-size: inherit; font-weight: 400 }
 dd { margin: 0; color: var(--muted-foreground); text-align: end }
@@ -22,3 +21,7 @@ dt::before { content: ""; width: 0.6rem; height: 3px; border-radius: 2px; backgr
 
 /* It keeps its height as the advice changes, so that the buttons below it stay put. */
 .advice { min-height: 5lh; margin: 0; color: var(--muted-foreground); font-size: 0.8rem; line-height: 1.3 }
+
+dl,
+.advice { transition: opacity 0.2s }
+.stale { opacity: 0.55 }

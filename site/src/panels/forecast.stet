@@ -56,7 +56,7 @@ pub view Outlook() {
         </dd>
       </div>
     </dl>
-    <p class="advice">
+    <p class="advice" class.stale={@is_stale}>
       if @latest is some(latest) {
         if not latest.knocked.is_empty() {
           <span class="knocked">"{listed(latest.knocked)} would be knocked. "</span>

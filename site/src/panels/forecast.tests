@@ -52,6 +52,15 @@ test "a setting that suits everyone still does once the day's food has been rele
   expect lines(tab)[1] == "stranded in the middle"
 }
 
+test "the last advice is dimmed with its verdicts until the new trial is over" {
+  tab = open_tank(is_still: true)
+  wait(500ms)
+  tab.type("Flow", "0")
+  expect tab.count(css("dl.stale")) == 1 and tab.count(css(".advice.stale")) == 1
+  wait(500ms)
+  expect tab.count(css(".stale")) == 0
+}
+
 test "a kind that's absent is said to be" {
   var kept = Tank(first_inlets)
   kept.add(Condition { length: 20 }, Vector {}, 0.0)
