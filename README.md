@@ -18,7 +18,8 @@ are experimental, and it has only been tried in Chromium.
 2. **Release food** from the chosen inlet. There are eight pinches of thirty specks a day.
 3. **Turn the lights out.** Overnight, jellies grow, mend and spawn, and the diary says who did.
 
-The Guide button explains more, and lists the keys. The tank is saved in your browser.
+The Guide button explains more, and lists the keys. The tank is saved in your browser. In a short, wide
+window it stays in view, and the controls scroll beside it.
 
 ## What the brief left open
 
@@ -27,7 +28,8 @@ The Guide button explains more, and lists the keys. The tank is saved in your br
   marked with its circle.
 - Things touch when they're within 0.8 mm. A jelly feels and eats a speck by the speck's middle.
 - A jelly chooses a stroke every 0.6 seconds, and turns by resting one side's rows. It swims in
-  proportion to the paddles that are intact and beating, and a torn jelly turns in proportion to them too.
+  proportion to its working paddles, which are those that are intact and beating.
+- A torn jelly turns in proportion to its working paddles too.
 - The body is clear, so an intact row's light may show through it where that row crosses a torn one.
 - The glass tears two paddles at a knock, and the drain four. The jelly is then limp for a second and a
   half, and safe from another knock for five. A tear mends in two to four nights.
@@ -65,7 +67,7 @@ The Guide button explains more, and lists the keys. The tank is saved in your br
 | Jellies tear against the glass and the drain | A moving jelly is knocked exactly when it's touching the glass and has had five seconds since its last knock. That leaves it limp, and tears two paddles, or four on the drain, or no more than that if it's torn already. Nothing else changes its paddles as it moves. | Which paddles tear, and how deeply. That a torn jelly tears again just where a whole one would. |
 | Healthy jellies lengthen and multiply, and rows mend | At lights out, each jelly grows, shrinks and spawns by the numbers above, and every tear gets one night nearer to whole. Each parent has one whole, 12 mm hatchling, while there's room. No jelly is lost. | That the tank holds twelve, where the jellies wake up, and the diary's news of them. |
 | Time away is one night, and does no harm | After an hour or more, the tank passes exactly one night. A thriving jelly grows and spawns as at lights out, and any other only mends. None shrinks, and an adult's run of thriving nights ends only when it's due to spawn. A shorter time leaves the tank as it was. | That the page notes when you're there, with one tab or two. |
-| The forecast is for your own jellies | Its trial starts with your inlets and every one of your jellies, at its place, size and tears, with no meals or knocks. The advice isn't "This suits everyone" if any of them ends the trial knocked or unfed. | That the verdicts and the names are what becomes of the tank in two minutes, when it's worked out afresh, that the page shows it, and that it changes nothing in the real tank. |
+| The forecast is for your own jellies | Its trial starts with your inlets and every one of your jellies, at its place, size and tears, with no meals or knocks. The advice isn't "This suits everyone" if any of them ends the trial knocked or unfed. | That the verdicts and the names are what becomes of the tank in two minutes of that feeding, when it's worked out afresh, that the page shows it, and that it changes nothing in the real tank. |
 
 It's also proved that the page rehomes a jelly or starts over only after a yes, and that rehoming takes
 only the jelly that was named. Drifting, feeding, rehoming and nights leave the inlets as they were, and
@@ -77,7 +79,7 @@ left to tests.
 
 A save is checked as it's read, and refused if its food doesn't add up or something in it is outside
 the glass. That the page's own saves always read back is only tested. So are how the three kinds drift,
-dragging and the keys, and that what you do outlasts leaving at once or another window's
+the layout, dragging and the keys, and that what you do outlasts leaving at once or another window's
 save. The water is a smooth formula, and not a fluid simulation.
 
 ## The code
