@@ -14,7 +14,8 @@ are experimental, and it has only been tried in Chromium.
 1. **Aim the inlets.** Drag a letter round the rim, and its ring to set the aim and flow, or use the
    sliders. Adults swing wide and sink, hatchlings rise and slip into an eddy's eye, and food creeps
    out toward the drain. The forecast tries your setting on your own jellies, and can draw their paths.
-   It's only a guide: a knock can come later than its two minutes, or with other feeding.
+   It's only a guide: a knock can come later than its two minutes, or with other feeding. That's
+   likely in a tank that's crowded with full-grown adults, where one jostle changes every path.
 2. **Release food** from the chosen inlet. There are eight pinches of thirty specks a day.
 3. **Turn the lights out.** Overnight, jellies grow, mend and spawn, and the diary says who did.
 
