@@ -22,11 +22,33 @@ are experimental, and it has only been tried in Chromium.
 The Guide button explains more, and lists the keys. The tank is saved in your browser. In a short, wide
 window it stays in view, and the controls scroll beside it.
 
+## Letters
+
+From the morning of day 4, other aquariums write to offer a swap. They come in this order, round and
+round, and each wants a jelly with no torn paddle.
+
+| Wants | Sends |
+|-|-|
+| A lobed jelly of 60 mm or more | A whole 24 mm gooseberry |
+| A lobed hatchling of 24 mm or more | A whole 18 mm gooseberry |
+| A 30 mm gooseberry | A whole 18 mm lobed hatchling |
+| A gooseberry that hatched in this tank | A 48 mm lobed adult with 16 torn paddles, four nights from whole |
+
+- One letter waits at a time, and never lapses. Once it's accepted or declined, the next comes after
+  the next night, of either kind. Declining doesn't ask first, since the letter comes round again.
+- A swap asks first, and is judged again at the yes. If that letter is no longer waiting, or the jelly
+  no longer fits, nothing happens and the page says why.
+- It works in a full tank too. The newcomer takes the next name, joins the end of the roster, and starts
+  in the middle, hungry, with no thriving nights behind it.
+- What the leaver ate that day still counts as eaten. That day's diary entry says who left and who came.
+- A new tank starts the letters and the count of swaps again. A save from before there were letters has
+  the first one waiting from day 4.
+
 ## What the brief left open
 
-- A jelly touches things as a circle, which holds its body and a hatchling's 11 mm of tentacle. So the
-  glass can tear one that's side on, with water still showing between them. The watched jelly is
-  marked with its circle.
+- A jelly touches things as a circle, which holds its body and any tentacles. Those reach 11 mm past a
+  lobed hatchling, and 15 mm past a gooseberry of any size. So the glass can tear one that's side on,
+  with water still showing between them. The watched jelly is marked with its circle.
 - Things touch when they're within 0.8 mm. A jelly feels and eats a speck by the speck's middle.
 - A jelly chooses a stroke every 0.6 seconds, and turns by resting one side's rows. It swims in
   proportion to its working paddles, which are those that are intact and beating.
@@ -34,9 +56,12 @@ window it stays in view, and the controls scroll beside it.
 - The body is clear, so an intact row's light may show through it where that row crosses a torn one.
 - The glass tears two paddles at a knock, and the drain four. The jelly is then limp for a second and a
   half, and safe from another knock for five. A tear mends in two to four nights.
-- A jelly thrives if it's full and has at most six torn paddles. It then grows 3 mm in the night, up
-  to 72 mm, or 6 mm if it's a hatchling. It's an adult from 36 mm.
-- An adult spawns on every second thriving night in a row. The tank holds twelve, and a full tank can
+- A jelly thrives if it's full and has at most six torn paddles. A lobed one then grows 3 mm in the
+  night, up to 72 mm, or 6 mm if it's a hatchling. It's an adult from 36 mm.
+- A gooseberry is full on 6 specks, and grows 3 mm on a thriving night, up to 30 mm. It's an adult from
+  21 mm. At every size it fishes with its whole circle, and floats up toward the drain.
+- An adult spawns on every second thriving night in a row, and its young are of its own species. The
+  tank holds twelve, and when room is short, parents higher in the roster come first. A full tank can
   send one jelly to a new home.
 - At lights out, a jelly that ate nothing shrinks by 1 mm, down to 12 mm. None dies.
 - The tank stands still while the page is closed or hidden. Being away for an hour or more passes
@@ -49,11 +74,12 @@ window it stays in view, and the controls scroll beside it.
   sizes and tears, but hungry. They get four pinches of its own, whatever you've fed today.
 - Its paths run from where each jelly was when it was worked out. Green hatching shows where its food
   goes, since only real food is amber.
+- Its three kinds are lobed adults, lobed hatchlings, and gooseberries of any age.
 - A kind "scrapes the glass" if any of them is knocked in that trial, and those are named. Otherwise it
   "drifts through the food" if each of them ate, and together they had half of a day's meals. A kind
   that's absent has no bearing on the advice.
 - The forecast is worked out afresh when the page opens, when an inlet or the choice of inlet changes,
-  and after a night, a rehoming or a new tank. Drifting and feeding don't change it.
+  and after a night, a rehoming, a swap or a new tank. Drifting and feeding don't change it.
 - Food that's still floating at night is filtered out. The pale streaks are silt, and aren't food.
 
 ## Its rules, and how they're checked
