@@ -2,7 +2,7 @@
 import browser
 import math { pi, tau }
 import ../rules/anatomy { Glint, Mark }
-import ../rules/condition { Stage }
+import ../rules/condition { Kind }
 import ../rules/glass
 import ../rules/jelly { Jelly }
 import ../rules/paddles
@@ -50,7 +50,7 @@ pub fn draw(pen: Pen, jelly: Jelly, light: Light) {
   pen.save()
   pen.global_composite_operation = :lighter
   pen.global_alpha = 1.0 - 0.7 * light.darkness
-  draw_body(pen, jelly.condition.stage())
+  draw_body(pen, jelly.condition.kind())
   for side in [-1.0, 1.0] {
     if jelly.is_adult() {
       draw_lobe(pen, side, own_time)
@@ -69,9 +69,9 @@ pub fn draw(pen: Pen, jelly: Jelly, light: Light) {
 }
 
 // Clear flesh shows most at its edge, where the eye looks through more of it.
-fn draw_body(pen: Pen, stage: Stage) {
+fn draw_body(pen: Pen, kind: Kind) {
   glow(pen, Vector {}, 1.0, "110 160 230", 0.14)
-  trace_through(pen, List.filled_by(41, i => anatomy.skin(stage, F64(i) * tau / 40.0, pi / 2.0)))
+  trace_through(pen, List.filled_by(41, i => anatomy.skin(kind, F64(i) * tau / 40.0, pi / 2.0)))
   pen.fill_style = "rgb({flesh} / 0.06)"
   pen.fill()
   pen.save()
@@ -79,7 +79,7 @@ fn draw_body(pen: Pen, stage: Stage) {
   stroke(pen, "rgb({flesh} / 0.05)", 0.3)
   stroke(pen, "rgb({flesh} / 0.07)", 0.12)
   pen.restore()
-  stroke(pen, "rgb({flesh} / 0.26)", if stage == :adult { 0.014 } else { 0.035 })
+  stroke(pen, "rgb({flesh} / 0.26)", if kind == :adult { 0.014 } else { 0.035 })
   disc(pen, Vector { y: 0.88 }, 0.028, "rgb({flesh} / 0.7)")
 }
 

@@ -1,11 +1,11 @@
 // Draws a forecast on the tank: where each kind of animal will drift, and where the food will go.
 import browser
-import ../rules/condition { Stage }
+import ../rules/condition { Kind }
 import ../rules/forecast { Forecast, Patch, patch_width }
 import ../rules/vector { Vector }
 import ./shapes { Pen, dots, segment, stroke, trace_through }
 
-table color_of(stage: Stage) -> Str {
+table color_of(kind: Kind) -> Str {
   :adult     => "rgb(196 165 255 / 0.42)"
   :hatchling => "rgb(110 231 216 / 0.42)"
 }
@@ -14,7 +14,7 @@ pub fn draw(pen: Pen, forecast: Forecast) {
   hatch(pen, forecast.food_trail)
   for track in forecast.tracks {
     trace_through(pen, track.points)
-    stroke(pen, color_of(track.stage), 0.004)
+    stroke(pen, color_of(track.kind), 0.004)
   }
 
   dots(pen, forecast.knock_spots, 0.025, "rgb(255 110 110 / 0.8)")

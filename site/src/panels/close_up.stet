@@ -33,7 +33,7 @@ pub view CloseUp(jelly: Jelly) {
     ></canvas>
     <hgroup>
       <h3>{@name}</h3>
-      <small>"{jelly.condition.length} mm {jelly.condition.stage().name}"</small>
+      <small>"{jelly.condition.length} mm {jelly.condition.kind().name}"</small>
       <small class="doing">{remarks.doing(jelly.stroke)}</small>
     </hgroup>
     <p>"{remarks.on_paddles(jelly.condition)}."</p>

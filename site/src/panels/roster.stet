@@ -16,7 +16,7 @@ pub view Roster() {
 view Resident(jelly: Jelly) {
   live condition = jelly.condition
   live torn = @condition.paddles.torn_count()
-  live appetite = @condition.stage().appetite
+  live appetite = @condition.kind().appetite
 
   <button
     class="plain resident"

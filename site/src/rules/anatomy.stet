@@ -1,7 +1,7 @@
 // Where a jelly's paddles are and how they catch the light. Positions are in the jelly's own frame:
 // its tail is at (0, 1), its mouth is at (0, -1), and its right side has a positive x.
 import math { tau }
-import ./condition { Stage }
+import ./condition { Kind }
 import ./jelly { Jelly }
 import ./paddles { Row, Seat, row_count, row_size }
 import ./vector { Vector }
@@ -17,14 +17,14 @@ pub data Mark { row: Row, seat: Seat, from: Vector, to: Vector, depth: F64, look
 // Its rows run between two latitudes, in radians from the tail.
 data Build { width: F64, swell: F64, rows_from: F64, rows_to: F64 }
 
-table build_of(stage: Stage) -> Build {
+table build_of(kind: Kind) -> Build {
   :hatchling => Build { width: 0.82, swell: 0.04, rows_from: 0.35, rows_to: 2.6 }
   :adult     => Build { width: 0.56, swell: 0.24, rows_from: 0.3, rows_to: 2.4 }
 }
 
 // A point on the skin. A longitude of a quarter turn is the right edge.
-pub fn skin(stage: Stage, latitude: F64, longitude: F64) -> Vector {
-  build = build_of(stage)
+pub fn skin(kind: Kind, latitude: F64, longitude: F64) -> Vector {
+  build = build_of(kind)
   y = latitude.cos()
   Vector { x: build.width * latitude.sin() * (1.0 - build.swell * y) * longitude.sin(), y }
 }
@@ -49,8 +49,8 @@ pub fn marks(jelly: Jelly, time: F64) -> List<Mark> {
 }
 
 fn mark_at(jelly: Jelly, row: Row, seat: Seat, time: F64) -> Mark {
-  stage = jelly.condition.stage()
-  build = build_of(stage)
+  kind = jelly.condition.kind()
+  build = build_of(kind)
   span = (build.rows_to - build.rows_from) / F64(row_size)
   latitude = build.rows_from + span * F64(seat)
 
@@ -60,8 +60,8 @@ fn mark_at(jelly: Jelly, row: Row, seat: Seat, time: F64) -> Mark {
   Mark {
     row,
     seat,
-    from: skin(stage, latitude, longitude) * 0.94,
-    to: skin(stage, latitude + span, longitude) * 0.94,
+    from: skin(kind, latitude, longitude) * 0.94,
+    to: skin(kind, latitude + span, longitude) * 0.94,
     depth: longitude.cos(),
     look: look_of(jelly, row, seat, time),
   }

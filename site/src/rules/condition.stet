@@ -18,9 +18,9 @@ pub type Length = Int where hatching_length <= it <= full_length
 
 // A hatchling fishes with two tentacles, which reach this many millimeters past its body. An adult
 // has lost them, and has lobes instead.
-pub table Stage | appetite: Int | growth: Int | tentacles: Int {
-  hatchling     | 4             | 6           | 11
-  adult         | 10            | 3           | 0
+pub table Kind | appetite: Int | growth: Int | tentacles: Int {
+  hatchling    | 4             | 6           | 11
+  adult        | 10            | 3           | 0
 }
 
 // A night passes when the keeper turns the lights out, or while they're away.
@@ -38,7 +38,7 @@ pub data Condition {
 
 pub Condition is Json
 
-pub fn Condition.stage(self) -> Stage {
+pub fn Condition.kind(self) -> Kind {
   if @length >= adult_length { :adult } else { :hatchling }
 }
 
@@ -48,10 +48,10 @@ pub fn Condition.radius(self) -> glass.Radius {
   claim (result * 200.0 - reach_mm).abs() <= 1e-9
   claim never panics
 
-  (F64(@length) / 2.0 + F64(@stage().tentacles)) / glass.radius_mm
+  (F64(@length) / 2.0 + F64(@kind().tentacles)) / glass.radius_mm
 }
 
-pub fn Condition.is_full(self) -> Bool { @meals >= @stage().appetite }
+pub fn Condition.is_full(self) -> Bool { @meals >= @kind().appetite }
 
 pub fn Condition.outlook(self) -> Outlook {
   if @meals == 0 { return :starving }
@@ -61,18 +61,18 @@ pub fn Condition.outlook(self) -> Outlook {
 
 pub fn Condition.will_spawn(self) -> Bool {
   // Only a grown, fed and nearly whole jelly multiplies.
-  claim if result { @length >= adult_length and @meals >= Stage.adult.appetite }
+  claim if result { @length >= adult_length and @meals >= Kind.adult.appetite }
   claim if result { @paddles.torn_count() <= most_torn_to_thrive }
 
   // It does so on its second thriving night in a row.
   claim result == (@length >= 36 and @is_thriving() and @good_nights == 1)
 
-  @stage() == :adult and @outlook() == :thriving and @good_nights + 1 == nights_to_spawn
+  @kind() == :adult and @outlook() == :thriving and @good_nights + 1 == nights_to_spawn
 }
 
 // The jelly as it will be in the morning. A starved one shrinks, as real ones do, and never dies.
 pub fn Condition.after_night(self) -> Condition {
-  spec is_healthy = @meals >= @stage().appetite and @paddles.torn_count() <= most_torn_to_thrive
+  spec is_healthy = @meals >= @kind().appetite and @paddles.torn_count() <= most_torn_to_thrive
   claim (result.length > @length) == (is_healthy and @length < full_length)
   claim (result.length < @length) == (@meals == 0 and @length > hatching_length)
   claim every row: paddles.Row {
@@ -93,12 +93,12 @@ pub fn Condition.after_night(self) -> Condition {
   claim (result.good_nights == 1) == (@length >= 36 and @is_thriving() and @good_nights == 0)
 
   length = match @outlook() {
-    :thriving => min(@length + @stage().growth, full_length)
+    :thriving => min(@length + @kind().growth, full_length)
     :starving => max(@length - 1, hatching_length)
     :too_torn | :peckish => @length
   }
 
-  is_good_night = @stage() == :adult and @outlook() == :thriving
+  is_good_night = @kind() == :adult and @outlook() == :thriving
   good_nights = if is_good_night { (@good_nights + 1) % nights_to_spawn } else { 0 }
   var mended = @paddles
   mended.mend()

@@ -1,7 +1,7 @@
 // What a setting of the inlets will do, found by trying it for two minutes on a copy of the tank.
 // It's a guide and not a promise, since a knock can come later, or with other feeding.
 import random { Rng }
-import ./condition { Stage }
+import ./condition { Kind }
 import ./drift { longest_step }
 import ./inlet { InletIndex }
 import ./tank { Tank }
@@ -40,7 +40,7 @@ pub table Verdict | words: Str {
 }
 
 // One jelly's path, from where it is to where the trial leaves it.
-pub data Track { stage: Stage, points: List<Vector> }
+pub data Track { kind: Kind, points: List<Vector> }
 
 // `knocked` has the ids of the jellies that met the glass.
 pub data Forecast {
@@ -87,8 +87,7 @@ pub fn Trial.new(real: Tank, feeding_inlet: InletIndex) -> Trial {
       and tried.knocks == 0
   }
 
-  tracks =
-    real.jellies.map(jelly => Track { stage: jelly.condition.stage(), points: [jelly.center] })
+  tracks = real.jellies.map(jelly => Track { kind: jelly.condition.kind(), points: [jelly.center] })
   Trial { tank: real.for_trial(), feeding_inlet, rng: random.new(1), tracks }
 }
 
@@ -129,17 +128,17 @@ fn Trial.take_step(edit self) {
   }
 }
 
-fn Trial.verdict(self, stage: Stage) -> Verdict {
-  group = @tank.jellies.filter(jelly => jelly.condition.stage() == stage)
+fn Trial.verdict(self, kind: Kind) -> Verdict {
+  group = @tank.jellies.filter(jelly => jelly.condition.kind() == kind)
   if group.is_empty() { return :absent }
   if group.any(jelly => jelly.knocks > 0) { return :scraping }
 
   // The trial has half of a day's food, so half of a day's meals is doing well.
   meals = group.sum(jelly => jelly.condition.meals)
   has_each_eaten = group.all(jelly => jelly.condition.meals > 0)
-  if has_each_eaten and meals * 2 >= group.size * stage.appetite { return :thriving }
+  if has_each_eaten and meals * 2 >= group.size * kind.appetite { return :thriving }
   points = @tracks
-    .filter(track => track.stage == stage)
+    .filter(track => track.kind == kind)
     .flat_map(track => track.points[halfway / steps_between_points..])
   is_central = points.sum(point => point.length()) < middle_radius * F64(points.size)
   if is_central { :stranded } else { :hungry }

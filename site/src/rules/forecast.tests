@@ -175,13 +175,13 @@ test "whatever is in the tank, the forecast tells what becomes of it" (
     residents.size,
     i => (some(kept.jellies[i].center), some(later.jellies[i].center)),
   )
-  for (stage, verdict) in [(Stage.adult, forecast.adults), (Stage.hatchling, forecast.hatchlings)] {
-    group = later.jellies.filter(jelly => jelly.condition.stage() == stage)
+  for (kind, verdict) in [(Kind.adult, forecast.adults), (Kind.hatchling, forecast.hatchlings)] {
+    group = later.jellies.filter(jelly => jelly.condition.kind() == kind)
     expect (verdict == :absent) == group.is_empty()
     if group.is_empty() { continue }
     expect (verdict == :scraping) == group.any(jelly => jelly.knocks > 0)
     is_fed = group.all(jelly => jelly.condition.meals > 0)
-      and 2 * group.sum(jelly => jelly.condition.meals) >= group.size * stage.appetite
+      and 2 * group.sum(jelly => jelly.condition.meals) >= group.size * kind.appetite
     expect (verdict == :thriving) == (is_fed and verdict != :scraping)
   }
 }

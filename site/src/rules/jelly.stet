@@ -46,7 +46,7 @@ pub fn Jelly.new(id: Size, condition: Condition, near: Vector, heading: F64) -> 
 
 pub fn Jelly.radius(self) -> glass.Radius { @condition.radius() }
 
-pub fn Jelly.is_adult(self) -> Bool { @condition.stage() == :adult }
+pub fn Jelly.is_adult(self) -> Bool { @condition.kind() == :adult }
 
 pub fn Jelly.body(self) -> Body {
   Body { center: @center, radius: @radius(), facing: Vector.toward(@heading) }

@@ -19,7 +19,7 @@ pub fn on_paddles(condition: Condition) -> Text {
 // What will happen to it tonight, or what it still needs.
 pub fn on_tonight(condition: Condition, has_room: Bool) -> Text {
   growth = condition.after_night().length - condition.length
-  wanted = (condition.stage().appetite - condition.meals).with_noun("more speck", "more specks")
+  wanted = (condition.kind().appetite - condition.meals).with_noun("more speck", "more specks")
   match condition.outlook() {
     :starving if growth < 0 => "Will shrink tonight unless it eats."
     :starving | :peckish => "Needs {wanted} to thrive."
