@@ -52,7 +52,7 @@ pub fn draw(pen: Pen, jelly: Jelly, light: Light) {
   pen.global_alpha = 1.0 - 0.7 * light.darkness
   draw_body(pen, jelly.condition.kind())
   for side in [-1.0, 1.0] {
-    if jelly.is_adult() {
+    if jelly.has_lobes() {
       draw_lobe(pen, side, own_time)
     } else {
       draw_tentacle(pen, side, reach(jelly), own_time)
@@ -63,7 +63,7 @@ pub fn draw(pen: Pen, jelly: Jelly, light: Light) {
   pen.global_alpha = 1
 
   // A hatchling is only a few pixels long, so it gets fewer and bolder combs.
-  combs = if jelly.is_adult() { 4 } else { 2 }
+  combs = if jelly.has_lobes() { 4 } else { 2 }
   for mark in anatomy.marks(jelly, light.time) { draw_paddle(pen, mark, combs, light.darkness) }
   pen.restore()
 }

@@ -18,8 +18,9 @@ pub data Mark { row: Row, seat: Seat, from: Vector, to: Vector, depth: F64, look
 data Build { width: F64, swell: F64, rows_from: F64, rows_to: F64 }
 
 table build_of(kind: Kind) -> Build {
-  :hatchling => Build { width: 0.82, swell: 0.04, rows_from: 0.35, rows_to: 2.6 }
-  :adult     => Build { width: 0.56, swell: 0.24, rows_from: 0.3, rows_to: 2.4 }
+  :hatchling  => Build { width: 0.82, swell: 0.04, rows_from: 0.35, rows_to: 2.6 }
+  :adult      => Build { width: 0.56, swell: 0.24, rows_from: 0.3, rows_to: 2.4 }
+  :gooseberry => Build { width: 1.0, swell: 0.0, rows_from: 0.35, rows_to: 2.6 }
 }
 
 // A point on the skin. A longitude of a quarter turn is the right edge.

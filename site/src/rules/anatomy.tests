@@ -1,9 +1,12 @@
-import ./condition { Condition, Length }
+import ./condition { Condition }
 
 fn jelly_of(condition: Condition) -> Jelly { Jelly(3, condition, Vector {}, 0.0) }
 
-test "every paddle lies within the jelly's length, on its own side" (length: Length, time: u16) {
-  for mark in marks(jelly_of(Condition { length }), F64(time) / 10.0) {
+test "every paddle lies within the jelly's length, on its own side" (
+  condition: Condition,
+  time: u16,
+) {
+  for mark in marks(jelly_of(condition), F64(time) / 10.0) {
     expect mark.from.length() < 1.0 and mark.to.length() < 1.0
     expect (mark.from.x > 0.0) == (mark.row < 4)
   }
@@ -18,8 +21,11 @@ test "each paddle has one mark, and a torn one looks torn" {
 }
 
 // If they overlapped, an intact paddle's shimmer would cover a torn one.
-test "a row's paddles lie end to end, from the tail to the mouth" (length: Length, time: u16) {
-  for row in marks(jelly_of(Condition { length }), F64(time) / 10.0).chunks(8) {
+test "a row's paddles lie end to end, from the tail to the mouth" (
+  condition: Condition,
+  time: u16,
+) {
+  for row in marks(jelly_of(condition), F64(time) / 10.0).chunks(8) {
     expect row[0].from.y > 0.8 and row[7].to.y < -0.6
     expect row.all(mark => mark.to.y < mark.from.y)
     for seat in 1..8 { expect row[seat - 1].to.distance_to(row[seat].from) < 1e-9 }

@@ -132,6 +132,56 @@ test "at lights out, the starved shrink, and the peckish lose their run" {
   expect hatched_after(edit aquarium, [0, 10]) == "Halo"
 }
 
+// A tank of just these jellies, each of which has had its meals today.
+fn evening_of(conditions: [Condition]) -> Aquarium {
+  var aquarium = Aquarium { tank: Tank(first_inlets), seen_at: Clock.now() }
+  for condition in conditions { aquarium.tank.add(condition, Vector {}, 0.0) }
+  serve(edit aquarium, conditions.map(condition => Int(condition.meals)))
+  aquarium
+}
+
+fn four_gooseberries() -> Aquarium {
+  evening_of([
+    Condition { species: :gooseberry, length: 29, meals: 6, good_nights: 1 },
+    Condition { species: :gooseberry, length: 24, meals: 5, good_nights: 1 },
+    Condition { species: :gooseberry, length: 18, meals: 6 },
+    Condition { species: :gooseberry, length: 24 },
+  ])
+}
+
+test "at lights out, gooseberries grow, come of age, shrink and have their own young" {
+  var aquarium = four_gooseberries()
+  aquarium.pass_night()
+  expect lengths(aquarium) == [30, 24, 21, 23, 12]
+  expect aquarium.tank.jellies.all(jelly => jelly.condition.species == :gooseberry)
+  expect aquarium.tank.jellies[1].condition.good_nights == 0
+  expect aquarium.diary[0].sentences()
+    == ["Dot hatched.", "Wisp came of age.", "Opal grew.", "Pip went hungry and shrank."]
+}
+
+test "in a night away, no gooseberry shrinks or loses its run" {
+  var aquarium = four_gooseberries()
+  expect aquarium.look_in(Clock.now() + 2h) and lengths(aquarium) == [30, 24, 21, 24, 12]
+  expect aquarium.tank.jellies.all(jelly => jelly.condition.species == :gooseberry)
+  expect aquarium.tank.jellies[1].condition.good_nights == 1
+}
+
+test "when room is short, the parent that's higher in the roster has its young" {
+  berry = Condition { species: :gooseberry, length: 21, meals: 6, good_nights: 1 }
+  lobed = Condition { length: 36, meals: 10, good_nights: 1 }
+  (first, second) = each((berry, lobed), (lobed, berry))
+  var aquarium = evening_of(List.filled(9, Condition { length: 12 }) + [first, second])
+  aquarium.pass_night()
+  expect aquarium.tank.jellies[11].condition == Condition { species: first.species, length: 12 }
+  expect aquarium.diary[0].is_crowded
+}
+
+test "a save with a gooseberry that's longer than 30 mm is refused" {
+  saved = json.encode(four_gooseberries())
+  expect json.try_decode<Aquarium>(saved.replace(`"length":29`, `"length":30`)) is not none
+  expect json.try_decode<Aquarium>(saved.replace(`"length":29`, `"length":31`)) is none
+}
+
 type Deed =
   | aim(InletIndex, Inlet)
   | feed(InletIndex)

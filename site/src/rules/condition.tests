@@ -18,8 +18,8 @@ test "a seventh torn paddle stops a fed jelly from growing" {
 }
 
 // Whether the jelly spawns on each night, if it has had these meals by then.
-fn spawnings(length: Length, meals: [u8]) -> List<Bool> {
-  var condition = Condition { length }, spawned = List<Bool>()
+fn spawnings(length: Length, meals: [u8], species: Species = :lobed) -> List<Bool> {
+  var condition = Condition { species, length }, spawned = List<Bool>()
   for count in meals {
     condition.meals = Int(count)
     spawned.push(condition.will_spawn())
@@ -36,4 +36,22 @@ test "an adult spawns on every second good night in a row" {
 
 test "a hatchling's good nights don't count toward spawning" {
   expect spawnings(24, [4, 4, 10, 10]) == [false, false, false, true]
+}
+
+test "a gooseberry that hatches at 12 mm is an adult after three good nights, and stops at 30" {
+  var berry = Condition { species: :gooseberry, length: 12 }, lives = List<(Int, Bool)>()
+  for _ in 0..7 {
+    berry = Condition { ..berry, meals: 6 }.after_night()
+    lives.push((berry.length, berry.is_adult()))
+  }
+
+  expect lives
+    == [(15, false), (18, false), (21, true), (24, true), (27, true), (30, true), (30, true)]
+  expect spawnings(18, [6, 6, 6, 6, 5, 6, 6], species: :gooseberry)
+    == [false, false, true, false, false, false, true]
+}
+
+test "a 30 mm gooseberry's circle is 60 mm across, and a 12 mm one's is 42" {
+  expect Condition { species: :gooseberry, length: 30 }.radius() * 400.0 == 60.0
+  expect Condition { species: :gooseberry, length: 12 }.radius() * 400.0 == 42.0
 }

@@ -39,7 +39,7 @@ pub fn Entry.new(day: Size, evening: Tank, morning: Tank) -> Entry {
     entry.mended += before.paddles.torn_count() - after.paddles.torn_count()
     if after.length < before.length {
       entry.shrank.push(jelly.id)
-    } else if after.kind() != before.kind() {
+    } else if after.is_adult() != before.is_adult() {
       entry.came_of_age.push(jelly.id)
     } else if after.length > before.length {
       entry.grew.push(jelly.id)

@@ -8,9 +8,13 @@ import ./vector { Vector }
 //   the glass, and a hatchling is light enough to be drawn into the eye of an eddy.
 // - `sinking` is its speed downward in still water.
 // - `cushion` is how well water that's sliding along the glass holds it off.
+//
+// A gooseberry floats and rides high, and only a brisk sweep along the glass keeps it off the
+// drain.
 pub table Drifter | fling: F64 | sinking: F64 | cushion: F64 {
   adult           | 0.9        | 0.008        | 0.38
   hatchling       | -0.9       | -0.006       | 0.3
+  gooseberry      | 1.3        | -0.028       | 0.75
   prey            | 0.2        | 0.002        | 0.08
 }
 

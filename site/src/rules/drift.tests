@@ -39,3 +39,8 @@ test "long steps and short ones end up in nearly the same place" {
   coarse = after_a_minute(:prey, wheel(4), start, step: longest_step)
   expect coarse.distance_to(after_a_minute(:prey, wheel(4), start, step: 0.01)) < 0.03
 }
+
+test "a gooseberry floats up to the drain, unless the water sweeps it past" {
+  expect glass.is_on_drain(after_a_minute(:gooseberry, wheel(0), Vector { x: 0.1 }), 0.1)
+  expect glass.gap(after_a_minute(:gooseberry, wheel(5), Vector { x: 0.1 }), 0.1) > 0.02
+}

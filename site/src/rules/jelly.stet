@@ -1,7 +1,7 @@
 // One comb jelly, as it drifts, swims and meets the glass.
 import json { Json }
 import math { tau }
-import ./condition { Condition, Night }
+import ./condition { Condition, Kind, Night }
 import ./current { Current }
 import ./drift { Drifter }
 import ./glass
@@ -46,7 +46,7 @@ pub fn Jelly.new(id: Size, condition: Condition, near: Vector, heading: F64) -> 
 
 pub fn Jelly.radius(self) -> glass.Radius { @condition.radius() }
 
-pub fn Jelly.is_adult(self) -> Bool { @condition.kind() == :adult }
+pub fn Jelly.has_lobes(self) -> Bool { @condition.kind() == :adult }
 
 pub fn Jelly.body(self) -> Body {
   Body { center: @center, radius: @radius(), facing: Vector.toward(@heading) }
@@ -54,14 +54,14 @@ pub fn Jelly.body(self) -> Body {
 
 pub fn Jelly.as_thing(self) -> Thing { Thing { kind: :jelly, center: @center, radius: @radius() } }
 
-// An adult traps food between its lobes, and a hatchling wherever its tentacles reach.
+// A lobed adult traps food between its lobes, and any other jelly wherever its tentacles reach.
 pub fn Jelly.mouth(self) -> (Vector, F64) {
   // The whole trap lies within the jelly's own circle. The prover can't follow the heading's sine.
   tested claim if @heading.abs() < 1e6 {
     @center.distance_to(result.0) + result.1 <= @radius() + 1e-9
   }
 
-  if not @is_adult() { return (@center, @radius()) }
+  if not @has_lobes() { return (@center, @radius()) }
   (@center + Vector.toward(@heading) * (@radius() * 0.3), @radius() * 0.7)
 }
 
@@ -74,7 +74,7 @@ pub fn Jelly.swallow(edit self) {
 // Moves the jelly on by `seconds`. `others` is everything else that's in the water.
 pub fn Jelly.advance(edit self, current: Current, others: [Thing], seconds: F64) {
   claim @id == old @id and @condition.meals == old @condition.meals
-  claim @condition.length == old @condition.length
+  claim @condition.species == old @condition.species and @condition.length == old @condition.length
   claim @condition.good_nights == old @condition.good_nights
 
   // Only the glass, or the drain that's set in it, ever tears a paddle.
@@ -140,8 +140,7 @@ fn Jelly.choose_stroke(edit self, others: [Thing], seconds: F64) {
 
 fn Jelly.move(edit self, current: Current, others: [Thing], seconds: F64) {
   body = @body()
-  drifter = if @is_adult() { Drifter.adult } else { Drifter.hatchling }
-  carried = drifter.velocity(current, body.center, body.radius, seconds)
+  carried = drifter_of(@condition.kind()).velocity(current, body.center, body.radius, seconds)
   thrust = @condition.paddles.thrust(@stroke)
   swum = body.facing * (swim_speed * thrust)
   wanted = body.center + (carried + swum + jostle(body, others)) * seconds
@@ -150,6 +149,12 @@ fn Jelly.move(edit self, current: Current, others: [Thing], seconds: F64) {
   // Only one side beats in a turn, so a whole side is half of the thrust.
   spin = tumble(body, current) + turning(@stroke) * (2.0 * thrust)
   @heading = (@heading + spin * seconds).floor_mod(tau)
+}
+
+table drifter_of(kind: Kind) -> Drifter {
+  :hatchling  => :hatchling
+  :adult      => :adult
+  :gooseberry => :gooseberry
 }
 
 table turning(stroke: Stroke) -> F64 {
@@ -244,10 +249,9 @@ spec fn Jelly.center_after(
   speed: F64,
   seconds: F64,
 ) -> Vector {
-  drifter = if @condition.length >= condition.adult_length {
-    Drifter.adult
-  } else {
-    Drifter.hatchling
+  drifter = match @condition.species {
+    :gooseberry => Drifter.gooseberry
+    :lobed => if @condition.length >= 36 { Drifter.adult } else { Drifter.hatchling }
   }
 
   carried = drifter.velocity(current, @center, @radius(), seconds)

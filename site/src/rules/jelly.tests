@@ -175,6 +175,15 @@ test "at every size and heading, its mouth reaches the front of its circle and n
   }
 }
 
+test "at every size, a gooseberry fishes with its whole circle, and floats" {
+  for length in 12..=30 {
+    berry = Jelly(0, Condition { species: :gooseberry, length }, Vector {}, pi / 2.0)
+    expect berry.mouth() == (berry.center, (F64(length) / 2.0 + 15.0) / 200.0)
+    expect after(10, berry).center.distance_to(Vector { x: 0.09, y: -0.28 }) < 0.001
+    expect after(40, berry).knocks > 0
+  }
+}
+
 test "a wheel of water tumbles it the same way round" {
   var jelly = adult_at(0.0, 0.0, 1.0)
   jelly.advance(Current([60, 180, 300].map(place => Inlet { place, aim: 70, flow: 4 })), [], 0.1)

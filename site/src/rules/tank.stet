@@ -131,11 +131,13 @@ pub fn Tank.pass_night(edit self, night: Night) {
     @jellies[i].id == jelly.id and @jellies[i].condition.is_morning_after(jelly.condition, night)
   }
 
-  // There's a hatchling for each healthy parent, as long as there's room.
-  spec parents = (old @jellies).count(jelly => jelly.condition.will_spawn())
-  claim @jellies.size == min(old @jellies.size + parents, capacity)
+  // Each healthy parent has a hatchling of its own species, in the roster's order, while there's
+  // room.
+  spec parents = (old @jellies).filter(jelly => jelly.condition.will_spawn())
+  claim @jellies.size == min(old @jellies.size + parents.size, capacity)
   claim every i in old @jellies.size..@jellies.size {
-    @jellies[i].condition == Condition { length: 12 }
+    @jellies[i].condition
+      == Condition { species: parents[i - old @jellies.size].condition.species, length: 12 }
   }
 
   // The morning has clear water and a whole ration, and the inlets are as the keeper left them.
@@ -148,7 +150,8 @@ pub fn Tank.pass_night(edit self, night: Night) {
   for born, parent in spawning {
     invariant @jellies.size == min(old @jellies.size + born, capacity)
 
-    @add(Condition { length: condition.hatching_length }, parent.center * 0.5, parent.heading)
+    young = Condition { species: parent.condition.species, length: condition.hatching_length }
+    @add(young, parent.center * 0.5, parent.heading)
   }
 }
 

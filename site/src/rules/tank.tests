@@ -9,6 +9,10 @@ fn stocked(inlets: Inlets) -> Tank {
   tank
 }
 
+fn add_gooseberry(edit tank: Tank) {
+  tank.add(Condition { species: :gooseberry, length: 24 }, Vector { y: -0.3 }, 4.0)
+}
+
 fn wheel(flow: inlet.Flow) -> Inlets {
   [
     Inlet { place: 60, aim: 70, flow },
@@ -49,8 +53,12 @@ test "an inlet that cuts across the wheel feeds everyone" {
 }
 
 // The proof only says that a body is inside. This says that no body is ever thrown about.
-test "whatever the inlets do, everything moves smoothly and stays in the water" (inlets: Inlets) {
+test "whatever the inlets do, everything moves smoothly and stays in the water" (
+  inlets: Inlets,
+  has_gooseberry: Bool,
+) {
   var tank = stocked(inlets), rng = random.new(2)
+  if has_gooseberry { add_gooseberry(edit tank) }
   tank.feed(0, edit rng)
   for _ in 0..100 {
     before = tank.jellies.map(jelly => jelly.center)
@@ -75,6 +83,7 @@ fn clearance_mm(tank: Tank, jelly: Jelly) -> F64 {
 
 test "in a busy tank, a jelly that nothing touches moves as it would alone" {
   var tank = stocked(wheel(4)), rng = random.new(3), near_misses = 0, steered = 0
+  if each(false, true) { add_gooseberry(edit tank) }
   for step in 0..600 {
     if step % 150 == 0 { tank.feed(1, edit rng) }
     before = copy tank
@@ -98,6 +107,7 @@ test "a speck only ever goes into a jelly that it's touching, or down the drain"
   var inlets = wheel(5)
   inlets[2].aim = -20
   var tank = stocked(inlets), rng = random.new(1)
+  if each(false, true) { add_gooseberry(edit tank) }
   for step in 0..900 {
     if step % 300 == 0 { tank.feed(2, edit rng) }
 
