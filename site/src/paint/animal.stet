@@ -52,17 +52,17 @@ pub fn draw(pen: Pen, jelly: Jelly, light: Light) {
   pen.global_alpha = 1.0 - 0.7 * light.darkness
   draw_body(pen, jelly.condition.kind())
   for side in [-1.0, 1.0] {
-    if jelly.has_lobes() {
-      draw_lobe(pen, side, own_time)
-    } else {
-      draw_tentacle(pen, side, reach(jelly), own_time)
+    match jelly.condition.kind() {
+      :adult => draw_lobe(pen, side, own_time)
+      :hatchling => draw_tentacle(pen, side, reach(jelly), own_time)
+      :gooseberry => draw_long_tentacle(pen, side, reach(jelly), own_time)
     }
   }
 
   draw_gut(pen, jelly.condition.meals)
   pen.global_alpha = 1
 
-  // A hatchling is only a few pixels long, so it gets fewer and bolder combs.
+  // Any but a lobed adult is only a few pixels long, so it gets fewer and bolder combs.
   combs = if jelly.has_lobes() { 4 } else { 2 }
   for mark in anatomy.marks(jelly, light.time) { draw_paddle(pen, mark, combs, light.darkness) }
   pen.restore()
@@ -80,6 +80,9 @@ fn draw_body(pen: Pen, kind: Kind) {
   stroke(pen, "rgb({flesh} / 0.07)", 0.12)
   pen.restore()
   stroke(pen, "rgb({flesh} / 0.26)", if kind == :adult { 0.014 } else { 0.035 })
+
+  // A gooseberry is firm and glassy, so its edge is much brighter.
+  if kind == :gooseberry { stroke(pen, "rgb({flesh} / 0.5)", 0.07) }
   disc(pen, Vector { y: 0.88 }, 0.028, "rgb({flesh} / 0.7)")
 }
 
@@ -113,6 +116,31 @@ fn draw_tentacle(pen: Pen, side: F64, reach: F64, time: F64) {
   }
 
   stroke(pen, "rgb({flesh} / 0.22)", 0.028)
+}
+
+// A gooseberry's tentacle winds out to the edge of its reach, fringed on both sides like a feather.
+fn draw_long_tentacle(pen: Pen, side: F64, reach: F64, time: F64) {
+  // Its lines are sized by this, so that they're the same in the tank whatever the berry's size.
+  span = reach - 1.0
+  points = List.filled_by(29, i => {
+    along = F64(i) / 28.0
+    sway = 0.16 * along * (time * 0.9 - along * 8.0 + side).sin()
+    Vector.toward(side * pi / 2.0 + 3.0 * along * along.sqrt() + sway)
+      * (0.75 + (reach * 0.97 - 0.75) * along.pow(0.6))
+  })
+
+  trace_through(pen, points)
+  stroke(pen, "rgb({flesh} / 0.65)", 0.04 * span)
+  pen.begin_path()
+  for point in points[3..] {
+    outward = point.direction() * (0.26 * span)
+    lag = outward.turned_right() * 0.6
+    for tip in [point + lag + outward, point + lag - outward] {
+      segment(pen, point, tip * min(1.0, reach * 0.98 / tip.length()))
+    }
+  }
+
+  stroke(pen, "rgb({flesh} / 0.36)", 0.022 * span)
 }
 
 // Each speck that it has eaten today shows through its body.

@@ -1,7 +1,7 @@
 // These read the close-up back, since there's nothing behind the jelly there.
 import json
 import test_tabs { BrowserTab, TestColor, css, wait }
-import ../helpers { is_rainbow, open_tank, posed }
+import ../helpers { gooseberry, is_rainbow, open_tank, posed }
 import ../rules/aquarium { Aquarium, first_inlets }
 import ../rules/condition { Condition, Length }
 import ../rules/paddles { Stroke }
@@ -47,8 +47,7 @@ fn picture(found: [TestColor], limp: [TestColor]) -> Text {
 }
 
 // Rows overlap at the body's edge, so the tears there run across a whole side.
-fn tattered(length: Length) -> Condition {
-  var condition = Condition { length }
+fn tattered(take condition: Condition) -> Condition {
   for row in 0..4 {
     condition.paddles.tear(row, 2, row + 1)
     condition.paddles.tear(row + 4, 6, row + 1)
@@ -58,27 +57,32 @@ fn tattered(length: Length) -> Condition {
   condition
 }
 
-fn expect_true_shimmer(tab: BrowserTab, length: Length) {
+fn expect_true_shimmer(tab: BrowserTab, whole: Condition) {
   right_side = "**.***** **.***** **.***** **.*****"
   left_side = "******.* ******.* ******.* ****.*.*"
   dark_side = "........ ........ ........ ........"
-  limp = paddle_colors(tab, tattered(length), :halted)
+  limp = paddle_colors(tab, tattered(whole), :halted)
   expect not limp.any(is_rainbow)
-  ahead = paddle_colors(tab, tattered(length), :ahead)
+  ahead = paddle_colors(tab, tattered(whole), :ahead)
   expect picture(ahead, limp) == "{right_side} {left_side}"
   expect ahead.chunks(8).all(row => row.any(is_rainbow))
-  expect picture(paddle_colors(tab, tattered(length), :left), limp) == "{right_side} {dark_side}"
-  expect picture(paddle_colors(tab, tattered(length), :right), limp) == "{dark_side} {left_side}"
+  expect picture(paddle_colors(tab, tattered(whole), :left), limp) == "{right_side} {dark_side}"
+  expect picture(paddle_colors(tab, tattered(whole), :right), limp) == "{dark_side} {left_side}"
 }
 
 test "each paddle of an adult is lit exactly if it's intact and beating" {
   set_time_limit(120s)
-  expect_true_shimmer(open_paused(), 72)
+  expect_true_shimmer(open_paused(), Condition { length: 72 })
 }
 
 test "each paddle of a hatchling is lit exactly if it's intact and beating" {
   set_time_limit(120s)
-  expect_true_shimmer(open_paused(), 35)
+  expect_true_shimmer(open_paused(), Condition { length: 35 })
+}
+
+test "each paddle of a gooseberry is lit exactly if it's intact and beating" {
+  set_time_limit(120s)
+  expect_true_shimmer(open_paused(), gooseberry(30))
 }
 
 test "in the dark too, each paddle is lit exactly if it's intact and beating" {
@@ -86,7 +90,7 @@ test "in the dark too, each paddle is lit exactly if it's intact and beating" {
   tab = open_paused()
   tab.click("Lights out")
   wait(2100ms)
-  expect_true_shimmer(tab, 72)
+  expect_true_shimmer(tab, Condition { length: 72 })
   expect tab.is_visible("The night passes…")
 }
 
@@ -112,4 +116,23 @@ test "the flesh and the tentacles fill the circle that's kept inside the glass, 
     jelly = show(tab, Condition { length, meals: 4 }, :ahead)
     expect is_painted_at(tab, jelly, 0.96) and not is_painted_at(tab, jelly, 1.03)
   }
+}
+
+test "a gooseberry's tentacles reach the edge of its circle, and stay in it" {
+  set_time_limit(120s)
+  tab = open_paused()
+  jelly = show(tab, Condition { ..gooseberry(each(12, 30)), meals: 6 }, :ahead)
+  expect is_painted_at(tab, jelly, 0.96) and not is_painted_at(tab, jelly, 1.03)
+}
+
+// How many of 36 points on a ring round the body are bright. The ring's radius is half its length.
+fn bright_points(tab: BrowserTab, condition: Condition) -> Int {
+  ring = List.filled_by(36, i => Vector.toward(F64(10 * i).to_radians()))
+  colors(tab, show(tab, condition, :halted), ring).count(color => color.a > 100)
+}
+
+test "a gooseberry has a bright, round edge, which a lobed hatchling of its length hasn't" {
+  tab = open_paused()
+  expect bright_points(tab, gooseberry(24)) == 36
+  expect bright_points(tab, Condition { length: 24 }) < 9
 }

@@ -22,6 +22,8 @@
 
 .resident:hover { background: var(--card) }
 .resident[aria-pressed="true"] { background: var(--muted) }
+.resident.gooseberry { color: var(--gooseberry) }
+.berry { flex: none; width: 1.5rem; fill: none; stroke: currentColor; stroke-width: 1.5; stroke-linecap: round }
 .resident .torn { color: var(--harm) }
 
 .meals { display: flex; gap: 3px; margin-inline-start: auto }

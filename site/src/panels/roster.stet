@@ -20,14 +20,23 @@ view Resident(jelly: Jelly) {
 
   <button
     class="plain resident"
+    class.gooseberry={@condition.species == :gooseberry}
     class.full={@condition.is_full()}
     aria-pressed={keeper.watched?.id == jelly.id}
     on.click={keeper.watch(jelly.id)}
   >
     <span class="name">{name_of(jelly.id)}</span>
+    if @condition.species == :gooseberry { <Berry/> }
     if @torn > 0 { <small class="torn">"{@torn} torn"</small> }
     <span class="meals" role="img" aria-label="has eaten {@condition.meals} of {@appetite}">
       for i in 0..@appetite { <i class.eaten={i < @condition.meals}></i> }
     </span>
   </button>
+}
+
+view Berry() {
+  <svg class="berry" viewBox="0 0 28 16" role="img" aria-label="gooseberry">
+    <circle cx="7" cy="8" r="5.5"/>
+    <path d="M12 5c4-4 6 1 9 0s4-3 6-2M12 11c4 4 6-1 9 0s4 3 6 2"/>
+  </svg>
 }

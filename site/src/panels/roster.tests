@@ -1,5 +1,5 @@
 import test_tabs { css, role, wait }
-import ../helpers { full_aquarium, ledger, open_tank, pixel_of }
+import ../helpers { full_aquarium, ledger, mixed_aquarium, open_tank, pixel_of }
 import ../rules/vector { Vector }
 
 with test_tabs
@@ -11,6 +11,14 @@ test "the roster lists everyone, and the close-up shows whoever is picked" {
   expect tab.is_visible("66 mm adult") and tab.is_visible("All 64 paddles intact.")
   tab.click(css(".resident .name", text: "Wisp"))
   expect tab.is_visible("48 mm adult") and tab.is_visible("9 of 64 paddles torn, 3 nights to mend.")
+}
+
+test "the roster marks each gooseberry, and the close-up says what it is" {
+  tab = open_tank(saved: mixed_aquarium(), is_still: true)
+  expect tab.texts(css(".resident:has(.berry) .name")) == ["Nacre", "Lumen", "Mote", "Vela"]
+  expect tab.count(role(:img, "gooseberry")) == 4 and tab.count(role(:img, "has eaten 0 of 6")) == 4
+  tab.click(css(".resident .name", text: "Mote"))
+  expect tab.is_visible("24 mm gooseberry")
 }
 
 test "a click on a jelly picks it, and a click on open water changes nothing" {
