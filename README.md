@@ -16,6 +16,8 @@ are experimental, and it has only been tried in Chromium.
    out toward the drain. The forecast tries your setting on your own jellies, and can draw their paths.
    It's only a guide: a knock can come later than its two minutes, or with other feeding. That's
    likely in a tank that's crowded with full-grown adults, where one jostle changes every path.
+   Gooseberries float up to the drain. With the inlets at their first places, one setting that suits all
+   three kinds is aim/flow A 80/5, B -25/5 and C 80/5, feeding from B.
 2. **Release food** from the chosen inlet. There are eight pinches of thirty specks a day.
 3. **Turn the lights out.** Overnight, jellies grow, mend and spawn, and the diary says who did.
 

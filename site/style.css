@@ -107,7 +107,7 @@ body { background: #040812 }
 .toolbar { display: flex; align-items: center; justify-content: space-between; margin-top: auto }
 
 /* A small laptop still shows every control without scrolling. */
-@media (min-width: 1041px) and (max-height: 760px) {
+@media (min-width: 1041px) and (max-height: 790px) {
   .room { padding-block: 0.5rem }
   .panel { gap: 0.45rem }
   .panel section { gap: 0.25rem }

@@ -1,5 +1,5 @@
 import test_tabs { BrowserTab, css, role, wait }
-import ./helpers { full_aquarium, ledger, open_tank }
+import ./helpers { full_aquarium, gooseberry, ledger, open_tank }
 import ./rules/aquarium { Aquarium }
 import ./rules/condition { Condition }
 import ./rules/inlet { Inlet }
@@ -94,11 +94,13 @@ test "in any short, wide window, the whole tank stays in view beside whichever c
 }
 
 test "the controls stay put and in view when the forecast names all twelve" {
+  set_time_limit(120s)
   var tank = Tank([Inlet { place: 60, aim: 70, flow: 10 }; 3])
-  while tank.has_room() { tank.add(Condition { length: 72 }, Vector { y: 1.0 }, 3.1) }
+  condition = each(Condition { length: 72 }, gooseberry(30))
+  while tank.has_room() { tank.add(condition, Vector { y: 1.0 }, 3.1) }
   tab = open_tank(saved: Aquarium { tank }, is_still: true)
-  height = each(640, 761)
-  tab.resize(1280, height)
+  height = each(640, 761, 791)
+  tab.resize(each(1041, 1280), height)
   before = tab.bounding_box("Lights out")
   wait(1s)
   expect tab.texts(css(".knocked"))

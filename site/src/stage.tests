@@ -1,7 +1,7 @@
 // These read the canvas back, with the tank paused so that everything is where it was put.
 import random
 import test_tabs { BrowserTab, TestColor, css, wait }
-import ./helpers { is_rainbow, open_tank, pixel_of, posed, saved_tank }
+import ./helpers { gooseberry, is_rainbow, open_tank, pixel_of, posed, saved_tank }
 import ./rules/aquarium { Aquarium, first_inlets }
 import ./rules/condition { Condition }
 import ./rules/jelly { Jelly }
@@ -201,6 +201,19 @@ test "the paths are drawn only when they're asked for, with the hatchlings' insi
   (inner, outer) = (colors(tab, middle, between, count: 100), colors(tab, between, rim, count: 100))
   expect inner.any(is_teal) and not inner.any(is_violet)
   expect outer.any(is_violet) and not outer.any(is_teal)
+  expect not (inner + outer).any(is_pink)
+}
+
+test "a gooseberry's path has a color of its own" {
+  var tank = Tank(first_inlets)
+  tank.add(gooseberry(24), Vector {}, 0.0)
+  tab = show_still(tank)
+  (from, to) = (Vector { x: -0.3 }, Vector { x: -0.9 })
+  expect not colors(tab, from, to, count: 200).any(is_pink)
+  tab.click("Show paths")
+  wait(1s)
+  across = colors(tab, from, to, count: 200)
+  expect across.any(is_pink) and not across.any(is_teal)
 }
 
 test "the food's trail is drawn as lines, and in nothing like the amber of a speck" {
@@ -223,6 +236,8 @@ fn is_olive(color: TestColor) -> Bool {
 fn is_teal(color: TestColor) -> Bool {
   color.g > 80 and color.g > color.b - 22 and color.g > color.r + 30
 }
+
+fn is_pink(color: TestColor) -> Bool { color.r > color.g + 15 and color.b < color.r + 30 }
 
 fn is_violet(color: TestColor) -> Bool {
   color.r > 60 and color.r >= color.g - 5 and color.b > color.r + 30

@@ -10,6 +10,7 @@ dd { margin: 0; color: var(--muted-foreground); text-align: end }
 dt::before { content: ""; width: 0.6rem; height: 3px; border-radius: 2px; background: var(--tone) }
 .adult { --tone: #c4a5ff }
 .hatchling { --tone: #6ee7d8 }
+.gooseberry { --tone: var(--gooseberry) }
 .prey { --tone: repeating-linear-gradient(135deg, #bed678 0 1px, transparent 1px 3px) }
 .prey::before { height: 0.6rem; border-radius: 0 }
 
@@ -25,3 +26,8 @@ dt::before { content: ""; width: 0.6rem; height: 3px; border-radius: 2px; backgr
 dl,
 .advice { transition: opacity 0.2s }
 .stale { opacity: 0.55 }
+
+/* On a small laptop, its four lines close up to leave room for the buttons below. */
+@media (min-width: 1041px) and (max-height: 715px) {
+  dl { gap: 0; line-height: 1.25 }
+}

@@ -49,6 +49,7 @@ pub view Outlook() {
     <dl class.stale={@is_stale} aria-live="polite">
       <Line name="Adults" kind="adult" verdict={@latest?.adults}/>
       <Line name="Hatchlings" kind="hatchling" verdict={@latest?.hatchlings}/>
+      <Line name="Gooseberries" kind="gooseberry" verdict={@latest?.gooseberries}/>
       <div>
         <dt class="prey">"Food from {letter_of(keeper.chosen_inlet)}"</dt>
         <dd>
@@ -62,7 +63,7 @@ pub view Outlook() {
           <span class="knocked">"{listed(latest.knocked)} would be knocked. "</span>
         }
 
-        {forecast.advice(latest.adults, latest.hatchlings)}
+        {forecast.advice(latest.adults, latest.hatchlings, latest.gooseberries)}
       }
     </p>
   </section>

@@ -1,5 +1,5 @@
 import test_tabs { BrowserTab, css, role, wait }
-import ../helpers { ledger, open_tank, pass_night, saved_tank }
+import ../helpers { gooseberry, ledger, open_tank, pass_night, saved_tank }
 import ../rules/aquarium { Aquarium, first_inlets }
 import ../rules/condition { Condition }
 import ../rules/tank { Tank }
@@ -66,6 +66,33 @@ test "a kind that's absent is said to be" {
   kept.add(Condition { length: 20 }, Vector {}, 0.0)
   tab = open_tank(saved: Aquarium { tank: kept }, is_still: true)
   expect lines(tab)[..2] == ["none in the tank", "stranded in the middle"]
+}
+
+test "the usual setting tears gooseberries, and the advice leads to one that suits everyone" {
+  var aquarium = Aquarium()
+  for x in [0.0, 0.3] { aquarium.tank.add(gooseberry(24), Vector { x }, 0.0) }
+  tab = open_tank(saved: aquarium, is_still: true)
+  set_inlets(tab, [(70, 5), (70, 5), (-20, 5)])
+  expect lines(tab)[..3] == ["drift through the food", "drift through the food", "scrape the glass"]
+  expect tab.texts(css(".forecast dt"))[2] == "Gooseberries"
+  expect tab.has_text(
+    css(".advice"),
+    "Gooseberries float up to the drain. At flow 5, aim the upper inlets 80° clockwise and the lowest 25° against, and feed from it.",
+  )
+  set_inlets(tab, [(80, 5), (-25, 5), (80, 5)])
+  tab.click(role(:tab, "B"))
+  expect lines(tab)[..3] == List.filled(3, "drift through the food")
+  expect tab.has_text(css(".advice"), "This suits everyone")
+}
+
+test "adults and hatchlings count lobed jellies only, and a new tank has no gooseberries" {
+  var kept = Tank(first_inlets)
+  kept.add(gooseberry(12), Vector {}, 0.0)
+  kept.add(gooseberry(30), Vector { x: 0.3 }, 0.0)
+  tab = open_tank(saved: Aquarium { tank: kept }, is_still: true)
+  expect lines(tab)[..3].map(line => line == "none in the tank") == [true, true, false]
+  bring_about(:new_tank, tab)
+  expect lines(tab)[2] == "none in the tank"
 }
 
 // Opal starts against the glass, and the rest are hatchlings. The current soon takes her off it.
@@ -138,16 +165,17 @@ test "the forecast follows the inlets" {
     tab.type("Flow", "0")
   }
 
-  expect lines(tab) == ["scrape the glass", "scrape the glass", "0% down the drain"]
+  expect lines(tab)
+    == ["scrape the glass", "scrape the glass", "none in the tank", "0% down the drain"]
   expect tab.has_text(css(".advice"), "Too slow and they sink")
 }
 
 test "it's for food from the chosen inlet" {
   tab = open_tank(is_still: true)
-  from_a = lines(tab)[2]
+  from_a = lines(tab)[3]
   tab.click(role(:tab, "C"))
   var trial = Trial(Aquarium().tank, 2)
   percent = trial.run(600)?.percent_filtered else panic("the trial didn't end")
-  expect lines(tab)[2] == "{percent}% down the drain" and lines(tab)[2] != from_a
+  expect lines(tab)[3] == "{percent}% down the drain" and lines(tab)[3] != from_a
   expect tab.is_visible("Food from C")
 }

@@ -46,6 +46,7 @@ pub data Track { kind: Kind, points: List<Vector> }
 pub data Forecast {
   adults: Verdict,
   hatchlings: Verdict,
+  gooseberries: Verdict,
   knocked: List<Size>,
   percent_filtered: Int,
   tracks: List<Track>,
@@ -53,13 +54,15 @@ pub data Forecast {
   knock_spots: List<Vector>,
 }
 
-// A hint about the worst problem.
-pub table advice(adults: Verdict, hatchlings: Verdict) -> Str {
-  :scraping            | _                    => "Only a steady sweep along the glass holds adults off it. Too slow and they sink, too fast and they're flung."
-  _                    | :scraping            => "Hatchlings fetch up where the water is slack. Keep it moving all the way round."
-  _                    | :stranded            => "Hatchlings gather in the eddy's eye. Aim one inlet across it, a little against the turn, and feed from there."
-  :thriving or :absent | :thriving or :absent => "This suits everyone. Feed a pinch at a time, as the hungry ones come by."
-  _                    | _                    => "Everyone is safe, but the food passes some by. Try another aim, or feed from another inlet."
+// A hint about the worst problem. The gooseberries' hints lead to a setting that suits every kind.
+pub table advice(adults: Verdict, hatchlings: Verdict, gooseberries: Verdict) -> Str {
+  _                    | _                    | :scraping            => "Gooseberries float up to the drain. At flow 5, aim the upper inlets 80° clockwise and the lowest 25° against, and feed from it."
+  :scraping            | _                    | _                    => "Only a steady sweep along the glass holds adults off it. Too slow and they sink, too fast and they're flung."
+  _                    | :scraping            | _                    => "Hatchlings fetch up where the water is slack. Keep it moving all the way round."
+  _                    | _                    | :stranded or :hungry => "Gooseberries miss the food. At flow 5, aim the upper inlets 80° clockwise and the lowest 25° against, and feed from it."
+  _                    | :stranded            | _                    => "Hatchlings gather in the eddy's eye. Aim one inlet across it, a little against the turn, and feed from there."
+  :thriving or :absent | :thriving or :absent | _                    => "This suits everyone. Feed a pinch at a time, as the hungry ones come by."
+  _                    | _                    | _                    => "Everyone is safe, but the food passes some by. Try another aim, or feed from another inlet."
 }
 
 // A trial is run a little at a time, so that the page needn't stall for it.
@@ -81,6 +84,7 @@ pub fn Trial.new(real: Tank, feeding_inlet: InletIndex) -> Trial {
     tried.id == real.jellies[i].id
       and identical(tried.center, real.jellies[i].center)
       and identical(tried.heading, real.jellies[i].heading)
+      and tried.condition.species == real.jellies[i].condition.species
       and tried.condition.length == real.jellies[i].condition.length
       and tried.condition.paddles == real.jellies[i].condition.paddles
       and tried.condition.meals == 0
@@ -95,7 +99,8 @@ pub fn Trial.new(real: Tank, feeding_inlet: InletIndex) -> Trial {
 pub fn Trial.run(edit self, steps: Size) -> Forecast? {
   // A setting is never praised if any jelly was knocked or ate nothing.
   claim if result is some(forecast)
-      and advice(forecast.adults, forecast.hatchlings).starts_with("This suits everyone") {
+      and advice(forecast.adults, forecast.hatchlings, forecast.gooseberries)
+        .starts_with("This suits everyone") {
     every jelly in @tank.jellies { jelly.knocks <= 0 and jelly.condition.meals > 0 }
   }
 
@@ -104,6 +109,7 @@ pub fn Trial.run(edit self, steps: Size) -> Forecast? {
   Forecast {
     adults: @verdict(:adult),
     hatchlings: @verdict(:hatchling),
+    gooseberries: @verdict(:gooseberry),
     knocked: @tank.jellies.filter(jelly => jelly.knocks > 0).map(jelly => jelly.id),
     percent_filtered: 100 * @tank.food.filtered / max(1, @tank.food.released),
     tracks: @tracks,

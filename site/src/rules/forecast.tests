@@ -1,7 +1,6 @@
 import ./aquarium { Aquarium, first_inlets }
-import ./condition { Condition, Length }
+import ./condition { Condition }
 import ./inlet { Flow, Inlet, Inlets }
-import ./paddles
 
 fn wheel(flow: Flow, last_aim: inlet.Aim = 70) -> Inlets {
   [
@@ -79,8 +78,11 @@ test "a setting that suits the first five can tear twelve full-grown adults" {
 
 test "a kind that's absent has no bearing on the advice" {
   for verdict in Verdict.all {
-    expect advice(verdict, :absent) == advice(verdict, :thriving)
-    expect advice(:absent, verdict) == advice(:thriving, verdict)
+    for other in Verdict.all {
+      expect advice(verdict, :absent, other) == advice(verdict, :thriving, other)
+      expect advice(:absent, verdict, other) == advice(:thriving, verdict, other)
+      expect advice(verdict, other, :absent) == advice(verdict, other, :thriving)
+    }
   }
 }
 
@@ -126,10 +128,84 @@ test "the trial's jellies start hungry and get its own food, whatever has been f
   expect forecast_of(kept, 0).hatchlings == :stranded
 }
 
+// The first five, and gooseberries of these lengths around the middle.
+fn with_gooseberries(inlets: Inlets, lengths: [condition.Length]) -> Tank {
+  var kept = new_tank(inlets)
+  for i, length in lengths {
+    kept.add(Condition { species: :gooseberry, length }, Vector { x: 0.3 * F64(i) }, F64(i))
+  }
+
+  kept
+}
+
+fn advice_for(kept: Tank, feeding_inlet: InletIndex) -> Text {
+  forecast = forecast_of(kept, feeding_inlet)
+  advice(forecast.adults, forecast.hatchlings, forecast.gooseberries)
+}
+
+const usual_setting = aimed([(70, 5), (70, 5), (-20, 5)])
+
+// This is the one that the advice and README.md give.
+const gooseberry_setting = aimed([(80, 5), (-25, 5), (80, 5)])
+
+test "the usual good setting tears a gooseberry of any size on the drain, and no lobed jelly" {
+  forecast = forecast_of(with_gooseberries(usual_setting, [each(12..=30)]), 2)
+  expect forecast.gooseberries == :scraping and forecast.knocked == [5]
+  expect forecast.knock_spots.all(spot => spot.bearing().abs() < 0.24)
+}
+
+test "following the advice on gooseberries suits everyone, whatever their size" {
+  length = each(12, 18, 24, 30)
+  expect advice_for(with_gooseberries(usual_setting, [length, length]), 2)
+    .starts_with("Gooseberries float")
+  expect advice_for(with_gooseberries(gooseberry_setting, [length, length]), 1)
+    .starts_with("This suits everyone")
+}
+
+test "gooseberries that are safe but go hungry get advice of their own" {
+  for verdict in [Verdict.stranded, Verdict.hungry] {
+    expect advice(:thriving, :thriving, verdict).starts_with("Gooseberries miss the food.")
+  }
+}
+
+test "with README.md's setting, nobody is knocked in at least eight of ten real feedings" {
+  set_time_limit(120s)
+  var unharmed = 0
+  for seed in 0..10 {
+    var kept = with_gooseberries(gooseberry_setting, [24, 24]), rng = random.new(seed)
+    for step in 0..1800 {
+      if step % 200 == 50 and step < 1600 { kept.feed(1, edit rng) }
+      kept.advance(0.1, edit rng)
+    }
+
+    expect kept.food.released == 240
+    if kept.jellies.all(jelly => jelly.knocks == 0) { unharmed += 1 }
+  }
+
+  expect unharmed >= 8
+}
+
+test "most settings near README.md's suit all three kinds too, and so do others that are far from it" {
+  set_time_limit(120s)
+  var suited = 0
+  for (aim, flow) in [(70, 5), (70, 6), (80, 5), (80, 6)] {
+    for across in [(-30, 5), (-20, 5), (-30, 6), (-20, 6)] {
+      kept = with_gooseberries(aimed([(aim, flow), across, (aim, flow)]), [24, 24])
+      if advice_for(kept, 1).starts_with("This suits everyone") { suited += 1 }
+    }
+  }
+
+  expect suited >= 12
+  from_a = with_gooseberries(aimed([(-20, 5), (70, 5), (70, 5)]), [24, 24])
+  from_c = with_gooseberries(aimed([(70, 7), (70, 7), (-30, 5)]), [24, 24])
+  expect [advice_for(from_a, 0), advice_for(from_c, 2)].all(
+    it => it.starts_with("This suits everyone")
+  )
+}
+
 // A jelly that's anywhere in the tank, in any state of repair. Its place is in millimeters.
 data Resident {
-  length: Length,
-  paddles: paddles.Paddles,
+  condition: Condition,
   x: Int where -150 <= it <= 150,
   y: Int where -150 <= it <= 150,
   heading: Int where 0 <= it < 360,
@@ -141,8 +217,7 @@ fn stocked(inlets: Inlets, residents: [Resident]) -> Tank {
   var kept = Tank(inlets)
   for resident in residents {
     place = Vector { x: F64(resident.x), y: F64(resident.y) } / 200.0
-    condition = Condition { length: resident.length, paddles: resident.paddles }
-    kept.add(condition, place, F64(resident.heading).to_radians())
+    kept.add(resident.condition, place, F64(resident.heading).to_radians())
   }
 
   kept
@@ -175,7 +250,11 @@ test "whatever is in the tank, the forecast tells what becomes of it" (
     residents.size,
     i => (some(kept.jellies[i].center), some(later.jellies[i].center)),
   )
-  for (kind, verdict) in [(Kind.adult, forecast.adults), (Kind.hatchling, forecast.hatchlings)] {
+  for (kind, verdict) in [
+    (Kind.adult, forecast.adults),
+    (Kind.hatchling, forecast.hatchlings),
+    (Kind.gooseberry, forecast.gooseberries),
+  ] {
     group = later.jellies.filter(jelly => jelly.condition.kind() == kind)
     expect (verdict == :absent) == group.is_empty()
     if group.is_empty() { continue }
