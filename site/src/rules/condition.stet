@@ -42,6 +42,7 @@ pub data Condition {
   paddles: Paddles = Paddles(),
   meals: Int where 0 <= it <= 10 = 0,
   good_nights: Int where 0 <= it < nights_to_spawn = 0,
+  came_by_swap: Bool = false,
 } where species == :lobed or length <= Species.gooseberry.full_length
 
 pub Condition is Json
@@ -95,7 +96,7 @@ pub fn Condition.after_night(self) -> Condition {
     }
   }
 
-  claim result.meals == 0 and result.species == @species
+  claim result.meals == 0 and result.species == @species and result.came_by_swap == @came_by_swap
   claim if @is_thriving() {
     result.length == min(@length + @figures().growth, @figures().up_to)
   }
@@ -131,6 +132,7 @@ pub fn Condition.only_mended(self) -> Condition {
 pub spec fn Condition.is_morning_after(self, evening: Condition, night: Night) -> Bool {
   if night == :lights_out or evening.is_thriving() { return self == evening.after_night() }
   @species == evening.species
+    and @came_by_swap == evening.came_by_swap
     and @length == evening.length
     and @good_nights == evening.good_nights
     and @meals == 0

@@ -76,6 +76,7 @@ pub fn Jelly.advance(edit self, current: Current, others: [Thing], seconds: F64)
   claim @id == old @id and @condition.meals == old @condition.meals
   claim @condition.species == old @condition.species and @condition.length == old @condition.length
   claim @condition.good_nights == old @condition.good_nights
+  claim @condition.came_by_swap == old @condition.came_by_swap
 
   // Only the glass, or the drain that's set in it, ever tears a paddle.
   claim glass.is_touching(@center, @radius()) or @condition.paddles == old @condition.paddles
