@@ -4,6 +4,7 @@ import ./condition { Condition, Night }
 import ./diary { Entry }
 import ./inlet { Inlet, Inlets }
 import ./paddles { Paddles }
+import ./post { Offer, Post, Refusal, Swap, first_letter_day }
 import ./tank { Tank }
 import ./vector { Vector }
 
@@ -28,6 +29,7 @@ pub data Aquarium {
   seen_at: Moment? = none,
   deeds: Size = 0,
   tank_number: Size = 1,
+  post: Post = Post {},
 }
 
 pub Aquarium is Json
@@ -56,9 +58,79 @@ fn travel_worn() -> Paddles {
 // Whether this window's copy lacks something that the keeper has done to another's.
 pub fn Aquarium.is_behind(self, other: Aquarium) -> Bool { @deeds < other.deeds }
 
+// The letter that's waiting for an answer.
+pub fn Aquarium.offer(self) -> Offer? {
+  claim (result is not none) == (@day >= 4 and @post.todays_reply is none)
+  claim if result is some(offer) {
+    offer.number == @post.answered and offer.tank_number == @tank_number
+  }
+
+  if @day < first_letter_day or @post.todays_reply is not none { return none }
+  Offer { tank_number: @tank_number, number: @post.answered }
+}
+
+// Returns false if that letter is no longer waiting.
+pub fn Aquarium.decline(edit self, offer: Offer) -> Bool {
+  claim result == (old @offer() == offer)
+  claim result or identical(self, old self)
+  claim if result {
+    identical(self, Aquarium {
+      ..old self,
+      post: Post {
+        answered: old @post.answered + 1,
+        swaps: old @post.swaps,
+        todays_reply: :declined,
+      },
+    })
+  }
+
+  if @offer() != offer { return false }
+  @post.answered += 1
+  @post.todays_reply = :declined
+  true
+}
+
+pub fn Aquarium.swap(edit self, offer: Offer, id: Size) -> Swap {
+  // It goes ahead exactly when that letter is waiting and the jelly fits it.
+  spec before = old self
+  spec place = before.tank.jellies.find_where(jelly => jelly.id == id)
+  claim succeeds
+    == (before.offer() == offer
+      and place is some(at)
+      and offer.letter().is_fitted_by(before.tank.jellies[at].condition))
+  claim if fails { identical(self, before) }
+
+  // That jelly alone leaves, the letter's one comes, and the letter is used up.
+  claim if succeeds and place is some(at) {
+    @tank.is_exchanged_from(before.tank, at, offer.letter().newcomer())
+      and result.left == id
+      and result.came == @tank.jellies[@tank.jellies.size - 1].id
+      and @post == Post {
+        answered: before.post.answered + 1,
+        swaps: before.post.swaps + 1,
+        todays_reply: :accepted(result),
+      }
+  }
+
+  claim identical(self, Aquarium { ..before, tank: @tank, post: @post })
+
+  if @offer() != offer { fail Refusal.letter_gone }
+  at = @tank.jellies.find_where(jelly => jelly.id == id) else fail Refusal.jelly_gone
+  lacks = offer.letter().lacks(@tank.jellies[at].condition)
+  if not lacks.is_empty() { fail Refusal.unfit(lacks) }
+  made = Swap { left: id, came: @tank.exchange(at, offer.letter().newcomer()) }
+  @post.answered += 1
+  @post.swaps += 1
+  @post.todays_reply = :accepted(made)
+  made
+}
+
 pub fn Aquarium.pass_night(edit self) {
   claim identical(@tank, after_night(old @tank, :lights_out)) and @day == old @day + 1
   claim @has_written_up(old self)
+
+  // A letter that's waiting stays, and one that was answered is followed by the next.
+  claim @post == Post { ..old @post, todays_reply: none }
 
   @end_day(:lights_out)
 }
@@ -66,8 +138,9 @@ pub fn Aquarium.pass_night(edit self) {
 fn Aquarium.end_day(edit self, night: Night) {
   evening = copy @tank
   @tank.pass_night(night)
-  @diary.insert(0, Entry(@day, evening, @tank))
+  @diary.insert(0, Entry(@day, evening, @tank, @post.todays_swap()))
   @diary.truncate(diary_size)
+  @post.todays_reply = none
   @day += 1
 }
 
@@ -80,6 +153,7 @@ pub fn Aquarium.look_in(edit self, now: Moment) -> Bool {
   claim if result { identical(@tank, after_night(old @tank, :away)) }
   claim if result { @has_written_up(old self) } else { identical(@tank, old @tank) }
   claim result or identical(@diary, old @diary)
+  claim @post == (if result { Post { ..old @post, todays_reply: none } } else { old @post })
 
   // Being away never sets a jelly back, whatever it had been fed.
   claim @tank.jellies.size >= old @tank.jellies.size
@@ -102,13 +176,15 @@ fn after_night(take tank: Tank, night: Night) -> Tank {
   tank
 }
 
-// The diary's newest entry is for the day that has ended, and accounts for all of its food. The
-// 29 entries before it are kept.
+// The diary's newest entry is for the day that has ended, and accounts for all of its food and any
+// swap. The 29 entries before it are kept.
 spec fn Aquarium.has_written_up(self, evening: Aquarium) -> Bool {
   entry = @diary.first() else return false
   food = evening.tank.food
   entry.day == evening.day
     and entry.eaten == food.eaten
     and entry.eaten + entry.filtered == food.released
+    and entry.swap
+      == (if evening.post.todays_reply is some(:accepted(swap)) { some(swap) } else { none })
     and identical(@diary[1..], evening.diary[..min(evening.diary.size, 29)])
 }

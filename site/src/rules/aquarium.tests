@@ -1,5 +1,6 @@
 import random
 import ./inlet { InletIndex }
+import ./letters { Letter }
 import ./names
 
 // A day on which the last inlet cuts across the wheel, and the whole ration is given.
@@ -90,16 +91,20 @@ fn evening_with(meals: [Int]) -> Aquarium {
 
 // Releases a pinch, of which each jelly eats just so many specks. The rest go down the drain.
 fn serve(edit aquarium: Aquarium, meals: [Int]) {
-  var saved = json.encode(aquarium.tank)
-  for i, count in meals {
-    jelly = aquarium.tank.jellies[i]
-    fed = json.encode(jelly).replace(`"meals":0`, "\"meals\":{count}")
-    saved = saved.replace(json.encode(jelly), fed)
-  }
-
+  saved = with_meals(json.encode(aquarium.tank), aquarium.tank, meals)
   eaten = meals.sum()
   ledger = "\"released\":30,\"eaten\":{eaten},\"filtered\":{30 - eaten}"
   aquarium.tank = json.decode<Tank>(saved.replace(`"released":0,"eaten":0,"filtered":0`, ledger))
+}
+
+// Edits a save of this tank, so that its first jellies have had these meals.
+fn with_meals(take saved: Text, tank: Tank, meals: [Int]) -> Text {
+  for i, count in meals {
+    jelly = json.encode(tank.jellies[i])
+    saved = saved.replace(jelly, jelly.replace(`"meals":0`, "\"meals\":{count}"))
+  }
+
+  saved
 }
 
 // Who hatches at lights out, after a day of these meals.
@@ -182,6 +187,84 @@ test "a save with a gooseberry that's longer than 30 mm is refused" {
   expect json.try_decode<Aquarium>(saved.replace(`"length":29`, `"length":31`)) is none
 }
 
+fn waiting(aquarium: Aquarium) -> Offer { aquarium.offer() else panic("no letter is waiting") }
+
+fn fourth_morning() -> Aquarium {
+  var aquarium = Aquarium { ..Aquarium(), seen_at: Clock.now() }
+  for _ in 0..3 {
+    expect aquarium.offer() is none
+    aquarium.pass_night()
+  }
+
+  aquarium
+}
+
+test "the first letter comes on day 4, and Opal can go for a gooseberry" {
+  var aquarium = fourth_morning()
+  offer = waiting(aquarium)
+  expect lengths(aquarium) == [63, 54, 45, 21, 15] and offer.letter() == Letter.all[0]
+  expect aquarium.swap(offer, 1) fails Refusal.unfit([:length(60)])
+  expect aquarium.swap(offer, 9) fails Refusal.jelly_gone
+  expect aquarium.swap(offer, 0) == Swap { left: 0, came: 5 }
+  expect lengths(aquarium) == [54, 45, 21, 15, 24] and aquarium.offer() is none
+  aquarium.pass_night()
+  expect aquarium.diary[0].sentences()[0] == "Opal left and Iris came."
+  expect aquarium.diary[0].hatched.is_empty() and lengths(aquarium)[4] == 23
+  expect waiting(aquarium).letter() == Letter.all[1] and aquarium.post.swaps == 1
+  aquarium.pass_night()
+  expect aquarium.diary[0].swap is none
+}
+
+test "a swap in a full tank leaves the day's food as it was" {
+  var aquarium = Aquarium { ..evening_of(List.filled(12, Condition { length: 66 })), day: 4 }
+  var rng = random.new(1)
+  for _ in 0..2 { aquarium.tank.feed(0, edit rng) }
+  floating = aquarium.tank.food.floating
+  saved = json.encode(aquarium)
+    .replace(json.encode(floating), json.encode(floating[..45]))
+    .replace(`"released":90,"eaten":0,"filtered":30`, `"released":60,"eaten":12,"filtered":3`)
+  aquarium = json.decode<Aquarium>(with_meals(saved, aquarium.tank, [7, 5]))
+  _ = aquarium.swap(waiting(aquarium), 0)
+  food = aquarium.tank.food
+  expect (food.floating.size, food.eaten, food.filtered, food.pinches_left()) == (45, 12, 3, 6)
+  expect aquarium.tank.jellies.size == 12
+  expect json.try_decode<Aquarium>(json.encode(aquarium)) == aquarium
+  aquarium.pass_night()
+  expect (aquarium.diary[0].eaten, aquarium.diary[0].filtered) == (12, 48)
+}
+
+test "after a letter is declined, the next comes with a night away, and never lapses" {
+  var aquarium = fourth_morning()
+  expect aquarium.decline(waiting(aquarium)) and aquarium.offer() is none
+  expect aquarium.look_in(Clock.now() + 72h) and aquarium.day == 5
+  second = waiting(aquarium)
+  expect second.letter() == Letter.all[1] and aquarium.post.swaps == 0
+  for _ in 0..2 { aquarium.pass_night() }
+  expect aquarium.offer() == second
+}
+
+test "the fourth letter's adult mends in four nights, and the first letter comes round again" {
+  var aquarium = evening_of([Condition { species: :gooseberry, length: 12 }])
+  aquarium = Aquarium { ..aquarium, day: 9, post: Post { answered: 3 } }
+  _ = aquarium.swap(waiting(aquarium), 0)
+  var torn = List<Int>()
+  for _ in 0..5 {
+    torn.push(aquarium.tank.jellies[0].condition.paddles.torn_count())
+    aquarium.pass_night()
+    expect waiting(aquarium).letter() == Letter.all[0]
+  }
+
+  expect torn == [16, 16, 16, 16, 0]
+}
+
+test "an old yes can't take up the same letter in a later round, or in another tank" {
+  first = Aquarium { ..evening_of([Condition { length: 72 }]), day: 4 }
+  var later =
+    each(Aquarium { ..first, post: Post { answered: 4 } }, Aquarium { ..first, tank_number: 2 })
+  expect waiting(later).letter() == waiting(first).letter() and not later.decline(waiting(first))
+  expect later.swap(waiting(first), 0) fails Refusal.letter_gone
+}
+
 type Deed =
   | aim(InletIndex, Inlet)
   | feed(InletIndex)
@@ -190,6 +273,8 @@ type Deed =
   | go_away
   | fill_up
   | rehome(u8)
+  | swap
+  | decline
 
 type Deeds = List<Deed> where it.size <= 12
 
@@ -205,19 +290,53 @@ fn carry_out(deed: Deed, edit aquarium: Aquarium, edit rng: random.Rng) {
       aquarium.tank.add(Condition { length: 70 }, Vector.toward(rng.float() * 6.0), 0.0)
     }
     :rehome(id) => _ = aquarium.tank.rehome(id % 16)
+    :swap => if aquarium.offer() is some(offer) {
+      fitting =
+        aquarium.tank.jellies.first_where(jelly => offer.letter().lacks(jelly.condition).is_empty())
+      if fitting?.id is some(id) {
+        _ = aquarium.swap(offer, id) catch _ { panic("a jelly that fits was refused") }
+      }
+    }
+    :decline => if aquarium.offer() is some(offer) { _ = aquarium.decline(offer) }
   }
 }
 
 // A save that breaks a claim is refused, and the keeper would lose the whole tank.
 test "whatever the keeper does, the save reads back and no two jellies share a name" (
   deeds: Deeds,
+  has_letter: Bool,
 ) {
-  var aquarium = Aquarium { ..Aquarium(), seen_at: Clock.now() }, rng = random.new(1)
+  var aquarium = Aquarium {
+    ..Aquarium(),
+    seen_at: Clock.now(),
+    day: if has_letter { 4 } else { 1 },
+  }
+
+  var rng = random.new(1)
   for deed in deeds {
     carry_out(deed, edit aquarium, edit rng)
     expect json.try_decode<Aquarium>(json.encode(aquarium)) == aquarium
     ids = aquarium.tank.jellies.map(jelly => jelly.id)
     expect Set.of(ids.map(names.name_of)).size == ids.size
+  }
+}
+
+test "whatever the keeper does, a letter that's been answered can't be answered again" (
+  deeds: Deeds,
+) {
+  var aquarium = fourth_morning(), rng = random.new(1), answered = List<Offer>()
+  for deed in deeds {
+    before = aquarium.offer()
+    carry_out(deed, edit aquarium, edit rng)
+    if before is some(offer) and aquarium.offer() != offer {
+      expect deed is :swap | :decline
+      answered.push(offer)
+    }
+
+    for offer in answered {
+      expect not aquarium.decline(offer)
+      for id in 0..16 { expect aquarium.swap(offer, id) fails Refusal.letter_gone }
+    }
   }
 }
 

@@ -1,6 +1,7 @@
 // What the keeper writes down each morning, by comparing the tank with the evening before.
 import json { Json }
-import ./names { listed }
+import ./names { listed, name_of }
+import ./post { Swap }
 import ./tank { Tank }
 
 pub data Entry {
@@ -13,11 +14,12 @@ pub data Entry {
   grew: List<Size> = [],
   shrank: List<Size> = [],
   is_crowded: Bool = false,
+  swap: Swap? = none,
 }
 
 pub Entry is Json
 
-pub fn Entry.new(day: Size, evening: Tank, morning: Tank) -> Entry {
+pub fn Entry.new(day: Size, evening: Tank, morning: Tank, swap: Swap?) -> Entry {
   require morning.jellies.size >= evening.jellies.size
 
   // What was still floating at lights out is filtered out overnight.
@@ -32,6 +34,7 @@ pub fn Entry.new(day: Size, evening: Tank, morning: Tank) -> Entry {
     hatched: newcomers.map(jelly => jelly.id),
     is_crowded: not morning.has_room()
       and evening.jellies.count(jelly => jelly.condition.will_spawn()) > newcomers.size,
+    swap,
   }
 
   for i, jelly in evening.jellies {
@@ -49,7 +52,7 @@ pub fn Entry.new(day: Size, evening: Tank, morning: Tank) -> Entry {
   entry
 }
 
-// The night's news, with the best first.
+// The day's swap, and then the night's news, with the best first.
 pub fn Entry.sentences(self) -> List<Text> {
   var lines = List<Text>()
   if not @hatched.is_empty() { lines.push("{listed(@hatched)} hatched.") }
@@ -62,5 +65,6 @@ pub fn Entry.sentences(self) -> List<Text> {
   if not @shrank.is_empty() { lines.push("{listed(@shrank)} went hungry and shrank.") }
   if @is_crowded { lines.push("There was no room for more hatchlings.") }
   if lines.is_empty() { lines.push("It was a quiet night.") }
+  if @swap is some(swap) { lines.insert(0, "{name_of(swap.left)} left and {name_of(swap.came)} came.") }
   lines
 }

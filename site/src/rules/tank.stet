@@ -68,6 +68,31 @@ pub fn Tank.rehome(edit self, id: Size) -> Bool {
   true
 }
 
+// Puts a newcomer in the middle in place of the jelly at this position, and returns its id.
+pub fn Tank.exchange(edit self, at: Int, newcomer: Condition) -> Size {
+  require 0 <= at < @jellies.size
+  claim @is_exchanged_from(old self, at, newcomer) and result == @jellies[@jellies.size - 1].id
+
+  id = @next_id
+  @meals_rehomed += @jellies.remove(at).condition.meals
+  @add(newcomer, Vector {}, 0.0)
+  id
+}
+
+// That jelly alone has left. One has come, hungry, to the middle of the tank and the end of the
+// roster, with the next name. The water is left as it was.
+pub spec fn Tank.is_exchanged_from(self, before: Tank, at: Int, newcomer: Condition) -> Bool {
+  last = @jellies.last() else return false
+  @jellies.size == before.jellies.size
+    and identical(@jellies[..@jellies.size - 1], before.jellies[..at] + before.jellies[at + 1..])
+    and last.condition == Condition { ..newcomer, meals: 0 }
+    and last.center == Vector {}
+    and last.id == before.next_id
+    and @next_id == before.next_id + 1
+    and @inlets == before.inlets
+    and identical(@food, before.food)
+}
+
 pub fn Tank.feed(edit self, inlet: InletIndex, edit rng: Rng) {
   claim @inlets == old @inlets and identical(@jellies, old @jellies)
 
