@@ -52,7 +52,16 @@ body { background: #040812 }
   min-height: 0;
 }
 
-.residents [role="tablist"] { margin-inline: 0.25rem }
+.residents [role="tablist"] { gap: 0.8rem; margin-inline: 0.25rem }
+.residents .waiting {
+  padding-inline: 0.35rem;
+  border-radius: 1rem;
+  background: var(--good);
+  color: var(--background);
+  font-size: 0.75rem;
+  font-weight: 600;
+}
+
 .residents .panel { gap: 0.5rem }
 
 /* News goes in a corner, where it covers none of the water. */

@@ -4,6 +4,7 @@ import storage
 import widgets/toasts
 import ./rules/aquarium { Aquarium }
 import ./rules/inlet { Inlet, InletIndex }
+import ./rules/post { Offer }
 
 // What the keeper does is saved at once. The drifting in between is saved this often, in seconds.
 const save_interval = 3.0
@@ -26,6 +27,8 @@ var ending_day: Size? = none
 // The jelly in the close-up.
 pub live watched = @aquarium.tank.jellies.first_where(jelly => jelly.id == @watched_id)
   else @aquarium.tank.jellies.first()
+
+pub live offer = @aquarium.offer()
 
 pub live is_night = turn_lights_out.running
 
@@ -68,6 +71,10 @@ pub fn rehome(id: Size) -> Bool {
   has_gone
 }
 
+pub fn decline(offer: Offer) {
+  if @aquarium.decline(offer) { save_deed() }
+}
+
 pub fn start_over() {
   turn_lights_out.stop()
   @ending_day = none
@@ -91,7 +98,8 @@ pub fn look_in() {
 
 fn tell_news(greeting: Str) {
   latest = @aquarium.diary.first() else return
-  toasts.show("{greeting} {latest.sentences().join(" ")}", duration: 9s)
+  mail = if @offer is none { "" } else { " A letter is waiting." }
+  toasts.show("{greeting} {latest.sentences().join(" ")}{mail}", duration: 9s)
 }
 
 pub fn advance(seconds: F64) {

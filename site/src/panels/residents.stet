@@ -3,9 +3,10 @@ import widgets/tabs
 import ../keeper
 import ../rules/tank { capacity }
 import ./diary { Diary }
+import ./mail { Mail }
 import ./roster { Roster }
 
-type Side = jellies | diary
+type Side = jellies | letters | diary
 
 pub view Residents() {
   var side = Side.jellies
@@ -22,6 +23,10 @@ pub view Residents() {
       view label(choice) {
         match choice {
           :jellies => "Jellies, {@count} of {capacity}"
+          :letters => {
+            "Letters"
+            if keeper.offer is not none { <span class="waiting" role="img" aria-label="1 waiting">"1"</span> }
+          }
           :diary => "Diary"
         }
       }
@@ -29,6 +34,7 @@ pub view Residents() {
     <tabs.Panel id="residents" class="panel">
       match @side {
         :jellies => <Roster/>
+        :letters => <Mail/>
         :diary => <Diary/>
       }
     </tabs.Panel>
