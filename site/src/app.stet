@@ -15,10 +15,12 @@ import ./stage { Stage }
 
 // Nothing is given up unless the keeper has said yes.
 claim before keeper.rehome(_) { dialog.confirm returned true }
+claim before keeper.swap(_, _) { dialog.confirm returned true }
 claim before keeper.start_over() { dialog.confirm returned true }
 
 // Nor can a handler go around the keeper to the tank itself.
 claim before Tank.rehome(_, _) { dialog.confirm returned true }
+claim before Tank.exchange(_, _, _) { dialog.confirm returned true }
 
 view Page() {
   <main

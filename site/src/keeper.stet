@@ -4,7 +4,7 @@ import storage
 import widgets/toasts
 import ./rules/aquarium { Aquarium }
 import ./rules/inlet { Inlet, InletIndex }
-import ./rules/post { Offer }
+import ./rules/post { Offer, Swap }
 
 // What the keeper does is saved at once. The drifting in between is saved this often, in seconds.
 const save_interval = 3.0
@@ -71,8 +71,23 @@ pub fn rehome(id: Size) -> Bool {
   has_gone
 }
 
+pub fn swap(offer: Offer, id: Size) -> Swap {
+  catch_up()
+  made = @aquarium.swap(offer, id)
+  @watched_id = made.came
+  save_deed()
+  made
+}
+
 pub fn decline(offer: Offer) {
+  catch_up()
   if @aquarium.decline(offer) { save_deed() }
+}
+
+// Another window may have answered the letter without this one hearing of it.
+fn catch_up() {
+  @saved.read_again()
+  if @saved.found is some(found) and @aquarium.is_behind(found) { take_up_saved() }
 }
 
 pub fn start_over() {

@@ -1,6 +1,6 @@
 import json
 import test_tabs { BrowserTab, css, open_blank_tab, wait }
-import ./helpers { full_aquarium, ledger, open_tank, pass_night }
+import ./helpers { full_aquarium, ledger, open_letters, open_tank, pass_night }
 
 with test_tabs
 
@@ -125,17 +125,19 @@ test "an open tank survives its save being spoiled" {
   expect tab.texts(css("#day")) == ["Day 2"]
 }
 
-// Everything that a keeper can do, and what the page shows once they've done it on the third day
+// Everything that a keeper can do, and what the page shows once they've done it on the fourth day
 // of a full tank.
-table Deed   | day: Int | flow: Int | specks: Int | jellies: Int {
-  aim        | 3        | 7         | 0           | 12
-  feed       | 3        | 4         | 30          | 12
-  lights_out | 4        | 4         | 0           | 12
-  rehome     | 3        | 4         | 0           | 11
-  start_over | 1        | 4         | 0           | 5
+table Deed   | day: Int | flow: Int | specks: Int | jellies: Int | gooseberries: Int | letters: Int {
+  aim        | 4        | 7         | 0           | 12           | 0                 | 1
+  feed       | 4        | 4         | 30          | 12           | 0                 | 1
+  lights_out | 5        | 4         | 0           | 12           | 0                 | 1
+  rehome     | 4        | 4         | 0           | 11           | 0                 | 1
+  swap       | 4        | 4         | 0           | 12           | 1                 | 0
+  decline    | 4        | 4         | 0           | 12           | 0                 | 0
+  start_over | 1        | 4         | 0           | 5            | 0                 | 0
 }
 
-fn open_third_day() -> BrowserTab { open_tank(saved: Aquarium { ..full_aquarium(), day: 3 }) }
+fn open_fourth_day() -> BrowserTab { open_tank(saved: Aquarium { ..full_aquarium(), day: 4 }) }
 
 fn carry_out(deed: Deed, tab: BrowserTab) {
   match deed {
@@ -143,6 +145,11 @@ fn carry_out(deed: Deed, tab: BrowserTab) {
     :feed => tab.click("Release a pinch from A")
     :lights_out => tab.click("Lights out")
     :rehome => for button in ["Find Opal a new home", "Send Opal"] { tab.click(button) }
+    :swap => for button in ["Offer Opal for the swap", "Swap Opal"] { tab.click(button) }
+    :decline => {
+      open_letters(tab)
+      for button in ["Decline", "Jellies, 12 of 12"] { tab.click(button) }
+    }
     :start_over => for button in ["Guide", "Start a new tank", "Start over"] { tab.click(button) }
   }
 }
@@ -150,12 +157,14 @@ fn carry_out(deed: Deed, tab: BrowserTab) {
 fn expect_done(deed: Deed, tab: BrowserTab) {
   expect tab.texts(css("#day")) == ["Day {deed.day}"] and tab.value("Flow") == "{deed.flow}"
   expect ledger(tab).sum() == deed.specks and tab.count(css(".resident")) == deed.jellies
+  expect tab.count(css(".berry")) == deed.gooseberries
+    and tab.count(css(".waiting")) == deed.letters
 }
 
 test "whatever the keeper does is done once, however soon they leave" {
   set_time_limit(120s)
   deed = each(Deed.all)
-  tab = open_third_day()
+  tab = open_fourth_day()
   carry_out(deed, tab)
   is_closed = each(true, false)
   if is_closed { tab.close() } else { tab.hide() }
@@ -179,7 +188,7 @@ test "an inlet stays put when another window's routine save crosses with its own
 test "whatever the keeper does outlasts a save from a window that hadn't heard of it" {
   set_time_limit(120s)
   deed = each(Deed.all)
-  tab = open_third_day()
+  tab = open_fourth_day()
   tab.set_frame_rate(1)
 
   // The other window has heard of an earlier deed, so only the last one sets the two apart.
@@ -195,7 +204,7 @@ test "whatever the keeper does outlasts a save from a window that hadn't heard o
 test "a window that missed what the keeper did doesn't save over it" {
   set_time_limit(120s)
   deed = each(Deed.all)
-  behind = open_third_day()
+  behind = open_fourth_day()
   behind.set_frame_rate(1)
   other = open_blank_tab(browser: "elsewhere")
   other.set_frame_rate(1)

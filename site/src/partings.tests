@@ -1,5 +1,10 @@
-import test_tabs { css, wait }
-import ./helpers { full_aquarium, open_tank, pass_night }
+import json
+import test_tabs { BrowserTab, css, role, wait }
+import ./helpers { full_aquarium, open_letters, open_tank, pass_night, saved_tank }
+import ./rules/aquarium { Aquarium, first_inlets }
+import ./rules/condition { Condition }
+import ./rules/tank { Tank }
+import ./rules/vector { Vector }
 
 with test_tabs
 
@@ -41,4 +46,116 @@ test "starting over at dusk doesn't put the new tank through a night" {
   expect tab.texts(css("#day")) == ["Day 1"] and tab.is_enabled("Lights out")
   tab.reload()
   expect tab.texts(css("#day")) == ["Day 1"]
+}
+
+fn roster(tab: BrowserTab) -> List<Text> { tab.texts(css(".resident .name")) }
+
+fn pick(tab: BrowserTab, name: Str) { tab.click(css(".resident .name", text: name)) }
+
+test "on day 4, Opal can be swapped for a gooseberry, if the keeper is sure" {
+  set_time_limit(120s)
+  tab = open_tank(is_still: true)
+  for _ in 0..3 { pass_night(tab) }
+  pick(tab, "Prism")
+  expect tab.is_visible("The letter wants 60 mm or more.")
+    and tab.count(css(".close-up button")) == 0
+  pick(tab, "Opal")
+  before = saved_tank(tab)
+  tab.click("Offer Opal for the swap")
+  expect tab.is_visible("They send a whole 24 mm gooseberry. Opal won't come back.")
+  tab.click("Cancel")
+  expect saved_tank(tab) == before and tab.count(css(".waiting")) == 1
+  tab.click("Offer Opal for the swap")
+  tab.click("Swap Opal")
+  expect tab.is_visible("Opal has gone to Saltmarsh Aquarium, and Iris has come.")
+  expect tab.texts(css(".close-up h3")) == ["Iris"] and tab.is_visible("24 mm gooseberry")
+  for _ in 0..2 {
+    expect roster(tab) == ["Prism", "Wisp", "Pip", "Dot", "Iris"]
+      and tab.is_visible(role(:img, "has eaten 0 of 6"))
+    expect tab.count(css(".lacks, .waiting")) == 0
+    open_letters(tab)
+    expect tab.is_visible("1 swap made") and tab.count(css(".letter")) == 0
+    tab.reload()
+  }
+
+  pass_night(tab)
+  pick(tab, "Iris")
+  expect tab.is_visible("23 mm gooseberry") and tab.is_visible("The letter wants a lobed jelly.")
+  open_letters(tab)
+  expect tab.is_visible("Tidepool School") and tab.is_visible("Nobody yet")
+  tab.click("Diary")
+  expect tab.texts(css(".diary h3"))[0] == "Day 4"
+  expect tab.texts(css(".diary p"))[0].starts_with("Opal left and Iris came. ")
+}
+
+// A full tank in which Opal, Iris and Glim fit the letter that's waiting.
+fn open_with_letter() -> BrowserTab {
+  open_tank(saved: Aquarium { ..full_aquarium(), day: 4 }, is_still: true)
+}
+
+test "a full tank can swap too, from the letter itself, and the forecast takes in the newcomer" {
+  tab = open_with_letter()
+  wait(1s)
+  expect tab.texts(css(".forecast dd"))[2] == "none in the tank"
+  open_letters(tab)
+  expect tab.texts(css(".letter button")) == ["Offer Opal", "Offer Iris", "Offer Glim", "Decline"]
+  for button in ["Offer Iris", "Swap Iris", "Jellies, 12 of 12"] { tab.click(button) }
+  expect not roster(tab).has("Iris") and roster(tab)[11] == "Sheen"
+  wait(1s)
+  expect tab.texts(css(".forecast dd"))[2] != "none in the tank"
+}
+
+test "a jelly that's knocked while its swap is being asked about stays, and the letter still waits" {
+  set_time_limit(120s)
+  var tank = Tank([first_inlets[0].with_flow(0); 3])
+  tank.add(Condition { length: 72 }, Vector { y: 0.78 }, 3.1)
+  tab = open_tank(saved: Aquarium { tank, day: 4 })
+  tab.click("Offer Opal for the swap")
+  wait(4s)
+  tab.click("Swap Opal")
+  expect tab.has_text(
+    css(".toast"),
+    "Nothing was swapped. Opal no longer fits. The letter wants no torn paddle.",
+  )
+  expect roster(tab) == ["Opal"] and tab.count(css(".waiting")) == 1
+}
+
+test "if two windows ask about different jellies, only the first yes counts" {
+  set_time_limit(120s)
+  first = open_with_letter()
+  second = open_tank(is_still: true)
+  first.click("Offer Opal for the swap")
+  pick(second, "Iris")
+  second.click("Offer Iris for the swap")
+  first.click("Swap Opal")
+  wait(3s)
+  second.click("Swap Iris")
+  expect second.has_text(css(".toast"), "Nothing was swapped. That letter is no longer waiting.")
+  expect roster(first) == roster(second)
+    and roster(first).has("Iris")
+    and not roster(first).has("Opal")
+  expect saved_tank(first) == saved_tank(second)
+}
+
+test "a window that missed the first yes doesn't take the letter up again" {
+  set_time_limit(120s)
+  behind = open_with_letter()
+  behind.click("Offer Opal for the swap")
+  var ahead = json.decode<Aquarium>(behind.stored(:local, "aquarium") else "")
+  _ = ahead.swap(ahead.offer() else panic("no letter is waiting"), 5)
+  ahead.deeds += 1
+  behind.store(:local, "aquarium", json.encode(ahead), is_heard: false)
+  behind.click("Swap Opal")
+  expect behind.has_text(css(".toast"), "That letter is no longer waiting.")
+  expect saved_tank(behind) == ahead.tank and roster(behind)[0] == "Opal"
+}
+
+test "a yes for a jelly that another window has rehomed does nothing, and says why" {
+  first = open_with_letter()
+  second = open_tank(is_still: true)
+  first.click("Offer Opal for the swap")
+  for button in ["Find Opal a new home", "Send Opal"] { second.click(button) }
+  first.click("Swap Opal")
+  expect first.has_text(css(".toast"), "Nothing was swapped. Opal is no longer in the tank.")
+  expect roster(first).size == 11 and first.count(css(".waiting")) == 1
 }

@@ -38,6 +38,15 @@ pub view CloseUp(jelly: Jelly) {
     </hgroup>
     <p>"{remarks.on_paddles(jelly.condition)}."</p>
     <p class="tonight">{remarks.on_tonight(jelly.condition, keeper.aquarium.tank.has_room())}</p>
+    if keeper.offer is some(offer) {
+      lacks = offer.letter().lacks(jelly.condition)
+      if lacks.is_empty() {
+        <button class="link" on.click={partings.ask_to_swap(offer, jelly.id)}>"Offer {@name} for the swap"</button>
+      } else {
+        <p class="lacks">{remarks.on_lacks(lacks)}</p>
+      }
+    }
+
     if not keeper.aquarium.tank.has_room() {
       <button class="link" on.click={partings.ask_to_rehome(jelly.id)}>
         "Find {@name} a new home"

@@ -1,7 +1,8 @@
 // The letter that's waiting, if there is one, and how many swaps have been made.
 import ../keeper
+import ../partings
 import ../rules/letters
-import ../rules/names { listed }
+import ../rules/names { listed, name_of }
 import ../rules/post { Offer, first_letter_day }
 
 pub view Mail() {
@@ -36,6 +37,10 @@ view Waiting(offer: Offer) {
       </dd>
     </dl>
     <div class="row">
+      for id in @fitting {
+        <button class="small" on.click={partings.ask_to_swap(offer, id)}>"Offer {name_of(id)}"</button>
+      }
+
       <button class="ghost small" on.click={keeper.decline(offer)}>"Decline"</button>
     </div>
   </article>

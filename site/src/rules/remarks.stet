@@ -1,6 +1,9 @@
 // What the page says about one jelly.
 import ./condition { Condition }
+import ./letters { Need }
+import ./names { name_of }
 import ./paddles { Stroke, paddle_count }
+import ./post { Refusal }
 
 pub table doing(stroke: Stroke) -> Str {
   :ahead  => "Swimming ahead"
@@ -38,4 +41,29 @@ fn on_thriving(growth: Int, is_spawning: Bool) -> Text {
   }
 
   "Will grow {growth} mm tonight{if is_spawning { ", and is ready to spawn" } else { "" }}."
+}
+
+// What a jelly lacks for the waiting letter. If it's the wrong species, nothing else matters.
+pub fn on_lacks(lacks: [Need]) -> Text {
+  told = if lacks.first() is some(:species(_)) { lacks[..1] } else { lacks }
+  "The letter wants {told.map(need_words).join(", and ")}."
+}
+
+fn need_words(need: Need) -> Text {
+  match need {
+    :species(:lobed) => "a lobed jelly"
+    :species(:gooseberry) => "a gooseberry"
+    :length(least) => "{least} mm or more"
+    :youth => "a hatchling"
+    :home_hatching => "one that hatched here"
+    :wholeness => "no torn paddle"
+  }
+}
+
+pub fn on_refusal(refusal: Refusal, id: Size) -> Text {
+  match refusal {
+    :letter_gone => "That letter is no longer waiting."
+    :jelly_gone => "{name_of(id)} is no longer in the tank."
+    :unfit(lacks) => "{name_of(id)} no longer fits. {on_lacks(lacks)}"
+  }
 }

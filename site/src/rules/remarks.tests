@@ -18,3 +18,11 @@ test "a badly torn jelly is told apart from a hungry one" {
   expect on_tonight(torn, true) == "Fed, but too torn to grow tonight."
   expect on_paddles(torn) == "7 of 64 paddles torn, 1 night to mend"
 }
+
+test "it says all that a jelly lacks, unless it's the wrong species" {
+  expect on_lacks([:length(60), :wholeness])
+    == "The letter wants 60 mm or more, and no torn paddle."
+  expect on_lacks([:youth]) == "The letter wants a hatchling."
+  expect on_lacks([:home_hatching]) == "The letter wants one that hatched here."
+  expect on_lacks([:species(:gooseberry), :length(30)]) == "The letter wants a gooseberry."
+}
