@@ -117,10 +117,18 @@ body { background: #040812 }
 
 /* A small laptop still shows every control without scrolling. */
 @media (min-width: 1041px) and (max-height: 790px) {
+  .controls { gap: 0.7rem }
+}
+
+@media (min-width: 1041px) and (max-height: 760px) {
   .room { padding-block: 0.5rem }
   .panel { gap: 0.45rem }
   .panel section { gap: 0.25rem }
   .panel .sliders { gap: 0 }
+}
+
+@media (min-width: 1041px) and (max-height: 660px) {
+  .controls { gap: 0.25rem }
 }
 
 /* On a tablet the tank sits above two columns, and on a phone above one. */

@@ -1,5 +1,5 @@
 import test_tabs { BrowserTab, css, role, wait }
-import ./helpers { full_aquarium, gooseberry, ledger, open_tank }
+import ./helpers { full_aquarium, gooseberry, ledger, mixed_aquarium, open_tank }
 import ./rules/aquarium { Aquarium }
 import ./rules/condition { Condition }
 import ./rules/inlet { Inlet }
@@ -55,6 +55,8 @@ test "every control is in view on a small laptop" {
   wait(1s)
   last = tab.bounding_box("Guide")
   expect last.y + last.height <= 640.0
+  (toolbar, panel) = (tab.bounding_box(css(".toolbar")), tab.bounding_box(css(".controls")))
+  expect toolbar.y + toolbar.height <= panel.y + panel.height
 }
 
 fn is_in_view(tab: BrowserTab, selector: Str, width: Int, height: Int) -> Bool {
@@ -63,6 +65,26 @@ fn is_in_view(tab: BrowserTab, selector: Str, width: Int, height: Int) -> Bool {
     and box.x + box.width <= F64(width)
     and 0.0 <= box.y
     and box.y + box.height <= F64(height)
+}
+
+test "at 1366 by 768, with a letter waiting, all twelve names, the forecast and Lights out show" {
+  tab = open_tank(saved: Aquarium { ..mixed_aquarium(), day: 12 }, is_still: true)
+  tab.resize(1366, 768)
+  wait(1s)
+  tab.click(css(".resident .name", text: each("Opal", "Wisp", "Vela")))
+  for shown in [
+    ".masthead",
+    ".waiting",
+    ".close-up",
+    ".roster li:last-child",
+    ".feeding",
+    ".forecast",
+    ".toolbar",
+  ] {
+    expect is_in_view(tab, shown, 1366, 768)
+  }
+
+  expect not tab.overflows_horizontally(css(".residents [role=tablist]"))
 }
 
 test "at 800 by 390, the whole tank and the Aim slider are both in view" {
@@ -107,6 +129,8 @@ test "the controls stay put and in view when the forecast names all twelve" {
     == ["{names.listed(List.filled_by(12, id => id))} would be knocked."]
   last = tab.bounding_box("Guide")
   expect tab.bounding_box("Lights out") == before and last.y + last.height <= F64(height)
+  (toolbar, panel) = (tab.bounding_box(css(".toolbar")), tab.bounding_box(css(".controls")))
+  expect toolbar.y + toolbar.height <= panel.y + panel.height
 }
 
 test "random use of a full tank breaks nothing" {

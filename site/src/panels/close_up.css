@@ -18,7 +18,7 @@ p { grid-column: 1 / -1; margin: 0; color: var(--muted-foreground) }
 button { grid-column: 1 / -1; justify-self: start; font-size: inherit }
 
 /* On a small laptop, the picture gives up some room to the roster. */
-@media (min-width: 1041px) and (max-height: 715px) {
-  .close-up { grid-template-columns: 5rem 1fr; padding-block: 0.4rem }
+@media (min-width: 1041px) and (max-height: 760px) {
+  .close-up { grid-template-columns: 5rem 1fr; padding-block: 0.4rem; line-height: 1.25 }
   canvas { margin-bottom: 0 }
 }

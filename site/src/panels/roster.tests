@@ -1,5 +1,6 @@
 import test_tabs { css, role, wait }
 import ../helpers { full_aquarium, ledger, mixed_aquarium, open_tank, pixel_of }
+import ../rules/aquarium { Aquarium }
 import ../rules/vector { Vector }
 
 with test_tabs
@@ -53,9 +54,13 @@ test "the twelfth jelly shows at 1366 by 768" {
 
 test "every jelly's row shows without scrolling, on any laptop and whoever is watched" {
   set_time_limit(120s)
-  tab = open_tank(saved: full_aquarium(), is_still: true)
+  tab = open_tank(
+    saved: each(full_aquarium(), Aquarium { ..mixed_aquarium(), day: 4 }),
+    is_still: true,
+  )
   for (width, height) in [
-    (1041, 640), (1041, 761), (1280, 640), (1366, 768), (1920, 640), (1920, 761),
+    (1041, 640), (1041, 716), (1041, 761), (1041, 791), (1280, 640), (1366, 768), (1920, 640),
+    (1920, 716), (1920, 761),
   ] {
     tab.resize(width, height)
     for name in ["Opal", "Wisp", "Halo"] {
