@@ -20,7 +20,7 @@ body { background: #040812 }
   --line: #1a2840;
   --border: #22334f;
   --food: #ffbe73;
-  --gooseberry: #ff96cd;
+  --gooseberry: #ff78b4;
   --good: #7fe0b8;
   --harm: #ff8b8b;
   --font-heading: "Iowan Old Style", "Palatino Linotype", Palatino, Georgia, serif;

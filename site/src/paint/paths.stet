@@ -8,7 +8,7 @@ import ./shapes { Pen, dots, segment, stroke, trace_through }
 table color_of(kind: Kind) -> Str {
   :adult      => "rgb(196 165 255 / 0.42)"
   :hatchling  => "rgb(110 231 216 / 0.42)"
-  :gooseberry => "rgb(255 150 205 / 0.42)"
+  :gooseberry => "rgb(255 120 180 / 0.42)"
 }
 
 pub fn draw(pen: Pen, forecast: Forecast) {
