@@ -146,3 +146,10 @@ test "the guide says what the circle is, and what a night away does" {
   expect tab.has_text(css(".guide"), "A jelly touches things as that circle")
   expect tab.has_text(css(".guide"), "Any other only mends, and keeps its length and its run")
 }
+
+test "the guide explains swaps and gooseberries" {
+  tab = open_tank(is_still: true)
+  tab.click("Guide")
+  expect tab.has_text(css(".guide"), "From day 4, other aquariums write to offer a swap")
+  expect tab.has_text(css(".guide"), "They float up toward the drain")
+}

@@ -4,6 +4,7 @@ import widgets/shortcuts
 import ../commands
 import ../partings
 import ../rules/condition { most_torn_to_thrive }
+import ../rules/post { first_letter_day }
 
 pub view Guide(on.close) {
   <dialog.Dialog class="guide" aria-label="How to keep comb jellies" on.close={on.close()}>
@@ -24,7 +25,14 @@ pub view Guide(on.close) {
         <strong>"Turn the lights out. "</strong>
         "A full jelly with no more than {most_torn_to_thrive} torn paddles is thriving. It grows overnight, and an adult spawns after two such nights in a row. One that ate nothing shrinks, but none ever dies. Torn paddles stay dark for up to four nights."
       </li>
+      <li>
+        <strong>"Answer letters. "</strong>
+        "From day {first_letter_day}, other aquariums write to offer a swap, always for a jelly with no torn paddle. The Letters tab says who fits, and a close-up says what a jelly lacks. A letter waits until you accept or decline it, and the next comes after the night."
+      </li>
     </ol>
+    <p>
+      "Your first jellies are lobed. Sea gooseberries come by swap, and are round, with two long tentacles. One is full on 6 specks, is an adult from 21 mm and grows to 30, and its young are gooseberries. They float up toward the drain, so keep the water sweeping past it."
+    </p>
     <p>
       "The white circle marks the jelly that you're watching. A jelly touches things as that circle, which holds its body and any tentacles, so it's knocked when the circle meets the glass."
     </p>
