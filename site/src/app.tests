@@ -135,7 +135,7 @@ test "the controls stay put and in view when the forecast names all twelve" {
 
 test "random use of a full tank breaks nothing" {
   set_time_limit(120s)
-  tab = open_tank(saved: full_aquarium())
+  tab = open_tank(saved: each(full_aquarium(), Aquarium { ..mixed_aquarium(), day: 4 }))
   tab.run_random_steps(60)
   expect ledger(tab).sum() % 30 == 0
 }

@@ -38,7 +38,9 @@ view Waiting(offer: Offer) {
     </dl>
     <div class="row">
       for id in @fitting {
-        <button class="small" on.click={partings.ask_to_swap(offer, id)}>"Offer {name_of(id)}"</button>
+        <button class="small" on.click={partings.ask_to_swap(offer, id)}>
+          "Offer {name_of(id)}"
+        </button>
       }
 
       <button class="ghost small" on.click={keeper.decline(offer)}>"Decline"</button>

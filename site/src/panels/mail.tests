@@ -63,6 +63,7 @@ test "after a letter is declined, three days away bring the next" {
   wait(72h)
   later = open_tank(is_still: true)
   wait(1s)
+  expect later.has_text(css(".toast"), "A letter is waiting.")
   open_letters(later)
   expect later.texts(css("#day")) == ["Day 5"] and later.is_visible("Tidepool School")
 }
