@@ -16,10 +16,11 @@ are experimental, and it has only been tried in Chromium.
    out toward the drain. The forecast tries your setting on your own jellies, and can draw their paths.
    It's only a guide: a knock can come later than its two minutes, or with other feeding. That's
    likely in a tank that's crowded with full-grown adults, where one jostle changes every path.
-   Gooseberries float up to the drain. With the inlets at their first places, one setting that suits all
-   three kinds is aim/flow A 80/5, B -25/5 and C 80/5, feeding from B.
 2. **Release food** from the chosen inlet. There are eight pinches of thirty specks a day.
 3. **Turn the lights out.** Overnight, jellies grow, mend and spawn, and the diary says who did.
+4. **Answer letters.** Other aquariums offer swaps, which bring sea gooseberries. Those float up to the
+   drain, and need a sweep of water past it. With the inlets at their first places, one setting that
+   suits all three kinds is aim/flow **A 80/5, B -25/5 and C 80/5, feeding from B**.
 
 The Guide button explains more, and lists the keys. The tank is saved in your browser. In a short, wide
 window it stays in view, and the controls scroll beside it.
@@ -38,10 +39,12 @@ round, and each wants a jelly with no torn paddle.
 
 - One letter waits at a time, and never lapses. Once it's accepted or declined, the next comes after
   the next night, of either kind. Declining doesn't ask first, since the letter comes round again.
+- The Letters tab shows the letter, who fits it and how many swaps you've made. A close-up offers the
+  swap, or says what the jelly lacks. The morning's news says if a letter is waiting.
 - A swap asks first, and is judged again at the yes. If that letter is no longer waiting, or the jelly
   no longer fits, nothing happens and the page says why.
 - It works in a full tank too. The newcomer takes the next name, joins the end of the roster, and starts
-  in the middle, hungry, with no thriving nights behind it.
+  in the middle, hungry, with no thriving nights behind it. The close-up turns to it.
 - What the leaver ate that day still counts as eaten. That day's diary entry says who left and who came.
 - A new tank starts the letters and the count of swaps again. A save from before there were letters has
   the first one waiting from day 4.
@@ -79,7 +82,7 @@ round, and each wants a jelly with no torn paddle.
 - Its three kinds are lobed adults, lobed hatchlings, and gooseberries of any age.
 - A kind "scrapes the glass" if any of them is knocked in that trial, and those are named. Otherwise it
   "drifts through the food" if each of them ate, and together they had half of a day's meals. A kind
-  that's absent has no bearing on the advice.
+  that's absent has no bearing on the advice. If gooseberries scrape, the advice is about them first.
 - The forecast is worked out afresh when the page opens, when an inlet or the choice of inlet changes,
   and after a night, a rehoming, a swap or a new tank. Drifting and feeding don't change it.
 - Food that's still floating at night is filtered out. The pale streaks are silt, and aren't food.
@@ -91,14 +94,18 @@ round, and each wants a jelly with no torn paddle.
 | Currents never carry anything through the glass | Every jelly and speck, taken as a circle, is wholly inside the glass at all times, and a step leaves each mote of silt inside it. A jelly's circle is as wide as its body and tentacles. | The current itself only slides along the glass, and nothing jumps about. Silt starts inside. A jelly's paddles, flesh and tentacles are drawn within its circle, and that's the circle that marks the watched one. |
 | A jelly steers only by what touches it | In each step of the tank, a jelly goes by the true places of the specks and the other jellies, and those jellies' true sizes. Those that are more than 0.8 mm off make no difference to its stroke, heading or place, however many there are. Unless it's limp, it chooses afresh every 0.6 seconds, and with nothing touching, it swims ahead. | Where it takes the glass to be, which way it turns, and how a neighbor pushes it. |
 | A jelly swims with its paddles | Its own speed and its rate of turn are in proportion to the paddles that are intact and beating. One that's limp, or has none left, neither swims nor turns by itself. | Which rows beat in which stroke, and how the water carries and tumbles it. |
-| Every speck is floating, eaten or filtered out | The three counts add up to what was released that day. The eaten count equals the jellies' meals, with those of any that was rehomed. A jelly that's offered food eats one speck, from its trap, exactly when it's hungry and there's one there. The filter takes exactly the specks at the drain. Each night's diary entry accounts for all of that day's food. | That the trap lies within the jelly's circle, so that it eats only what it touches. That each step offers every jelly food, and loses a speck in no other way. How wide the drain is, and that the page shows the counts and draws each speck. |
-| A row shimmers only where it's intact and beating | Each paddle has one mark, which shimmers exactly when it's intact and its row is beating. The painter calls for a rainbow only for such a paddle, and as many times as there are of them. A limp jelly has none. | Where each paddle lies, and what reaches the canvas. Every paddle is read back in every stroke, for an adult and a hatchling, and for the adult in the dark, with tears that no other row lies over. That the colors move. |
+| Every speck is floating, eaten or filtered out | The three counts add up to what was released that day. The eaten count equals the jellies' meals, with those of any that was rehomed or swapped. A jelly that's offered food eats one speck, from its trap, exactly when it's hungry and there's one there. The filter takes exactly the specks at the drain. Each night's diary entry accounts for all of that day's food. | That the trap lies within the jelly's circle, so that it eats only what it touches. That each step offers every jelly food, and loses a speck in no other way. How wide the drain is, and that the page shows the counts and draws each speck. |
+| A row shimmers only where it's intact and beating | Each paddle has one mark, which shimmers exactly when it's intact and its row is beating. The painter calls for a rainbow only for such a paddle, and as many times as there are of them. A limp jelly has none. | Where each paddle lies, and what reaches the canvas. Every paddle is read back in every stroke, for an adult, a hatchling and a gooseberry, and for the adult in the dark, with tears that no other row lies over. That the colors move. |
 | Jellies tear against the glass and the drain | A moving jelly is knocked exactly when it's touching the glass and has had five seconds since its last knock. That leaves it limp, and tears two paddles, or four on the drain, or no more than that if it's torn already. Nothing else changes its paddles as it moves. | Which paddles tear, and how deeply. That a torn jelly tears again just where a whole one would. |
-| Healthy jellies lengthen and multiply, and rows mend | At lights out, each jelly grows, shrinks and spawns by the numbers above, and every tear gets one night nearer to whole. Each parent has one whole, 12 mm hatchling, while there's room. No jelly is lost. | That the tank holds twelve, where the jellies wake up, and the diary's news of them. |
+| Healthy jellies lengthen and multiply, and rows mend | At lights out, each jelly grows, shrinks and spawns by the numbers above, and every tear gets one night nearer to whole. Each parent has one whole, 12 mm hatchling of its own species, in the roster's order, while there's room. No jelly is lost. | That the tank holds twelve, where the jellies wake up, and the diary's news of them. |
 | Time away is one night, and does no harm | After an hour or more, the tank passes exactly one night. A thriving jelly grows and spawns as at lights out, and any other only mends. None shrinks, and an adult's run of thriving nights ends only when it's due to spawn. A shorter time leaves the tank as it was. | That the page notes when you're there, with one tab or two. |
-| The forecast is for your own jellies | Its trial starts with your inlets and every one of your jellies, at its place, size and tears, with no meals or knocks. The advice isn't "This suits everyone" if any of them ends the trial knocked or unfed. | That the verdicts and the names are what becomes of the tank in two minutes of that feeding, when it's worked out afresh, that the page shows it, and that it changes nothing in the real tank. |
+| The forecast is for your own jellies | Its trial starts with your inlets and every one of your jellies, at its place, species, size and tears, with no meals or knocks. The advice isn't "This suits everyone" if any of them ends the trial knocked or unfed. | That the verdicts and the names are what becomes of the tank in two minutes of that feeding, when it's worked out afresh, that the page shows it, and that it changes nothing in the real tank. That the advice on gooseberries leads to a good setting. |
+| A letter is taken up once at most, and only with a jelly that fits | A letter waits from day 4, unless one was answered that day. A swap goes ahead exactly when that very letter is waiting and the jelly fits the table above, and otherwise changes nothing. Accepting or declining uses the letter up, and a night neither brings it back nor takes a waiting one away. | The letters' order and words, that the page names who fits and says why it refused, and that a second window's yes is refused. |
+| In a swap, that jelly alone leaves, and exactly one comes | The others, the inlets and the food stay as they were. The newcomer is last in the roster, in the middle and hungry, with the next name and no thriving nights. Neither drifting nor a night changes a jelly's species, or whether it came by swap. That day's diary entry records the swap. | The newcomer's species, size and tears, and the diary's words. |
 
-It's also proved that the page rehomes a jelly or starts over only after a yes, and that rehoming takes
+What's proved holds for both species.
+
+It's also proved that the page rehomes a jelly, swaps one or starts over only after a yes, and that rehoming takes
 only the jelly that was named. Drifting, feeding, rehoming and nights leave the inlets as they were, and
 a night keeps the diary's latest 29 entries beside its own.
 
@@ -106,17 +113,18 @@ The proofs are about calls that return, and assume that Stet's page runtime beha
 They can't follow a sine, which is why the trap, the glass's nearest point and the paddles' places are
 left to tests.
 
-A save is checked as it's read, and refused if its food doesn't add up or something in it is outside
-the glass. That the page's own saves always read back is only tested. So are how the three kinds drift,
-the layout, dragging and the keys, and that what you do outlasts leaving at once or another window's
-save. The water is a smooth formula, and not a fluid simulation.
+A save is checked as it's read, and refused if its food doesn't add up, something in it is outside the
+glass, or a gooseberry is over 30 mm. That the page's own saves and older ones read back is only tested.
+So are how jellies and food drift, the layout, dragging and the keys, and that what you do outlasts
+leaving at once or another window's save. The water is a smooth formula, and not a fluid simulation.
 
 ## The code
 
 Everything is in site/src.
 
 - `rules/` has no vars or views. Start at `tank.stet`, and then `jelly.stet` and `current.stet`. Their
-  `spec` functions say again what the code has to do, and are kept apart from it on purpose.
+  `spec` functions say again what the code has to do, and are kept apart from it on purpose. The letters
+  are in `letters.stet`, and `aquarium.stet` answers them.
 - `paint/` draws on the canvas, starting from `scene.stet`.
 - `keeper.stet` holds the aquarium and saves it, and `clock.stet` runs the frames.
 - `app.stet`, `stage.stet`, `handles.stet` and `panels/` are the views.
