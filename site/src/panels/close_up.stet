@@ -41,7 +41,9 @@ pub view CloseUp(jelly: Jelly) {
     if keeper.offer is some(offer) {
       lacks = offer.letter().lacks(jelly.condition)
       if lacks.is_empty() {
-        <button class="link" on.click={partings.ask_to_swap(offer, jelly.id)}>"Offer {@name} for the swap"</button>
+        <button class="link" on.click={partings.ask_to_swap(offer, jelly.id)}>
+          "Offer {@name} for the swap"
+        </button>
       } else {
         <p class="lacks">{remarks.on_lacks(lacks)}</p>
       }

@@ -25,7 +25,9 @@ pub view Residents() {
           :jellies => "Jellies, {@count} of {capacity}"
           :letters => {
             "Letters"
-            if keeper.offer is not none { <span class="waiting" role="img" aria-label="1 waiting">"1"</span> }
+            if keeper.offer is not none {
+              <span class="waiting" role="img" aria-label="1 waiting">"1"</span>
+            }
           }
           :diary => "Diary"
         }

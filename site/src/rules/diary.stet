@@ -65,6 +65,9 @@ pub fn Entry.sentences(self) -> List<Text> {
   if not @shrank.is_empty() { lines.push("{listed(@shrank)} went hungry and shrank.") }
   if @is_crowded { lines.push("There was no room for more hatchlings.") }
   if lines.is_empty() { lines.push("It was a quiet night.") }
-  if @swap is some(swap) { lines.insert(0, "{name_of(swap.left)} left and {name_of(swap.came)} came.") }
+  if @swap is some(swap) {
+    lines.insert(0, "{name_of(swap.left)} left and {name_of(swap.came)} came.")
+  }
+
   lines
 }

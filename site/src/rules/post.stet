@@ -4,7 +4,8 @@ import ./letters { Letter, Need }
 
 pub const first_letter_day = 4
 
-// One letter's arrival. A later round's, or another tank's, is another offer, though it reads the same.
+// One letter's arrival. A later round's, or another tank's, is another offer, though it reads the
+// same.
 pub data Offer { tank_number: Size, number: Size }
 
 pub fn Offer.letter(self) -> Letter { Letter.all[@number % Letter.all.size] }
