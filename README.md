@@ -16,7 +16,8 @@ are experimental, and it has only been tried in Chromium.
    out toward the drain. The forecast tries your setting on your own jellies, and can draw their paths.
    It's only a guide: a knock can come later than its two minutes, or with other feeding. That's
    likely in a tank that's crowded with full-grown adults, where one jostle changes every path.
-2. **Release food** from the chosen inlet. There are eight pinches of thirty specks a day.
+2. **Release food** from the chosen inlet. There are eight pinches of thirty specks a day. Once a
+   day, one of them can go by hand to the jelly that you're watching.
 3. **Turn the lights out.** Overnight, jellies grow, mend and spawn, and the diary says who did.
 4. **Answer letters.** Other aquariums offer swaps, which bring sea gooseberries. Those float up to the
    drain, and need a sweep of water past it. With the inlets at their first places, one setting that
@@ -24,6 +25,19 @@ are experimental, and it has only been tried in Chromium.
 
 The Guide button explains more, and lists the keys. The tank is saved in your browser. In a short, wide
 window it stays in view, and the controls scroll beside it.
+
+## Feeding by hand
+
+- The close-up offers "Feed Dot by hand", once a day and also while paused. It doesn't ask first, and
+  does nothing while the lights are out.
+- It uses one of the day's eight pinches. The thirty specks appear at rest, in a cloud 40 mm across that's
+  centered on the edge of the jelly's circle, straight ahead of its mouth. Any that would be outside the
+  glass lie against it. They're ordinary food from then on, and a neighbor may take some.
+- If today's is used, the jelly is full or no pinch is left, nothing is spent, and the close-up gives the
+  first of those reasons that applies.
+- It comes back after a night of either kind, and with a new tank or a save from before there was feeding
+  by hand. A reload, another window, a swap or a rehoming doesn't bring it back.
+- It moves no jelly and changes no inlet. The forecast feeds only from the chosen inlet.
 
 ## Letters
 
@@ -66,8 +80,11 @@ round, and each wants a jelly with no torn paddle.
 - A gooseberry is full on 6 specks, and grows 3 mm on a thriving night, up to 30 mm. It's an adult from
   21 mm. At every size it fishes with its whole circle, and floats up toward the drain.
 - An adult spawns on every second thriving night in a row, and its young are of its own species. The
-  tank holds twelve, and when room is short, parents higher in the roster come first. A full tank can
-  send one jelly to a new home.
+  tank holds twelve, and a full one can send one jelly to a new home.
+- Parents of whichever species has fewer jellies in the tank that evening spawn first. With equal numbers,
+  and within a species, the roster's order decides. A close-up says "ready to spawn" only if that jelly
+  would get a hatchling were the night to come now. If it's due but would miss out, it says that there's
+  no room for its young, and the night still starts its run afresh.
 - At lights out, a jelly that ate nothing shrinks by 1 mm, down to 12 mm. None dies.
 - The tank stands still while the page is closed or hidden. Being away for an hour or more passes
   one night, however long it was. A jelly that's thriving then grows and spawns as at lights out.
