@@ -1,4 +1,5 @@
 import random
+import ./condition { Species }
 import ./inlet { InletIndex }
 import ./letters { Letter }
 import ./names
@@ -171,14 +172,56 @@ test "in a night away, no gooseberry shrinks or loses its run" {
   expect aquarium.tank.jellies[1].condition.good_nights == 1
 }
 
-test "when room is short, the parent that's higher in the roster has its young" {
-  berry = Condition { species: :gooseberry, length: 21, meals: 6, good_nights: 1 }
-  lobed = Condition { length: 36, meals: 10, good_nights: 1 }
-  (first, second) = each((berry, lobed), (lobed, berry))
-  var aquarium = evening_of(List.filled(9, Condition { length: 12 }) + [first, second])
-  aquarium.pass_night()
-  expect aquarium.tank.jellies[11].condition == Condition { species: first.species, length: 12 }
-  expect aquarium.diary[0].is_crowded
+// So many whole adults of one species and then so many of the other. Those at the places in `due`
+// are full, with one thriving night behind them, and the rest have eaten nothing.
+fn two_species(first: Species, counts: (Size, Size), due: [Int]) -> Aquarium {
+  evening_of(List.filled_by(counts.0 + counts.1, i => {
+    is_lobed = (i < counts.0) == (first == :lobed)
+    adult = if is_lobed {
+      Condition { length: 36 }
+    } else {
+      Condition { species: :gooseberry, length: 21 }
+    }
+
+    if due.has(i) {
+      Condition { ..adult, meals: if is_lobed { 10 } else { 6 }, good_nights: 1 }
+    } else {
+      adult
+    }
+  }))
+}
+
+// The species of those that hatch in a night.
+fn young_after(edit aquarium: Aquarium, night: Night) -> List<Species> {
+  count = aquarium.tank.jellies.size
+  if night == :away { expect aquarium.look_in(Clock.now() + 2h) } else { aquarium.pass_night() }
+  aquarium.tank.jellies[count..].map(jelly => jelly.condition.species)
+}
+
+test "the last place goes to the species with fewer jellies, and both parents start afresh" {
+  (many, few) = each((Species.lobed, Species.gooseberry), (Species.gooseberry, Species.lobed))
+  var aquarium = two_species(many, (9, 2), [0, 10])
+  expect young_after(edit aquarium, each(Night.all)) == [few]
+  expect aquarium.tank.jellies[11].condition == Condition { species: few, length: 12 }
+  expect aquarium.tank.jellies.all(jelly => jelly.condition.good_nights == 0)
+  expect aquarium.diary[0].sentences().has("There was no room for more hatchlings.")
+}
+
+test "with equal numbers in the evening, the roster's order decides for the whole night" {
+  first = each(Species.all)
+  var aquarium = two_species(first, (5, 5), [0, 1, 9])
+  expect young_after(edit aquarium, each(Night.all)) == [first, first]
+}
+
+test "the species with fewer jellies spawns first even when there's room for all" {
+  var aquarium = two_species(:lobed, (3, 1), [0, 3])
+  expect young_after(edit aquarium, each(Night.all)) == [:gooseberry, :lobed]
+  expect not aquarium.diary[0].is_crowded
+}
+
+test "it's the jellies that are counted, and not the parents" {
+  var aquarium = two_species(:lobed, (6, 3), [0, 6, 7, 8])
+  expect young_after(edit aquarium, :lights_out) == [:gooseberry, :gooseberry, :gooseberry]
 }
 
 test "a save with a gooseberry that's longer than 30 mm is refused" {

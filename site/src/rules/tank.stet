@@ -1,7 +1,7 @@
 // The whole aquarium: its inlets, its jellies and the day's food.
 import json { Json }
 import random { Rng }
-import ./condition { Condition, Night }
+import ./condition { Condition, Night, Species }
 import ./current { Current }
 import ./drift
 import ./food { Food }
@@ -148,6 +148,24 @@ fn Tank.things(self) -> List<Thing> {
     + @food.floating.map(speck => Thing { kind: :speck, center: speck.position })
 }
 
+// The parents that would each get a hatchling if the night came now, in the order that they would.
+fn Tank.spawners(self) -> List<Jelly> {
+  claim identical(
+    result,
+    @parents_in_turn()[..min(@parents_in_turn().size, capacity - @jellies.size)],
+  )
+
+  due = @jellies.filter(jelly => jelly.condition.will_spawn())
+  var queue = due.filter(jelly => @is_outnumbered(jelly.condition.species))
+    + due.filter(jelly => not @is_outnumbered(jelly.condition.species))
+  queue.truncate(capacity - @jellies.size)
+  queue
+}
+
+fn Tank.is_outnumbered(self, species: Species) -> Bool {
+  2 * @jellies.count(jelly => jelly.condition.species == species) < @jellies.size
+}
+
 // The filter clears away the food that's left, the jellies grow and mend, and some of them spawn.
 pub fn Tank.pass_night(edit self, night: Night) {
   // Nobody is lost in the night.
@@ -156,9 +174,8 @@ pub fn Tank.pass_night(edit self, night: Night) {
     @jellies[i].id == jelly.id and @jellies[i].condition.is_morning_after(jelly.condition, night)
   }
 
-  // Each healthy parent has a hatchling of its own species, in the roster's order, while there's
-  // room.
-  spec parents = (old @jellies).filter(jelly => jelly.condition.will_spawn())
+  // Each healthy parent in turn has a hatchling of its own species, while there's room.
+  spec parents = (old self).parents_in_turn()
   claim @jellies.size == min(old @jellies.size + parents.size, capacity)
   claim every i in old @jellies.size..@jellies.size {
     @jellies[i].condition
@@ -168,7 +185,7 @@ pub fn Tank.pass_night(edit self, night: Night) {
   // The morning has clear water and a whole ration, and the inlets are as the keeper left them.
   claim @food.released == 0 and @inlets == old @inlets
 
-  spawning = @jellies.filter(jelly => jelly.condition.will_spawn())
+  spawning = @spawners()
   @jellies = @jellies.map(jelly => jelly.after_night(night))
   @food = Food()
   @meals_rehomed = 0
@@ -178,6 +195,25 @@ pub fn Tank.pass_night(edit self, night: Night) {
     young = Condition { species: parent.condition.species, length: condition.hatching_length }
     @add(young, parent.center * 0.5, parent.heading)
   }
+}
+
+// Everyone that's due to spawn. The species with fewer jellies comes first, and otherwise the
+// roster's order decides. This is written apart from `spawners`, so that one slip can't change
+// both.
+spec fn Tank.parents_in_turn(self) -> [Jelly] {
+  due = @jellies.filter(jelly => jelly.condition.will_spawn())
+  if @head_count(:lobed) == @head_count(:gooseberry) { return due }
+  lobed = due.filter(jelly => jelly.condition.species == :lobed)
+  gooseberries = due.filter(jelly => jelly.condition.species == :gooseberry)
+  if @head_count(:lobed) < @head_count(:gooseberry) {
+    lobed + gooseberries
+  } else {
+    gooseberries + lobed
+  }
+}
+
+spec fn Tank.head_count(self, species: Species) -> Int {
+  @jellies.count(jelly => jelly.condition.species == species)
 }
 
 spec fn Tank.moved(self, i: Int, seconds: F64) -> Jelly {
