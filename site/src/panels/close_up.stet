@@ -37,7 +37,7 @@ pub view CloseUp(jelly: Jelly) {
       <small class="doing">{remarks.doing(jelly.stroke)}</small>
     </hgroup>
     <p>"{remarks.on_paddles(jelly.condition)}."</p>
-    <p class="tonight">{remarks.on_tonight(jelly.condition, keeper.aquarium.tank.has_room())}</p>
+    <p class="tonight">{remarks.on_tonight(jelly.condition, keeper.aquarium.tank.will_have_young(jelly.id))}</p>
     if keeper.offer is some(offer) {
       lacks = offer.letter().lacks(jelly.condition)
       if lacks.is_empty() {

@@ -1,5 +1,7 @@
 import test_tabs { css, role, wait }
 import ../helpers { feed_everyone, ledger, open_tank, pass_night }
+import ../rules/condition { Species }
+import ../rules/samples { two_species }
 
 with test_tabs
 
@@ -20,6 +22,31 @@ test "after a good day, the morning brings growth, a hatchling and a new ration"
   tab.click("Diary")
   expect tab.texts(css(".diary small")) == ["38 eaten, {released - 38} filtered"]
   expect tab.texts(css(".diary p")) == [news]
+}
+
+test "the close-ups say who gets the last place, and the night bears them out" {
+  set_time_limit(120s)
+  many = each(Species.all)
+  tab = open_tank(saved: two_species(many, (9, 2), [0, 10]), is_still: true)
+  expect tab.is_visible("Will grow 3 mm tonight, but there's no room for its young.")
+  tab.click(css(".resident .name", text: "Mote"))
+  expect tab.is_visible("Will grow 3 mm tonight, and is ready to spawn.")
+  pass_night(tab)
+  expect tab.has_text(css(".toast"), "There was no room for more hatchlings.")
+
+  // The news lies over the end of the roster until it fades.
+  wait(10s)
+  tab.click(css(".resident .name", text: "Vela"))
+  expect tab.is_visible(if many == :lobed { "12 mm gooseberry" } else { "12 mm hatchling" })
+}
+
+test "a parent in a full tank has no room for its young, until another is rehomed" {
+  tab = open_tank(saved: two_species(:lobed, (12, 0), [0]), is_still: true)
+  expect tab.has_text(css(".tonight"), "there's no room for its young")
+  tab.click(css(".resident .name", text: "Pip"))
+  for button in ["Find Pip a new home", "Send Pip"] { tab.click(button) }
+  expect tab.texts(css(".close-up h3")) == ["Opal"]
+    and tab.has_text(css(".tonight"), "ready to spawn")
 }
 
 test "a double click is one night, and there's no feeding in the dark" {

@@ -3,6 +3,7 @@ import ./condition { Species }
 import ./inlet { InletIndex }
 import ./letters { Letter }
 import ./names
+import ./samples { adult, evening_of, serve, two_species, with_meals }
 
 // A day on which the last inlet cuts across the wheel, and the whole ration is given.
 fn spend_good_day(edit aquarium: Aquarium) {
@@ -90,24 +91,6 @@ fn evening_with(meals: [Int]) -> Aquarium {
   aquarium
 }
 
-// Releases a pinch, of which each jelly eats just so many specks. The rest go down the drain.
-fn serve(edit aquarium: Aquarium, meals: [Int]) {
-  saved = with_meals(json.encode(aquarium.tank), aquarium.tank, meals)
-  eaten = meals.sum()
-  ledger = "\"released\":30,\"eaten\":{eaten},\"filtered\":{30 - eaten}"
-  aquarium.tank = json.decode<Tank>(saved.replace(`"released":0,"eaten":0,"filtered":0`, ledger))
-}
-
-// Edits a save of this tank, so that its first jellies have had these meals.
-fn with_meals(take saved: Text, tank: Tank, meals: [Int]) -> Text {
-  for i, count in meals {
-    jelly = json.encode(tank.jellies[i])
-    saved = saved.replace(jelly, jelly.replace(`"meals":0`, "\"meals\":{count}"))
-  }
-
-  saved
-}
-
 // Who hatches at lights out, after a day of these meals.
 fn hatched_after(edit aquarium: Aquarium, meals: [Int]) -> Text {
   serve(edit aquarium, meals)
@@ -138,14 +121,6 @@ test "at lights out, the starved shrink, and the peckish lose their run" {
   expect hatched_after(edit aquarium, [0, 10]) == "Halo"
 }
 
-// A tank of just these jellies, each of which has had its meals today.
-fn evening_of(conditions: [Condition]) -> Aquarium {
-  var aquarium = Aquarium { tank: Tank(first_inlets), seen_at: Clock.now() }
-  for condition in conditions { aquarium.tank.add(condition, Vector {}, 0.0) }
-  serve(edit aquarium, conditions.map(condition => Int(condition.meals)))
-  aquarium
-}
-
 fn four_gooseberries() -> Aquarium {
   evening_of([
     Condition { species: :gooseberry, length: 29, meals: 6, good_nights: 1 },
@@ -170,25 +145,6 @@ test "in a night away, no gooseberry shrinks or loses its run" {
   expect aquarium.look_in(Clock.now() + 2h) and lengths(aquarium) == [30, 24, 21, 24, 12]
   expect aquarium.tank.jellies.all(jelly => jelly.condition.species == :gooseberry)
   expect aquarium.tank.jellies[1].condition.good_nights == 1
-}
-
-// So many whole adults of one species and then so many of the other. Those at the places in `due`
-// are full, with one thriving night behind them, and the rest have eaten nothing.
-fn two_species(first: Species, counts: (Size, Size), due: [Int]) -> Aquarium {
-  evening_of(List.filled_by(counts.0 + counts.1, i => {
-    is_lobed = (i < counts.0) == (first == :lobed)
-    adult = if is_lobed {
-      Condition { length: 36 }
-    } else {
-      Condition { species: :gooseberry, length: 21 }
-    }
-
-    if due.has(i) {
-      Condition { ..adult, meals: if is_lobed { 10 } else { 6 }, good_nights: 1 }
-    } else {
-      adult
-    }
-  }))
 }
 
 // The species of those that hatch in a night.
@@ -222,6 +178,23 @@ test "the species with fewer jellies spawns first even when there's room for all
 test "it's the jellies that are counted, and not the parents" {
   var aquarium = two_species(:lobed, (6, 3), [0, 6, 7, 8])
   expect young_after(edit aquarium, :lights_out) == [:gooseberry, :gooseberry, :gooseberry]
+}
+
+data Resident { species: Species, is_due: Bool }
+type Residents = List<Resident> where it.size <= 12
+
+test "exactly those that were promised a hatchling get one" (drawn: Residents, extra: Resident) {
+  // Room is only short in a crowd, so the tank is topped up to nine.
+  residents = drawn + List.filled(max(0, 9 - drawn.size), extra)
+  var aquarium = evening_of(residents.map(resident => adult(resident.species, resident.is_due)))
+  evening = copy aquarium.tank
+  aquarium.pass_night()
+
+  // A hatchling faces as its parent did, and no two of these face alike.
+  parents = aquarium.tank.jellies[residents.size..].map(young => young.heading)
+  for jelly in evening.jellies {
+    expect evening.will_have_young(jelly.id) == parents.has(jelly.heading)
+  }
 }
 
 test "a save with a gooseberry that's longer than 30 mm is refused" {

@@ -20,27 +20,24 @@ pub fn on_paddles(condition: Condition) -> Text {
 }
 
 // What will happen to it tonight, or what it still needs.
-pub fn on_tonight(condition: Condition, has_room: Bool) -> Text {
+pub fn on_tonight(condition: Condition, will_have_young: Bool) -> Text {
   growth = condition.after_night().length - condition.length
   wanted = (condition.kind().appetite - condition.meals).with_noun("more speck", "more specks")
   match condition.outlook() {
     :starving if growth < 0 => "Will shrink tonight unless it eats."
     :starving | :peckish => "Needs {wanted} to thrive."
     :too_torn => "Fed, but too torn to grow tonight."
-    :thriving => on_thriving(growth, condition.will_spawn() and has_room)
+    :thriving => on_thriving(growth, condition.will_spawn(), will_have_young)
   }
 }
 
-fn on_thriving(growth: Int, is_spawning: Bool) -> Text {
-  if growth == 0 {
-    return if is_spawning {
-      "Fully grown, and ready to spawn."
-    } else {
-      "Fully grown, and thriving."
-    }
-  }
-
-  "Will grow {growth} mm tonight{if is_spawning { ", and is ready to spawn" } else { "" }}."
+table on_thriving(growth: Int, is_due: Bool, will_have_young: Bool) -> Text {
+  0 | false | _     => "Fully grown, and thriving."
+  0 | true  | true  => "Fully grown, and ready to spawn."
+  0 | true  | false => "Fully grown, but there's no room for its young."
+  _ | false | _     => "Will grow {growth} mm tonight."
+  _ | true  | true  => "Will grow {growth} mm tonight, and is ready to spawn."
+  _ | true  | false => "Will grow {growth} mm tonight, but there's no room for its young."
 }
 
 // What a jelly lacks for the waiting letter. If it's the wrong species, nothing else matters.

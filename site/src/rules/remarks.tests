@@ -1,21 +1,24 @@
 test "the remark on tonight fits the jelly" {
-  expect on_tonight(Condition { length: 50 }, true) == "Will shrink tonight unless it eats."
-  expect on_tonight(Condition { length: 12 }, true) == "Needs 4 more specks to thrive."
-  expect on_tonight(Condition { length: 50, meals: 9 }, true) == "Needs 1 more speck to thrive."
-  expect on_tonight(Condition { length: 20, meals: 4 }, true) == "Will grow 6 mm tonight."
-  expect on_tonight(Condition { length: 72, meals: 10 }, true) == "Fully grown, and thriving."
+  expect on_tonight(Condition { length: 50 }, false) == "Will shrink tonight unless it eats."
+  expect on_tonight(Condition { length: 12 }, false) == "Needs 4 more specks to thrive."
+  expect on_tonight(Condition { length: 50, meals: 9 }, false) == "Needs 1 more speck to thrive."
+  expect on_tonight(Condition { length: 20, meals: 4 }, false) == "Will grow 6 mm tonight."
+  expect on_tonight(Condition { length: 72, meals: 10 }, false) == "Fully grown, and thriving."
 }
 
-test "it's only ready to spawn if there's room" {
+test "one that's due is ready to spawn if it would get a hatchling, and otherwise has no room" {
   parent = Condition { length: 71, meals: 10, good_nights: 1 }
   expect on_tonight(parent, true) == "Will grow 1 mm tonight, and is ready to spawn."
-  expect on_tonight(parent, false) == "Will grow 1 mm tonight."
+  expect on_tonight(parent, false) == "Will grow 1 mm tonight, but there's no room for its young."
+  grown = Condition { ..parent, length: 72 }
+  expect on_tonight(grown, true) == "Fully grown, and ready to spawn."
+  expect on_tonight(grown, false) == "Fully grown, but there's no room for its young."
 }
 
 test "a badly torn jelly is told apart from a hungry one" {
   var torn = Condition { length: 50, meals: 10 }
   for row in 0..7 { torn.paddles.tear(row, 0, 1) }
-  expect on_tonight(torn, true) == "Fed, but too torn to grow tonight."
+  expect on_tonight(torn, false) == "Fed, but too torn to grow tonight."
   expect on_paddles(torn) == "7 of 64 paddles torn, 1 night to mend"
 }
 

@@ -148,6 +148,14 @@ fn Tank.things(self) -> List<Thing> {
     + @food.floating.map(speck => Thing { kind: :speck, center: speck.position })
 }
 
+// Whether this jelly would get a hatchling if the night came now.
+pub fn Tank.will_have_young(self, id: Size) -> Bool {
+  spec parents = @parents_in_turn()
+  claim result == parents[..min(parents.size, capacity - @jellies.size)].any(parent => parent.id == id)
+
+  @spawners().any(parent => parent.id == id)
+}
+
 // The parents that would each get a hatchling if the night came now, in the order that they would.
 fn Tank.spawners(self) -> List<Jelly> {
   claim identical(
