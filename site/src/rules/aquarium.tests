@@ -203,6 +203,60 @@ test "a save with a gooseberry that's longer than 30 mm is refused" {
   expect json.try_decode<Aquarium>(saved.replace(`"length":29`, `"length":31`)) is none
 }
 
+test "Dot or Opal, fed by hand in a new tank, is full in twenty seconds nine times in ten" {
+  (id, appetite) = each((4, 4), (0, 10))
+  var filled = 0
+  for seed in 0..50 {
+    var tank = Aquarium().tank, rng = random.new(seed)
+    expect tank.feed_by_hand(id, edit rng)
+    for _ in 0..200 { tank.advance(0.1, edit rng) }
+    if tank.jellies[id].condition.meals == appetite { filled += 1 }
+  }
+
+  expect filled >= 45
+}
+
+test "the cloud is at rest, 40 mm across, and centered 20 mm ahead of Dot or 33 ahead of Opal" {
+  (id, ahead_mm) = each((4, 20.0), (0, 33.0))
+  jelly = Aquarium().tank.jellies[id]
+  center_mm = jelly.center * 200.0 + Vector.toward(jelly.heading) * ahead_mm
+  var rng = random.new(1), offsets = List<Vector>()
+  for _ in 0..40 {
+    var tank = Aquarium().tank
+    expect tank.feed_by_hand(id, edit rng)
+    for speck in tank.food.floating {
+      expect speck.velocity == Vector {}
+      offsets.push(speck.position * 200.0 - center_mm)
+    }
+  }
+
+  expect offsets.size == 1200
+    and 19.5 < (offsets.map(offset => offset.length()).max() else 0.0) <= 20.0
+  expect (offsets.sum(offset => offset.x) / 1200.0).abs() < 1.0
+  expect (offsets.sum(offset => offset.y) / 1200.0).abs() < 1.0
+
+  // The inner 20 mm is a quarter of the cloud's area.
+  expect 240 < offsets.count(offset => offset.length() < 10.0) < 360
+}
+
+test "feeding by hand is refused if it's used, the jelly is full or gone, or no pinch is left" {
+  var tank = evening_with([0, 0, 0, 4, 3]).tank, rng = random.new(1)
+  (pip, dot) = (copy tank.jellies[3], copy tank.jellies[4])
+  expect tank.hindrance_to_feeding(pip) == :full and tank.hindrance_to_feeding(dot) is none
+  before = copy tank
+  expect not tank.feed_by_hand(3, edit rng)
+    and not tank.feed_by_hand(9, edit rng)
+    and tank == before
+
+  // The last pinch can go by hand or by an inlet, but not by both.
+  for _ in 0..6 { tank.feed(0, edit rng) }
+  is_by_hand = each(true, false)
+  if is_by_hand { expect tank.feed_by_hand(4, edit rng) }
+  tank.feed(0, edit rng)
+  expect tank.hindrance_to_feeding(dot) == (if is_by_hand { :used_today } else { :no_pinch })
+  expect not tank.feed_by_hand(4, edit rng) and tank.food.released == 240
+}
+
 fn waiting(aquarium: Aquarium) -> Offer { aquarium.offer() else panic("no letter is waiting") }
 
 fn fourth_morning() -> Aquarium {
@@ -284,6 +338,7 @@ test "an old yes can't take up the same letter in a later round, or in another t
 type Deed =
   | aim(InletIndex, Inlet)
   | feed(InletIndex)
+  | feed_by_hand(u8)
   | watch
   | lights_out
   | go_away
@@ -298,6 +353,7 @@ fn carry_out(deed: Deed, edit aquarium: Aquarium, edit rng: random.Rng) {
   match deed {
     :aim(index, inlet) => aquarium.tank.inlets[index] = inlet
     :feed(index) => aquarium.tank.feed(index, edit rng)
+    :feed_by_hand(id) => _ = aquarium.tank.feed_by_hand(id % 8, edit rng)
     :watch => for _ in 0..40 { aquarium.tank.advance(0.2, edit rng) }
     :lights_out => aquarium.pass_night()
     :go_away => _ = aquarium.look_in((aquarium.seen_at else Clock.now()) + 2h)
@@ -352,6 +408,26 @@ test "whatever the keeper does, a letter that's been answered can't be answered 
     for offer in answered {
       expect not aquarium.decline(offer)
       for id in 0..16 { expect aquarium.swap(offer, id) fails Refusal.letter_gone }
+    }
+  }
+}
+
+test "whatever the keeper does, a feeding by hand comes back with a night, and only then" (
+  deeds: Deeds,
+) {
+  var aquarium = fourth_morning(), rng = random.new(1)
+  expect aquarium.tank.feed_by_hand(0, edit rng)
+  for deed in deeds {
+    carry_out(deed, edit aquarium, edit rng)
+    aquarium = json.decode<Aquarium>(json.encode(aquarium))
+    is_morning = deed is :lights_out | :go_away
+    for jelly in aquarium.tank.jellies {
+      var tank = copy aquarium.tank
+      expect tank.feed_by_hand(jelly.id, edit rng) == is_morning
+    }
+
+    if is_morning {
+      expect aquarium.tank.feed_by_hand(aquarium.tank.jellies[0].id, edit rng)
     }
   }
 }

@@ -1,5 +1,6 @@
 // One day's food, and the count of what became of it.
 import json { Json }
+import math { tau }
 import random { Rng }
 import ./current { Current }
 import ./drift { Drifter }
@@ -12,6 +13,9 @@ pub const pinches_a_day = 8
 const ration = pinch_size * pinches_a_day
 
 pub const speck_radius = 0.007
+
+// A pinch that's given by hand makes a cloud 40 mm across.
+const cloud_radius = 20.0 / glass.radius_mm
 
 // A speck forgets its own velocity over this many seconds, and wriggles at about this speed.
 const coasting_seconds = 1.6
@@ -28,6 +32,7 @@ pub type Food {
   pub readonly released: Int = 0,
   pub readonly eaten: Int = 0,
   pub readonly filtered: Int = 0,
+  pub readonly is_hand_feeding_used: Bool = false,
 }
   // Every speck is floating, eaten or filtered out.
   claim @released == @floating.size + @eaten + @filtered
@@ -56,6 +61,21 @@ fn puffed_from(inlet: Inlet, edit rng: Rng) -> Speck {
     position: glass.confine(inlet.mouth() * 0.95, speck_radius),
     velocity: inlet.direction() * speed + jitter(edit rng) * (0.02 + 0.13 * speed),
   }
+}
+
+// Leaves a pinch in a still cloud, as the day's one feeding by hand.
+pub fn Food.release_by_hand(edit self, center: Vector, edit rng: Rng) {
+  proved require not @is_hand_feeding_used and @pinches_left() > 0
+
+  @floating.append(List.filled_by(pinch_size, _ => left_near(center, edit rng)))
+  @released += pinch_size
+  @is_hand_feeding_used = true
+}
+
+fn left_near(center: Vector, edit rng: Rng) -> Speck {
+  // The square root spreads the specks evenly, where they would otherwise crowd the middle.
+  offset = Vector.toward(tau * rng.float()) * (cloud_radius * rng.float().sqrt())
+  Speck { position: glass.confine(center + offset, speck_radius) }
 }
 
 fn jitter(edit rng: Rng) -> Vector { Vector { x: rng.normal(), y: rng.normal() } }

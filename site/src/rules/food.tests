@@ -57,3 +57,16 @@ test "a speck is carried as prey is, and not as a jelly" {
   carried = Drifter.prey.velocity(current, start, speck_radius, 0.2)
   expect food.floating[0].position.distance_to(start + carried * 0.2) < 1e-12
 }
+
+test "a cloud that's centered on the glass keeps all thirty specks, inside and nearby" (
+  bearing: Degrees,
+) {
+  center = Vector.toward(F64(bearing).to_radians())
+  var food = Food(), rng = random.new(bearing)
+  food.release_by_hand(center, edit rng)
+  expect food.floating.size == 30 and food.filtered == 0
+  for speck in food.floating {
+    expect speck.position.length() <= 1.0 - speck_radius
+      and speck.position.distance_to(center) < 0.101
+  }
+}

@@ -12,6 +12,9 @@ import ./vector { Vector }
 
 pub const capacity = 12
 
+// Why a jelly can't be fed by hand.
+pub type Hindrance = used_today | full | no_pinch
+
 pub type Tank {
   pub inlets: Inlets,
   pub readonly jellies: List<Jelly> = [],
@@ -95,14 +98,58 @@ pub spec fn Tank.is_exchanged_from(self, before: Tank, at: Int, newcomer: Condit
 
 pub fn Tank.feed(edit self, inlet: InletIndex, edit rng: Rng) {
   claim @inlets == old @inlets and identical(@jellies, old @jellies)
+  claim @food.is_hand_feeding_used == old @food.is_hand_feeding_used
 
   @food.release(@inlets[inlet], edit rng)
+}
+
+pub fn Tank.hindrance_to_feeding(self, jelly: Jelly) -> Hindrance? {
+  // The reason that's given is true, and there's none only if none applies.
+  claim match result {
+    some(:used_today) => @food.is_hand_feeding_used
+    some(:full) => jelly.condition.is_full()
+    some(:no_pinch) => @food.released > 7 * 30
+    none => @may_feed_by_hand(jelly)
+  }
+
+  if @food.is_hand_feeding_used { return :used_today }
+  if jelly.condition.is_full() { return :full }
+  if @food.pinches_left() == 0 { :no_pinch } else { none }
+}
+
+// Leaves a pinch at the edge of a jelly's circle, straight ahead of its mouth. Returns false if
+// that's hindered, or the jelly has gone.
+pub fn Tank.feed_by_hand(edit self, id: Size, edit rng: Rng) -> Bool {
+  spec before = old self
+  claim result
+    == (before.jellies.first_where(jelly => jelly.id == id) is some(fed)
+      and before.may_feed_by_hand(fed))
+  claim result or identical(self, before)
+
+  // It spends one pinch and the day's feeding by hand, and the new specks are at rest.
+  claim if result {
+    @food.is_hand_feeding_used
+      and @food.released == before.food.released + 30
+      and @food.floating.size == before.food.floating.size + 30
+      and identical(@food.floating[..before.food.floating.size], before.food.floating)
+      and @food.floating[before.food.floating.size..].all(speck => speck.velocity == Vector {})
+  }
+
+  // It moves no jelly and changes no inlet, and nothing is eaten or filtered yet.
+  claim identical(self, Tank { ..before, food: @food })
+  claim @food.eaten == before.food.eaten and @food.filtered == before.food.filtered
+
+  jelly = @jellies.first_where(jelly => jelly.id == id) else return false
+  if @hindrance_to_feeding(jelly) is not none { return false }
+  @food.release_by_hand(jelly.center + Vector.toward(jelly.heading) * jelly.radius(), edit rng)
+  true
 }
 
 pub fn Tank.advance(edit self, seconds: F64, edit rng: Rng) {
   require 0.0 <= seconds <= drift.longest_step
   claim @food.released == old @food.released and @jellies.size == old @jellies.size
   claim @meals_rehomed == old @meals_rehomed and @inlets == old @inlets
+  claim @food.is_hand_feeding_used == old @food.is_hand_feeding_used
 
   // Each jelly moves by what's really around it, and `only_touch_matters` says how little that is.
   claim every i in 0..@jellies.size {
@@ -151,7 +198,8 @@ fn Tank.things(self) -> List<Thing> {
 // Whether this jelly would get a hatchling if the night came now.
 pub fn Tank.will_have_young(self, id: Size) -> Bool {
   spec parents = @parents_in_turn()
-  claim result == parents[..min(parents.size, capacity - @jellies.size)].any(parent => parent.id == id)
+  claim result
+    == parents[..min(parents.size, capacity - @jellies.size)].any(parent => parent.id == id)
 
   @spawners().any(parent => parent.id == id)
 }
@@ -191,7 +239,7 @@ pub fn Tank.pass_night(edit self, night: Night) {
   }
 
   // The morning has clear water and a whole ration, and the inlets are as the keeper left them.
-  claim @food.released == 0 and @inlets == old @inlets
+  claim @food.released == 0 and not @food.is_hand_feeding_used and @inlets == old @inlets
 
   spawning = @spawners()
   @jellies = @jellies.map(jelly => jelly.after_night(night))
@@ -203,6 +251,11 @@ pub fn Tank.pass_night(edit self, night: Night) {
     young = Condition { species: parent.condition.species, length: condition.hatching_length }
     @add(young, parent.center * 0.5, parent.heading)
   }
+}
+
+// Today's isn't used, the jelly isn't full, and one of the eight pinches of thirty is left.
+spec fn Tank.may_feed_by_hand(self, jelly: Jelly) -> Bool {
+  not @food.is_hand_feeding_used and not jelly.condition.is_full() and @food.released <= 7 * 30
 }
 
 // Everyone that's due to spawn. The species with fewer jellies comes first, and otherwise the

@@ -149,3 +149,13 @@ test "a jelly that's rehomed takes its meals with it, and the food still adds up
   tank.add(Condition { length: 12 }, Vector {}, 0.0)
   expect tank.jellies.map(jelly => Int(jelly.id)) == List.filled_by(12, i => i + 1)
 }
+
+test "a neighbor may take food that was given by hand" {
+  var tank = Tank(wheel(0)), rng = random.new(1)
+  tank.add(Condition { length: 18 }, Vector {}, 0.0)
+  tank.add(Condition { length: 18 }, Vector { y: -0.2 }, 0.0)
+  expect tank.feed_by_hand(0, edit rng)
+  for _ in 0..10 { tank.advance(0.1, edit rng) }
+  expect tank.jellies.map(jelly => Int(jelly.condition.meals)) == [4, 4]
+    and tank.food.floating.size == 22
+}
