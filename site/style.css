@@ -127,6 +127,12 @@ body { background: #040812 }
   .panel .sliders { gap: 0 }
 }
 
+@media (min-width: 1041px) and (max-height: 700px) {
+  .room { row-gap: 0.1rem }
+  .masthead p { margin-top: 0.15rem; font-size: 0.8rem; line-height: 1.25 }
+  .residents { gap: 0.25rem }
+}
+
 @media (min-width: 1041px) and (max-height: 660px) {
   .controls { gap: 0.25rem }
 }

@@ -79,12 +79,24 @@ test "at 1366 by 768, with a letter waiting, all twelve names, the forecast and 
     ".roster li:last-child",
     ".feeding",
     ".forecast",
+    "[aria-label=Today]",
     ".toolbar",
   ] {
     expect is_in_view(tab, shown, 1366, 768)
   }
 
   expect not tab.overflows_horizontally(css(".residents [role=tablist]"))
+}
+
+test "at 1366 by 768, a hungry jelly that fits the letter has all three offers in view" {
+  tab = open_tank(saved: Aquarium { ..mixed_aquarium(), day: 4 }, is_still: true)
+  tab.resize(1366, 768)
+  wait(1s)
+  expect tab.texts(css(".close-up button"))
+    == ["Feed Opal by hand", "Offer Opal for the swap", "Find Opal a new home"]
+  for shown in [".close-up", ".roster li:nth-child(12)", ".forecast", "[aria-label=Today]"] {
+    expect is_in_view(tab, shown, 1366, 768)
+  }
 }
 
 test "at 800 by 390, the whole tank and the Aim slider are both in view" {

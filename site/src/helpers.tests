@@ -59,6 +59,8 @@ pub fn pass_night(tab: BrowserTab) {
   wait(6s)
 }
 
+pub fn pick(tab: BrowserTab, name: Str) { tab.click(css(".resident .name", text: name)) }
+
 pub fn open_letters(tab: BrowserTab) { tab.click(css(".residents [role=tab]:nth-child(2)")) }
 
 // Turns inlet C across the wheel, as a good keeper would, and feeds from it until all five are

@@ -48,6 +48,11 @@ pub fn feed() {
   save_deed()
 }
 
+pub fn feed_by_hand(id: Size) {
+  if @is_night { return }
+  if @aquarium.tank.feed_by_hand(id, edit @rng) { save_deed() }
+}
+
 pub action turn_lights_out() {
   skip if running
 

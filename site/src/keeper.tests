@@ -138,6 +138,21 @@ test "a save from before the letters opens as it was, with the first waiting fro
   expect tab.is_visible("Saltmarsh Aquarium") == (day >= 4) and tab.is_visible("0 swaps made")
 }
 
+test "a save from before feeding by hand, with three pinches gone, has five left and that unused" {
+  tab = open_blank_tab()
+  tab.set_reduced_motion(true)
+  three_gone = `"released":90,"eaten":0,"filtered":90`
+  tab.store(
+    :local,
+    "aquarium",
+    old_save(4).replace(`"released":0,"eaten":0,"filtered":0`, three_gone),
+  )
+  tab.visit("/")
+  expect tab.is_visible("5 of 8 pinches left")
+  tab.click("Feed Opal by hand")
+  expect tab.is_visible("4 of 8 pinches left") and ledger(tab) == [30, 0, 90]
+}
+
 test "the tank goes on when nothing can be saved" {
   tab = open_tank()
   tab.set_storage_full(true)

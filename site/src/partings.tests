@@ -1,6 +1,6 @@
 import json
 import test_tabs { BrowserTab, css, role, wait }
-import ./helpers { full_aquarium, open_letters, open_tank, pass_night, saved_tank }
+import ./helpers { full_aquarium, open_letters, open_tank, pass_night, pick, saved_tank }
 import ./rules/aquarium { Aquarium, first_inlets }
 import ./rules/condition { Condition }
 import ./rules/tank { Tank }
@@ -18,7 +18,8 @@ test "a full tank can send the watched jelly away, if the keeper is sure" {
   tab.click("Send Prism")
   expect tab.is_visible("Jellies, 11 of 12") and tab.is_visible("Prism has gone to a new home.")
   expect tab.texts(css(".resident .name"))[..2] == ["Opal", "Wisp"]
-  expect tab.texts(css(".close-up h3")) == ["Opal"] and tab.count(css(".close-up button")) == 0
+  expect tab.texts(css(".close-up h3")) == ["Opal"]
+  expect tab.texts(css(".close-up button")) == ["Feed Opal by hand"]
 }
 
 test "starting over asks first, and then forgets everything" {
@@ -50,15 +51,13 @@ test "starting over at dusk doesn't put the new tank through a night" {
 
 fn roster(tab: BrowserTab) -> List<Text> { tab.texts(css(".resident .name")) }
 
-fn pick(tab: BrowserTab, name: Str) { tab.click(css(".resident .name", text: name)) }
-
 test "on day 4, Opal can be swapped for a gooseberry, if the keeper is sure" {
   set_time_limit(120s)
   tab = open_tank(is_still: true)
   for _ in 0..3 { pass_night(tab) }
   pick(tab, "Prism")
   expect tab.is_visible("The letter wants 60 mm or more.")
-    and tab.count(css(".close-up button")) == 0
+    and tab.texts(css(".close-up button")) == ["Feed Prism by hand"]
   pick(tab, "Opal")
   before = saved_tank(tab)
   tab.click("Offer Opal for the swap")

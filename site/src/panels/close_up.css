@@ -16,6 +16,7 @@ h3 { font-family: var(--font-heading); font-size: 1.4rem; font-weight: 400 }
 p { grid-column: 1 / -1; margin: 0; color: var(--muted-foreground) }
 .tonight { color: var(--foreground) }
 button { grid-column: 1 / -1; justify-self: start; font-size: inherit }
+.by-hand { color: var(--food) }
 
 /* On a small laptop, the picture gives up some room to the roster. */
 @media (min-width: 1041px) and (max-height: 760px) {

@@ -37,7 +37,21 @@ pub view CloseUp(jelly: Jelly) {
       <small class="doing">{remarks.doing(jelly.stroke)}</small>
     </hgroup>
     <p>"{remarks.on_paddles(jelly.condition)}."</p>
-    <p class="tonight">{remarks.on_tonight(jelly.condition, keeper.aquarium.tank.will_have_young(jelly.id))}</p>
+    <p class="tonight">
+      {remarks.on_tonight(jelly.condition, keeper.aquarium.tank.will_have_young(jelly.id))}
+    </p>
+    if keeper.aquarium.tank.hindrance_to_feeding(jelly) is some(hindrance) {
+      <p class="hindrance">{remarks.on_hindrance(hindrance)}</p>
+    } else {
+      <button
+        class="link by-hand"
+        disabled={keeper.is_night}
+        on.click={keeper.feed_by_hand(jelly.id)}
+      >
+        "Feed {@name} by hand"
+      </button>
+    }
+
     if keeper.offer is some(offer) {
       lacks = offer.letter().lacks(jelly.condition)
       if lacks.is_empty() {

@@ -1,6 +1,8 @@
-import test_tabs { css, role, wait }
+import test_tabs { BrowserTab, css, role, wait }
 import ../helpers { full_aquarium, ledger, mixed_aquarium, open_tank, pixel_of }
 import ../rules/aquarium { Aquarium }
+import ../rules/condition { Condition }
+import ../rules/samples { adult, evening_of }
 import ../rules/vector { Vector }
 
 with test_tabs
@@ -34,6 +36,7 @@ test "a click on a jelly picks it, and a click on open water changes nothing" {
 }
 
 test "there's a dot for each speck of appetite, and a lit one for each that's been eaten" {
+  set_time_limit(120s)
   tab = open_tank()
   expect tab.count(css(".meals i")) == 38 and tab.count(css(".meals .eaten")) == 0
   for _ in 0..3 {
@@ -52,25 +55,42 @@ test "the twelfth jelly shows at 1366 by 768" {
   expect last.y + last.height <= min(panel.y + panel.height, 768.0)
 }
 
+const laptops: List<(Int, Int)> = [
+  (1041, 640), (1041, 716), (1041, 761), (1041, 791), (1280, 640), (1366, 768), (1920, 640),
+  (1920, 716), (1920, 761),
+]
+
+fn expect_all_rows_shown(tab: BrowserTab, height: Int) {
+  (rows, panel) = (tab.bounding_boxes(css(".resident")), tab.bounding_box(css(".residents .panel")))
+  expect tab.bounding_box(css(".close-up")).y >= panel.y and panel.y + panel.height <= F64(height)
+  expect rows.size == 12 and rows.all(row => row.height >= 20.0)
+  expect rows[11].y + rows[11].height <= panel.y + panel.height
+}
+
 test "every jelly's row shows without scrolling, on any laptop and whoever is watched" {
   set_time_limit(120s)
   tab = open_tank(
     saved: each(full_aquarium(), Aquarium { ..mixed_aquarium(), day: 4 }),
     is_still: true,
   )
-  for (width, height) in [
-    (1041, 640), (1041, 716), (1041, 761), (1041, 791), (1280, 640), (1366, 768), (1920, 640),
-    (1920, 716), (1920, 761),
-  ] {
+  for (width, height) in laptops {
     tab.resize(width, height)
     for name in ["Opal", "Wisp", "Halo"] {
       tab.click(css(".resident .name", text: name))
-      (rows, panel) =
-        (tab.bounding_boxes(css(".resident")), tab.bounding_box(css(".residents .panel")))
-      expect tab.bounding_box(css(".close-up")).y >= panel.y
-        and panel.y + panel.height <= F64(height)
-      expect rows.size == 12 and rows.all(row => row.height >= 20.0)
-      expect rows[11].y + rows[11].height <= panel.y + panel.height
+      expect_all_rows_shown(tab, height)
     }
+  }
+}
+
+test "every row still shows under the wordiest close-up, of a torn parent that has no room" {
+  set_time_limit(120s)
+  var parent = adult(:lobed, true)
+  parent.paddles.tear(0, 0, 3)
+  crowd = evening_of([parent] + List.filled(11, Condition { length: 12 }))
+  tab = open_tank(saved: Aquarium { ..crowd, day: 4 }, is_still: true)
+  expect tab.has_text(css(".tonight"), "no room") and tab.count(css(".hindrance, .lacks")) == 2
+  for (width, height) in laptops + [(1041, 701), (1600, 761), (1600, 791)] {
+    tab.resize(width, height)
+    expect_all_rows_shown(tab, height)
   }
 }

@@ -4,6 +4,7 @@ import ./letters { Need }
 import ./names { name_of }
 import ./paddles { Stroke, paddle_count }
 import ./post { Refusal }
+import ./tank { Hindrance }
 
 pub table doing(stroke: Stroke) -> Str {
   :ahead  => "Swimming ahead"
@@ -38,6 +39,12 @@ table on_thriving(growth: Int, is_due: Bool, will_have_young: Bool) -> Text {
   _ | false | _     => "Will grow {growth} mm tonight."
   _ | true  | true  => "Will grow {growth} mm tonight, and is ready to spawn."
   _ | true  | false => "Will grow {growth} mm tonight, but there's no room for its young."
+}
+
+pub table on_hindrance(hindrance: Hindrance) -> Str {
+  :used_today => "Today's feeding by hand is used."
+  :full => "It's full, so it can't be fed by hand."
+  :no_pinch => "No pinch is left to feed it by hand."
 }
 
 // What a jelly lacks for the waiting letter. If it's the wrong species, nothing else matters.

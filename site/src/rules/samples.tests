@@ -35,11 +35,20 @@ pub fn evening_of(conditions: [Condition]) -> Aquarium {
 // A whole adult that's full, with one thriving night behind it, or else one that has eaten nothing.
 pub fn adult(species: Species, is_due: Bool) -> Condition {
   (length, meals) = if species == :lobed { (36, 10) } else { (21, 6) }
-  if is_due { Condition { species, length, meals, good_nights: 1 } } else { Condition { species, length } }
+  if is_due {
+    Condition { species, length, meals, good_nights: 1 }
+  } else {
+    Condition { species, length }
+  }
 }
 
 // So many adults of one species and then so many of the other. `due` has the parents' places.
 pub fn two_species(first: Species, counts: (Size, Size), due: [Int]) -> Aquarium {
   second: Species = if first == :lobed { :gooseberry } else { :lobed }
-  evening_of(List.filled_by(counts.0 + counts.1, i => adult(if i < counts.0 { first } else { second }, due.has(i))))
+  evening_of(
+    List.filled_by(
+      counts.0 + counts.1,
+      i => adult(if i < counts.0 { first } else { second }, due.has(i)),
+    )
+  )
 }
