@@ -37,6 +37,7 @@ pub fn watch(id: Size) { @watched_id = id }
 pub fn choose_inlet(index: InletIndex) { @chosen_inlet = index }
 
 pub fn set_inlet(index: InletIndex, inlet: Inlet) {
+  catch_up()
   if @aquarium.tank.inlets[index] == inlet { return }
   @aquarium.tank.inlets[index] = inlet
   save_deed()
@@ -44,12 +45,14 @@ pub fn set_inlet(index: InletIndex, inlet: Inlet) {
 
 pub fn feed() {
   if @is_night { return }
+  catch_up()
   @aquarium.tank.feed(@chosen_inlet, edit @rng)
   save_deed()
 }
 
 pub fn feed_by_hand(id: Size) {
   if @is_night { return }
+  catch_up()
   if @aquarium.tank.feed_by_hand(id, edit @rng) { save_deed() }
 }
 
@@ -71,6 +74,7 @@ fn end_day() {
 }
 
 pub fn rehome(id: Size) -> Bool {
+  catch_up()
   has_gone = @aquarium.tank.rehome(id)
   save_deed()
   has_gone
@@ -89,7 +93,8 @@ pub fn decline(offer: Offer) {
   if @aquarium.decline(offer) { save_deed() }
 }
 
-// Another window may have answered the letter without this one hearing of it.
+// Another window may have fed the jellies or answered the letter without this one hearing of it.
+// A deed on top of the older tank would be saved over that, and let it be done again.
 fn catch_up() {
   @saved.read_again()
   if @saved.found is some(found) and @aquarium.is_behind(found) { take_up_saved() }

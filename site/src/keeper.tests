@@ -1,6 +1,7 @@
 import json
 import test_tabs { BrowserTab, css, open_blank_tab, wait }
 import ./helpers { full_aquarium, ledger, open_letters, open_tank, pass_night }
+import ./rules/tank { Tank }
 
 with test_tabs
 
@@ -175,6 +176,7 @@ test "an open tank survives its save being spoiled" {
 table Deed   | day: Int | flow: Int | specks: Int | jellies: Int | gooseberries: Int | letters: Int {
   aim        | 4        | 7         | 0           | 12           | 0                 | 1
   feed       | 4        | 4         | 30          | 12           | 0                 | 1
+  by_hand    | 4        | 4         | 30          | 12           | 0                 | 1
   lights_out | 5        | 4         | 0           | 12           | 0                 | 1
   rehome     | 4        | 4         | 0           | 11           | 0                 | 1
   swap       | 4        | 4         | 0           | 12           | 1                 | 0
@@ -188,6 +190,7 @@ fn carry_out(deed: Deed, tab: BrowserTab) {
   match deed {
     :aim => tab.type("Flow", "7")
     :feed => tab.click("Release a pinch from A")
+    :by_hand => tab.click("Feed Opal by hand")
     :lights_out => tab.click("Lights out")
     :rehome => for button in ["Find Opal a new home", "Send Opal"] { tab.click(button) }
     :swap => for button in ["Offer Opal for the swap", "Swap Opal"] { tab.click(button) }
@@ -204,6 +207,7 @@ fn expect_done(deed: Deed, tab: BrowserTab) {
   expect ledger(tab).sum() == deed.specks and tab.count(css(".resident")) == deed.jellies
   expect tab.count(css(".berry")) == deed.gooseberries
     and tab.count(css(".waiting")) == deed.letters
+  expect tab.is_visible("Today's feeding by hand is used.") == (deed == :by_hand)
 }
 
 test "whatever the keeper does is done once, however soon they leave" {
@@ -262,4 +266,40 @@ test "a window that missed what the keeper did doesn't save over it" {
   expect_done(deed, behind)
   behind.reload()
   expect_done(deed, behind)
+}
+
+// A paused window that hasn't heard that another has released so many pinches, and then fed Dot by
+// hand.
+fn open_behind(pinches: Int) -> BrowserTab {
+  var ahead = Aquarium { ..full_aquarium(), day: 4 }, dice = random.new(1)
+  for _ in 0..pinches { ahead.tank.feed(0, edit dice) }
+  behind = open_tank(saved: ahead, is_still: true)
+  expect ahead.tank.feed_by_hand(4, edit dice)
+  ahead.deeds += 1
+  behind.store(:local, "aquarium", json.encode(ahead), is_heard: false)
+  behind
+}
+
+// What another window would open now. Hiding the tab would save again, and could mask a loss.
+fn stored_tank(tab: BrowserTab) -> Tank {
+  json.decode<Aquarium>(tab.stored(:local, "aquarium") else "").tank
+}
+
+test "a window that missed a feeding by hand can't give a second, or bring it back" {
+  set_time_limit(120s)
+  deed = each(Deed.by_hand, Deed.feed, Deed.aim, Deed.rehome, Deed.swap, Deed.decline)
+  behind = open_behind(0)
+  carry_out(deed, behind)
+  expect behind.is_visible("Today's feeding by hand is used.")
+  tank = stored_tank(behind)
+  expect tank.food.is_hand_feeding_used
+    and tank.food.released == (if deed == :feed { 60 } else { 30 })
+  dot = tank.jellies.first_where(jelly => jelly.id == 4) else panic("Dot has gone")
+  expect tank.food.floating[..30].all(speck => speck.position.distance_to(dot.center) <= 0.2)
+}
+
+test "a window that missed the eighth pinch going by hand can't release a ninth" {
+  behind = open_behind(7)
+  behind.click("Release a pinch from A")
+  expect ledger(behind) == [240, 0, 0] and stored_tank(behind).food.is_hand_feeding_used
 }
