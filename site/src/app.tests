@@ -165,3 +165,10 @@ test "the guide explains swaps and gooseberries" {
   expect tab.has_text(css(".guide"), "From day 4, other aquariums write to offer a swap")
   expect tab.has_text(css(".guide"), "They float up toward the drain")
 }
+
+test "the guide explains feeding by hand" {
+  tab = open_tank(is_still: true)
+  tab.click("Guide")
+  expect tab.has_text(css(".guide"), "Once a day, a close-up lets you leave a pinch just ahead")
+  expect tab.has_text(css(".guide"), "It's one of the day's 8")
+}

@@ -4,6 +4,7 @@ import widgets/shortcuts
 import ../commands
 import ../partings
 import ../rules/condition { most_torn_to_thrive }
+import ../rules/food { pinches_a_day }
 import ../rules/post { first_letter_day }
 
 pub view Guide(on.close) {
@@ -20,6 +21,10 @@ pub view Guide(on.close) {
       <li>
         <strong>"Feed them. "</strong>
         "A pinch rides out on the chosen inlet's jet. A jelly can't chase food, and only eats what it touches."
+      </li>
+      <li>
+        <strong>"Feed one by hand. "</strong>
+        "Once a day, a close-up lets you leave a pinch just ahead of a hungry jelly's mouth, even while paused. It's one of the day's {pinches_a_day}, and a neighbor may take some. The forecast only feeds from the inlet."
       </li>
       <li>
         <strong>"Turn the lights out. "</strong>
