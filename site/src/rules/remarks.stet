@@ -43,8 +43,8 @@ table on_thriving(growth: Int, is_due: Bool, will_have_young: Bool) -> Text {
 
 pub table on_hindrance(hindrance: Hindrance) -> Str {
   :used_today => "Today's feeding by hand is used."
-  :full => "It's full, so it can't be fed by hand."
-  :no_pinch => "No pinch is left to feed it by hand."
+  :full       => "It's full, so it can't be fed by hand."
+  :no_pinch   => "No pinch is left to feed it by hand."
 }
 
 // What a jelly lacks for the waiting letter. If it's the wrong species, nothing else matters.

@@ -214,6 +214,7 @@ fn Tank.spawners(self) -> List<Jelly> {
   due = @jellies.filter(jelly => jelly.condition.will_spawn())
   var queue = due.filter(jelly => @is_outnumbered(jelly.condition.species))
     + due.filter(jelly => not @is_outnumbered(jelly.condition.species))
+  proof outnumbered_come_first(self)
   queue.truncate(capacity - @jellies.size)
   queue
 }
@@ -237,6 +238,10 @@ pub fn Tank.pass_night(edit self, night: Night) {
     @jellies[i].condition
       == Condition { species: parents[i - old @jellies.size].condition.species, length: 12 }
   }
+
+  // Whatever their order, no place is left empty while a parent goes without.
+  spec due = (old @jellies).count(jelly => jelly.condition.will_spawn())
+  claim @jellies.size == min(old @jellies.size + due, capacity)
 
   // The morning has clear water and a whole ration, and the inlets are as the keeper left them.
   claim @food.released == 0 and not @food.is_hand_feeding_used and @inlets == old @inlets
@@ -296,4 +301,66 @@ proof fn things_are_true(tank: Tank, i: Int) {
 
   spec handed = tank.things()[..i] + tank.things()[i + 1..]
   claim identical(handed, tank.around(i))
+}
+
+proof fn outnumbered_come_first(tank: Tank) {
+  spec due = tank.jellies.filter(jelly => jelly.condition.will_spawn())
+  claim identical(
+    due.filter(jelly => tank.is_outnumbered(jelly.condition.species))
+      + due.filter(jelly => not tank.is_outnumbered(jelly.condition.species)),
+    tank.parents_in_turn(),
+  )
+
+  prove tank.head_count(:lobed) + tank.head_count(:gooseberry) == tank.jellies.size
+  if tank.head_count(:lobed) == tank.head_count(:gooseberry) {
+    filter_none(due, jelly => tank.is_outnumbered(jelly.condition.species))
+    filter_all(due, jelly => not tank.is_outnumbered(jelly.condition.species))
+  } else if tank.head_count(:lobed) < tank.head_count(:gooseberry) {
+    filter_same(
+      due,
+      jelly => tank.is_outnumbered(jelly.condition.species),
+      jelly => jelly.condition.species == :lobed,
+    )
+    filter_same(
+      due,
+      jelly => not tank.is_outnumbered(jelly.condition.species),
+      jelly => jelly.condition.species == :gooseberry,
+    )
+  } else {
+    filter_same(
+      due,
+      jelly => tank.is_outnumbered(jelly.condition.species),
+      jelly => jelly.condition.species == :gooseberry,
+    )
+    filter_same(
+      due,
+      jelly => not tank.is_outnumbered(jelly.condition.species),
+      jelly => jelly.condition.species == :lobed,
+    )
+  }
+}
+
+// The species with fewer jellies never loses a place to the other, however many places there are.
+pub proof fn the_fewer_are_never_passed_over(tank: Tank, species: Species) {
+  require 2 * tank.head_count(species) < tank.jellies.size
+
+  spec due = tank.jellies.filter(jelly => jelly.condition.will_spawn())
+  spec own = due.filter(jelly => jelly.condition.species == species)
+  claim own.size <= tank.parents_in_turn().size
+    and identical(tank.parents_in_turn()[..own.size], own)
+
+  prove tank.head_count(:lobed) + tank.head_count(:gooseberry) == tank.jellies.size
+  if species == :lobed {
+    filter_same(
+      due,
+      jelly => jelly.condition.species == species,
+      jelly => jelly.condition.species == :lobed,
+    )
+  } else {
+    filter_same(
+      due,
+      jelly => jelly.condition.species == species,
+      jelly => jelly.condition.species == :gooseberry,
+    )
+  }
 }
