@@ -63,7 +63,11 @@ pub fn Condition.radius(self) -> glass.Radius {
   (F64(@length) / 2.0 + F64(@kind().tentacles)) / glass.radius_mm
 }
 
-pub fn Condition.is_full(self) -> Bool { @meals >= @kind().appetite }
+pub fn Condition.is_full(self) -> Bool {
+  claim result == (@meals >= @figures().appetite)
+
+  @meals >= @kind().appetite
+}
 
 pub fn Condition.outlook(self) -> Outlook {
   if @meals == 0 { return :starving }

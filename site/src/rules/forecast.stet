@@ -104,6 +104,9 @@ pub fn Trial.run(edit self, steps: Size) -> Forecast? {
     every jelly in @tank.jellies { jelly.knocks <= 0 and jelly.condition.meals > 0 }
   }
 
+  // It judges the inlets, so nobody is helped by hand.
+  claim Tank.feed_by_hand never called
+
   for _ in 0..min(steps, last_step - @step) { @take_step() }
   if @step < last_step { return none }
   Forecast {

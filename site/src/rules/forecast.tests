@@ -40,6 +40,12 @@ test "each kind of flow gets its own verdict" {
   expect verdicts(wheel(0), 0) == (:scraping, :scraping)
 }
 
+test "a feeding by hand makes no difference to the forecast" {
+  var fed = new_tank(first_inlets), rng = random.new(1)
+  expect fed.feed_by_hand(4, edit rng)
+  expect forecast_of(fed, 0) == forecast_of(new_tank(first_inlets), 0)
+}
+
 test "a trial gives the same forecast however it's cut up" {
   var trial = Trial(new_tank(wheel(4)), 1)
   for _ in 0..8 { expect trial.run(70) is none }

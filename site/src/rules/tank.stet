@@ -100,6 +100,9 @@ pub fn Tank.feed(edit self, inlet: InletIndex, edit rng: Rng) {
   claim @inlets == old @inlets and identical(@jellies, old @jellies)
   claim @food.is_hand_feeding_used == old @food.is_hand_feeding_used
 
+  // There's no ninth pinch, however the eight were given.
+  claim @food.released == old @food.released + (if old @food.released <= 7 * 30 { 30 } else { 0 })
+
   @food.release(@inlets[inlet], edit rng)
 }
 
