@@ -324,21 +324,11 @@ proof fn outnumbered_come_first(tank: Tank) {
       jelly => tank.is_outnumbered(jelly.condition.species),
       jelly => jelly.condition.species == :lobed,
     )
-    filter_same(
-      due,
-      jelly => not tank.is_outnumbered(jelly.condition.species),
-      jelly => jelly.condition.species == :gooseberry,
-    )
   } else {
     filter_same(
       due,
       jelly => tank.is_outnumbered(jelly.condition.species),
       jelly => jelly.condition.species == :gooseberry,
-    )
-    filter_same(
-      due,
-      jelly => not tank.is_outnumbered(jelly.condition.species),
-      jelly => jelly.condition.species == :lobed,
     )
   }
 }
@@ -353,17 +343,4 @@ pub proof fn the_fewer_are_never_passed_over(tank: Tank, species: Species) {
     and identical(tank.parents_in_turn()[..own.size], own)
 
   prove tank.head_count(:lobed) + tank.head_count(:gooseberry) == tank.jellies.size
-  if species == :lobed {
-    filter_same(
-      due,
-      jelly => jelly.condition.species == species,
-      jelly => jelly.condition.species == :lobed,
-    )
-  } else {
-    filter_same(
-      due,
-      jelly => jelly.condition.species == species,
-      jelly => jelly.condition.species == :gooseberry,
-    )
-  }
 }
