@@ -106,35 +106,39 @@ round, and each wants a jelly with no torn paddle.
 
 ## Its rules, and how they're checked
 
+The proofs are about one window's copy of the tank, and hold for both species. It's only tested that each
+button acts on the right jelly, that the page shows what the rules work out, and that the tank is saved and
+shared between windows. Another window's save replaces the whole tank, and can take back what has just
+happened in this one. REVIEWS.md lists the known bugs.
+
 | Rule | Proved | Only tested |
 |-|-|-|
 | Currents never carry anything through the glass | Every jelly and speck, taken as a circle, is wholly inside the glass at all times, and a step leaves each mote of silt inside it. A jelly's circle is as wide as its body and tentacles. | The current itself only slides along the glass, and nothing jumps about. Silt starts inside. A jelly's paddles, flesh and tentacles are drawn within its circle, and that's the circle that marks the watched one. |
-| A jelly steers only by what touches it | In each step of the tank, a jelly goes by the true places of the specks and the other jellies, and those jellies' true sizes. Those that are more than 0.8 mm off make no difference to its stroke, heading or place, however many there are. Unless it's limp, it chooses afresh every 0.6 seconds, and with nothing touching, it swims ahead. | Where it takes the glass to be, which way it turns, and how a neighbor pushes it. |
+| A jelly steers only by what touches it | A speck or another jelly that's really more than 0.8 mm away makes no difference to how a jelly moves, however many there are. Unless it's limp, a jelly chooses a stroke every 0.6 seconds, and with nothing touching it, it swims ahead. | Where it takes the glass to be, which way it turns, and how a neighbor pushes it. |
 | A jelly swims with its paddles | Its own speed and its rate of turn are in proportion to the paddles that are intact and beating. One that's limp, or has none left, neither swims nor turns by itself. | Which rows beat in which stroke, and how the water carries and tumbles it. |
-| Every speck is floating, eaten or filtered out | The three counts add up to what was released that day. The eaten count equals the jellies' meals, with those of any that was rehomed or swapped. A jelly that's offered food eats one speck, from its trap, exactly when it's hungry and there's one there. The filter takes exactly the specks at the drain. Each night's diary entry accounts for all of that day's food. | That the trap lies within the jelly's circle, so that it eats only what it touches. That each step offers every jelly food, and loses a speck in no other way. How wide the drain is, and that the page shows the counts and draws each speck. |
+| Every speck is floating, eaten or filtered out | The three counts add up to what was released that day. The eaten count equals the jellies' meals, with those of any that was rehomed or swapped. On its turn to eat, a jelly takes one speck exactly when it's hungry and there's one within its mouth's reach. The filter takes exactly the specks at the drain. Each night's diary entry accounts for all of that day's food. | That its mouth reaches no further than its circle, so that it eats only what it touches. That every jelly gets a turn in each step, and that a speck is lost in no other way. How wide the drain is, and that the page shows the counts and draws each speck. |
 | A day has one feeding by hand at most, and eight pinches in all | A feeding by hand goes ahead exactly when today's is unused, the jelly is there and isn't full, and a pinch is left. It then uses up today's and one pinch, and adds thirty specks at rest. It changes no jelly, inlet or other speck, and a refusal changes nothing. A reason for refusing is always true. An inlet gives no ninth pinch. Either night brings the feeding by hand back, and drifting, other feeding, rehoming and swapping don't. | Where the cloud is, and that it fills Dot or Opal in a new tank nine times in ten. The close-up's words, and that it does nothing in the dark. That both limits hold across reloads and windows, and what a new tank or an old save starts with. |
-| A row shimmers only where it's intact and beating | Each paddle has one mark, which shimmers exactly when it's intact and its row is beating. The painter calls for a rainbow only for such a paddle, and as many times as there are of them. A limp jelly has none. | Where each paddle lies, and what reaches the canvas. Every paddle is read back in every stroke, for an adult, a hatchling and a gooseberry, and for the adult in the dark, with tears that no other row lies over. That the colors move. |
-| Jellies tear against the glass and the drain | A moving jelly is knocked exactly when it's touching the glass and has had five seconds since its last knock. That leaves it limp, and tears two paddles, or four on the drain, or no more than that if it's torn already. Nothing else changes its paddles as it moves. | Which paddles tear, and how deeply. That a torn jelly tears again just where a whole one would. |
-| Healthy jellies lengthen and multiply, and rows mend | At lights out, each jelly grows, shrinks and spawns by the numbers above, and every tear gets one night nearer to whole. Each parent has one whole, 12 mm hatchling of its own species while there's room, in the order above, so the species with fewer jellies never loses a place to the other. A jelly is promised young exactly when it's one of the parents that have room. No jelly is lost. | That the tank holds twelve, where the jellies wake up, and the diary's news of them. That the close-up says "ready to spawn" for that promise, and "no room" for any other parent. |
+| A row shimmers only where it's intact and beating | A rainbow is drawn only for a paddle that's intact and whose row is beating, and there are as many rainbows as such paddles. A limp jelly has none. | Where each paddle lies, and what reaches the canvas. Every paddle is read back in every stroke, for an adult, a hatchling and a gooseberry, and for the adult in the dark, with tears that no other row lies over. That the colors move. |
+| Jellies tear against the glass and the drain | While the tank runs, a jelly is knocked exactly when it's touching the glass and has had five seconds since its last knock. That leaves it limp. A whole jelly tears two paddles, or four on the drain, and a torn one no more than that. Nothing else changes its paddles as it moves. | Which paddles tear, and how deeply. That a torn jelly tears again just where a whole one would. |
+| Healthy jellies lengthen and multiply, and rows mend | At lights out, each jelly grows, shrinks and spawns by the numbers above, and every tear gets one night nearer to whole. Each parent has one whole, 12 mm hatchling of its own species while there's room, in the order above, so the species with fewer jellies never loses a place to the other. The parents that are counted as ready to spawn are exactly those that would get a hatchling. No jelly is lost. | That the tank holds twelve, where the jellies wake up, and the diary's news of them. That the close-up says "ready to spawn" for those parents, and "no room" for the rest. |
 | Time away is one night, and does no harm | After an hour or more, the tank passes exactly one night. A thriving jelly grows and spawns as at lights out, and any other only mends. None shrinks, and an adult's run of thriving nights ends only when it's due to spawn. A shorter time leaves the tank as it was. | That the page notes when you're there, with one tab or two. |
-| The forecast is for your own jellies | Its trial starts with your inlets and every one of your jellies, at its place, species, size and tears, with no meals or knocks. It feeds nobody by hand. The advice isn't "This suits everyone" if any of them ends the trial knocked or unfed. | That the verdicts and the names are what becomes of the tank in two minutes of that feeding, when it's worked out afresh, that the page shows it, and that it changes nothing in the real tank. That the advice on gooseberries leads to a good setting. |
+| The forecast is for your own jellies | Its trial starts with your inlets and every one of your jellies, at its place, species, size and tears, with no meals or knocks. It feeds nobody by hand. The advice isn't "This suits everyone" if any of them was knocked or ate nothing in the trial. That's no promise about the real tank, where a jelly can still tear within the two minutes. | That the trial runs for two minutes, and that the verdicts and the names match it. When it's worked out afresh, and that it changes nothing in the real tank. That the advice on gooseberries leads to a good setting. |
 | A letter is taken up once at most, and only with a jelly that fits | A letter waits from day 4, unless one was answered that day. A swap goes ahead exactly when that very letter is waiting and the jelly fits the table above, and otherwise changes nothing. Accepting or declining uses the letter up, and a night neither brings it back nor takes a waiting one away. | The letters' order and words, that the page names who fits and says why it refused, and that a second window's yes is refused. |
 | In a swap, that jelly alone leaves, and exactly one comes | The others, the inlets and the food stay as they were. The newcomer is last in the roster, in the middle and hungry, with the next name and no thriving nights. Neither drifting nor a night changes a jelly's species, or whether it came by swap. That day's diary entry records the swap. | The newcomer's species, size and tears, and the diary's words. |
 
-What's proved holds for both species.
-
-It's also proved that the page rehomes a jelly, swaps one or starts over only after a yes, and that rehoming takes
-only the jelly that was named. Drifting, feeding, rehoming and nights leave the inlets as they were, and
-a night keeps the diary's latest 29 entries beside its own.
+It's also proved that rehoming, swapping and Start over each wait for a yes, and that rehoming takes just one
+jelly. Drifting, feeding, rehoming and nights leave the inlets as they were, and a night keeps the diary's
+latest 29 entries beside its own. It isn't proved that the jelly that leaves is the one that you were asked
+about, or that nothing but Start over can replace your tank.
 
 The proofs are about calls that return, and assume that Stet's page runtime behaves as its model says.
-They can't follow a sine, which is why the trap, the glass's nearest point, the paddles' places and
-the cloud's are left to tests.
+They can't follow a sine, which is why the mouth's reach, the glass's nearest point, and the places of the
+paddles and the cloud are left to tests.
 
 A save is checked as it's read, and refused if its food doesn't add up, something in it is outside the
 glass, or a gooseberry is over 30 mm. That the page's own saves and older ones read back is only tested.
-So are how jellies and food drift, the layout, dragging and the keys, and that what you do outlasts
-leaving at once or another window's save. The water is a smooth formula, and not a fluid simulation.
+So are how jellies and food drift, the layout, dragging and the keys. The water is a smooth formula, and
+not a fluid simulation.
 
 ## The code
 
