@@ -58,3 +58,44 @@ Each was seen in Chromium, starting from a new tank that was paused at once.
 - **Should a refused save be offered back?** The page says that it couldn't be read, and saves a new tank in its
   place. The old text stays in storage as "aquarium.unread", but the page has no way to get it. I found no way
   to make the page write such a save.
+
+## 2027-01-09, a second look
+
+I read all of the code, and used the built page in Chromium where the review above hadn't. I tried touch,
+dragging out of the window, double clicks, held and modified keys, picking jellies in a crowd, and fifteen
+window sizes. I tried blocked storage, quitting the browser in the dark, a tab that was hidden, frozen or left
+by a link during an hour's play in another (on a shifted clock), and a tab of the page from before letters,
+left open beside this one. On the rules alone, I ran three sixteen-day games with swaps, left three settings
+for half an hour each, and followed the advice on gooseberries late, and with the inlets moved. What isn't
+listed below behaved as README.md says. The code hasn't changed, so bugs 1 to 3 are still open.
+
+### Bugs
+
+**4. On a phone, scrolling the page changes an inlet, and a jelly then tears.**
+- Input: open a new tank at 390 by 760 with a touch screen, at Real time. Scroll until the sliders show. Put a
+  finger on the Aim slider's line, 40 pixels from the screen's left edge, and swipe straight up to scroll on.
+- Right: the page scrolls, and A stays at 45° clockwise. The keeper didn't aim anything, and with the first
+  inlets nobody is knocked in half an hour.
+- Seen: the page scrolled, and A jumped to 73° counterclockwise. That was saved, and nothing offers the old
+  setting back. The forecast changed to "Pip would be knocked", and 76 seconds later Pip had four torn paddles,
+  in both of two runs. The same swipe on Flow shut A, and on Place it moved A from 60° to 275°.
+- How often: in every swipe that began on a slider. The three span the screen, between the tank and Lights out,
+  Pause and the close-up, so a keeper scrolls past them every day. This was Chromium's emulated touch, and not
+  a real phone. A bare slider does the same there.
+
+### For the owner to decide
+
+- **Should Decline slide into the place of "Offer Opal"?** Pass three unfed nights in a paused new tank, set
+  every inlet to 70/10, open Letters and run. Opal tears after two seconds, its button goes, and Decline takes
+  that spot. A click there, meant for the offer, declined the letter without asking, and it's then at least
+  four nights away. It needs the knock to come just before the click.
+- **Should an adult turn back into a hatchling?** A hatchling that never shrinks comes of age at exactly 36 mm.
+  One unfed night then makes it a "35 mm hatchling", which has tentacles again and fits letter 2. The diary says
+  only that it shrank, and after its next good night says "came of age" a second time. README.md's numbers allow it.
+- **Should a night end a jelly's five safe seconds?** I paused just after a knock, and turned the lights out.
+  The jelly woke on the glass, and was knocked again within a fifth of a second of running. That undid the
+  night's mending, from "2 nights to mend" back to 3.
+- **Should Pause outlast a reload?** A paused tank comes back running, even on a setting that was only being tried.
+- **Should A, B and C work while a slider is held?** Pressing C while dragging A's Place moved C from 300° to 73°.
+- **Should the tank have a least size?** At 342 by 192, which is 1366 by 768 zoomed to 400%, it's 23 pixels across.
+  At every other size that I tried it was at least 249, and every button and slider could be reached at all of them.
