@@ -1,4 +1,4 @@
-import test_tabs { css, role, wait }
+import test_tabs { BrowserTab, css, role, wait }
 import ../helpers { ledger, open_tank }
 
 with test_tabs
@@ -38,3 +38,50 @@ fn filtered_from(letter: Str) -> Int {
 test "most of a pinch that's aimed at the drain is wasted" { expect filtered_from("A") > 15 }
 
 test "food comes from the chosen inlet" { expect filtered_from("B") == 0 }
+
+const as_it_began: List<Text> = ["4 of 10", "45° clockwise", "60° from the top"]
+
+fn readings(tab: BrowserTab) -> List<Text> { tab.texts(css(".reading")) }
+
+fn thumbs(tab: BrowserTab) -> List<Text> { ["Flow", "Aim", "Place"].map(label => tab.value(label)) }
+
+fn scrolled(tab: BrowserTab) -> F64 { -tab.bounding_box(css("main")).y }
+
+// Leaves room to scroll on either way.
+fn scroll_to_sliders(tab: BrowserTab) {
+  tab.scroll_by(css("main"), 0.0, 300.0 - scrolled(tab))
+  expect scrolled(tab) == 300.0
+}
+
+fn open_phone() -> BrowserTab {
+  tab = open_tank(has_touch: true, is_still: true)
+  tab.resize(390, 760)
+  scroll_to_sliders(tab)
+  tab
+}
+
+// A slider's line is this many pixels below its top. It's 358 long, and 16 from the screen's edge.
+const line = 12.0
+
+test "a swipe that begins on a slider scrolls the page, and leaves the inlet as it was" {
+  set_time_limit(120s)
+  (slider, down) = each(("Aim", -150.0), ("Flow", -150.0), ("Place", 150.0))
+  tab = open_phone()
+  tab.finger_down(slider, 24.0, line)
+  tab.finger_move(slider, 24.0, line + down)
+  tab.finger_up()
+  expect (300.0 - scrolled(tab)) / down > 0.5
+  expect readings(tab) == as_it_began and thumbs(tab) == ["4", "45", "60"]
+  tab.reload()
+  expect readings(tab) == as_it_began
+}
+
+test "a sideways drag sets a slider as it goes, and doesn't scroll" {
+  tab = open_phone()
+  tab.finger_down("Aim", 275.0, line)
+  tab.finger_move("Aim", 179.0, line)
+  expect readings(tab)[1] == "at the middle"
+  tab.finger_up()
+  expect readings(tab) == ["4 of 10", "at the middle", "60° from the top"]
+  expect scrolled(tab) == 300.0
+}
