@@ -1,5 +1,6 @@
 import test_tabs { BrowserTab, css, role, wait }
 import ../helpers { ledger, open_tank }
+import ../rules/vector { Vector }
 
 with test_tabs
 
@@ -84,4 +85,29 @@ test "a sideways drag sets a slider as it goes, and doesn't scroll" {
   tab.finger_up()
   expect readings(tab) == ["4 of 10", "at the middle", "60° from the top"]
   expect scrolled(tab) == 300.0
+}
+
+// Any touch at all: it's the page that says whether it was a scroll. The save is compared too, so
+// an inlet can't be changed and then put back.
+test "wherever a finger lands and whichever way it goes, it never both scrolls and sets an inlet" {
+  set_time_limit(120s)
+  target = each("Flow", "Aim", "Place", css(".slider span", text: "Aim"), css(".tip.chosen"))
+  tab = open_phone()
+  tab.type("Place", "120")
+  var scrolls = 0
+  for turn in 0..16 {
+    scroll_to_sliders(tab)
+    (before, saved) = (thumbs(tab), tab.stored(:local, "aquarium"))
+    box = tab.bounding_box(target)
+    start = Vector { x: box.x + box.width * (0.1 + F64(turn) / 20.0), y: box.y + box.height / 2.0 }
+    end = start + Vector.toward((22.5 * F64(turn)).to_radians()) * 40.0
+    tab.finger_down(css("main"), start.x, start.y + 300.0)
+    tab.finger_move(css("main"), end.x, end.y + 300.0)
+    tab.finger_up()
+    if scrolled(tab) == 300.0 { continue }
+    scrolls += 1
+    expect thumbs(tab) == before and tab.stored(:local, "aquarium") == saved
+  }
+
+  expect (scrolls >= 6) == (target != css(".tip.chosen"))
 }
