@@ -102,6 +102,8 @@ round, and each wants a jelly with no torn paddle.
   that's absent has no bearing on the advice. If gooseberries scrape, the advice is about them first.
 - The forecast is worked out afresh when the page opens, when an inlet or the choice of inlet changes,
   and after a night, a rehoming, a swap or a new tank. Drifting and feeding don't change it.
+- Scrolling never changes an inlet. A finger sets a slider once it lifts or has gone 20 pixels sideways,
+  and a drag that the browser interrupts is undone.
 - Food that's still floating at night is filtered out. The pale streaks are silt, and aren't food.
 
 ## Its rules, and how they're checked
@@ -137,8 +139,8 @@ paddles and the cloud are left to tests.
 
 A save is checked as it's read, and refused if its food doesn't add up, something in it is outside the
 glass, or a gooseberry is over 30 mm. That the page's own saves and older ones read back is only tested.
-So are how jellies and food drift, the layout, dragging and the keys. The water is a smooth formula, and
-not a fluid simulation.
+So are how jellies and food drift, the layout, dragging and the keys, and that scrolling changes no inlet,
+which was tried with Chromium's emulated touch. The water is a smooth formula, and not a fluid simulation.
 
 ## The code
 

@@ -87,13 +87,47 @@ test "a sideways drag sets a slider as it goes, and doesn't scroll" {
   expect scrolled(tab) == 300.0
 }
 
+test "a tap, the mouse and the keys each set a slider, even straight after a scroll" {
+  set_time_limit(120s)
+  tab = open_phone()
+  tab.finger_down("Aim", 24.0, line)
+  tab.finger_move("Aim", 24.0, line - 50.0)
+  tab.finger_up()
+  (means, aim) =
+    each(("tap", "at the middle"), ("mouse", "at the middle"), ("key", "46° clockwise"))
+  match means {
+    "tap" => tab.tap("Aim")
+    "mouse" => tab.click("Aim")
+    else => tab.press_in("Aim", "right")
+  }
+
+  expect readings(tab) == ["4 of 10", aim, "60° from the top"]
+}
+
+test "a drag that the browser takes over is undone" {
+  tab = open_phone()
+  tab.finger_down("Aim", 275.0, line)
+  tab.finger_move("Aim", 179.0, line)
+  tab.cancel_touch()
+  expect readings(tab) == as_it_began and thumbs(tab) == ["4", "45", "60"]
+}
+
+test "a second finger that lands on a slider during a scroll sets nothing" {
+  tab = open_phone()
+  tab.finger_down(css("#pinches"), 5.0, 5.0)
+  tab.finger_move(css("#pinches"), 5.0, -45.0)
+  tab.finger_down("Aim", 24.0, line, finger: 2)
+  for finger in [2, 1] { tab.finger_up(finger: finger) }
+  expect scrolled(tab) > 300.0 and readings(tab) == as_it_began and thumbs(tab) == ["4", "45", "60"]
+}
+
 // Any touch at all: it's the page that says whether it was a scroll. The save is compared too, so
 // an inlet can't be changed and then put back.
 test "wherever a finger lands and whichever way it goes, it never both scrolls and sets an inlet" {
   set_time_limit(120s)
-  target = each("Flow", "Aim", "Place", css(".slider span", text: "Aim"), css(".tip.chosen"))
+  knob = css(".knob[data-inlet=B]")
+  target = each("Flow", "Aim", "Place", css(".slider:nth-child(2)"), knob)
   tab = open_phone()
-  tab.type("Place", "120")
   var scrolls = 0
   for turn in 0..16 {
     scroll_to_sliders(tab)
@@ -109,5 +143,5 @@ test "wherever a finger lands and whichever way it goes, it never both scrolls a
     expect thumbs(tab) == before and tab.stored(:local, "aquarium") == saved
   }
 
-  expect (scrolls >= 6) == (target != css(".tip.chosen"))
+  expect (scrolls >= 6) == (target != knob)
 }
