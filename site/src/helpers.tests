@@ -63,6 +63,15 @@ pub fn pick(tab: BrowserTab, name: Str) { tab.click(css(".resident .name", text:
 
 pub fn open_letters(tab: BrowserTab) { tab.click(css(".residents [role=tab]:nth-child(2)")) }
 
+// Sets the aim and flow of A, B and C in turn, which leaves C chosen.
+pub fn set_inlets(tab: BrowserTab, settings: [(Int, Int)]) {
+  for i, (aim, flow) in settings {
+    tab.click(role(:tab, ["A", "B", "C"][i]))
+    tab.type("Aim", "{aim}")
+    tab.type("Flow", "{flow}")
+  }
+}
+
 // Turns inlet C across the wheel, as a good keeper would, and feeds from it until all five are
 // full.
 pub fn feed_everyone(tab: BrowserTab) {

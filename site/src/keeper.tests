@@ -1,6 +1,6 @@
 import json
-import test_tabs { BrowserTab, css, open_blank_tab, wait }
-import ./helpers { full_aquarium, ledger, open_letters, open_tank, pass_night }
+import test_tabs { BrowserTab, becomes_true, css, open_blank_tab, wait }
+import ./helpers { full_aquarium, ledger, open_letters, open_tank, pass_night, set_inlets }
 import ./rules/tank { Tank }
 
 with test_tabs
@@ -302,4 +302,55 @@ test "a window that missed the eighth pinch going by hand can't release a ninth"
   behind = open_behind(7)
   behind.click("Release a pinch from A")
   expect ledger(behind) == [240, 0, 0] and stored_tank(behind).food.is_hand_feeding_used
+}
+
+fn meals_of_opal(tab: BrowserTab) -> Text? {
+  tab.attribute(css(".roster li:first-child .meals"), "aria-label")
+}
+
+fn run_until_opal_is_full(tab: BrowserTab) {
+  for button in ["Feed Opal by hand", "Real time"] { tab.click(button) }
+  expect becomes_true(20s, () => meals_of_opal(tab) == "has eaten 10 of 10")
+}
+
+// What can happen to a second window while it's paused.
+type Fate = closed | hidden | reloaded | pinch | left_alone
+
+fn meet(fate: Fate, tab: BrowserTab) {
+  match fate {
+    :closed => tab.close()
+    :hidden => tab.hide()
+    :reloaded => tab.reload()
+    :pinch => tab.click("Release a pinch from A")
+    :left_alone => wait(2m)
+  }
+}
+
+test "after a pause both windows show the meals, and nothing in the second takes them back" {
+  set_time_limit(120s)
+  fate = each(Fate.all)
+  (first, second) = (open_tank(is_still: true), open_tank(is_still: true))
+  run_until_opal_is_full(first)
+  first.click("Pause")
+  for tab in [first, second] { tab.set_frame_rate(1) }
+  wait(1s)
+  expect meals_of_opal(second) == "has eaten 10 of 10" and ledger(second) == ledger(first)
+  meet(fate, second)
+  expect meals_of_opal(first) == "has eaten 10 of 10"
+  pass_night(if fate is :closed | :hidden { first } else { second })
+  expect first.is_visible("69 mm adult") and first.texts(css(".resident .name")).has("Iris")
+}
+
+test "closing a second window doesn't mend a tear" {
+  set_time_limit(120s)
+  (first, second) = (open_tank(is_still: true), open_tank(is_still: true))
+  set_inlets(first, [(70, 10); 3])
+  first.click("Real time")
+  tears = css(".roster li:first-child .torn")
+  expect becomes_true(20s, () => first.count(tears) == 1)
+  first.click("Pause")
+  second.close()
+  expect first.texts(tears) == ["2 torn"]
+  first.reload()
+  expect first.texts(tears) == ["2 torn"]
 }

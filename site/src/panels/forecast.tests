@@ -1,5 +1,5 @@
 import test_tabs { BrowserTab, css, role, wait }
-import ../helpers { gooseberry, ledger, open_tank, pass_night, saved_tank }
+import ../helpers { gooseberry, ledger, open_tank, pass_night, saved_tank, set_inlets }
 import ../rules/aquarium { Aquarium, first_inlets }
 import ../rules/condition { Condition }
 import ../rules/tank { Tank }
@@ -10,15 +10,6 @@ with test_tabs
 fn lines(tab: BrowserTab) -> List<Text> {
   wait(500ms)
   tab.texts(css(".forecast dd"))
-}
-
-// Sets the aim and flow of A, B and C in turn, which leaves C chosen.
-fn set_inlets(tab: BrowserTab, settings: [(Int, Int)]) {
-  for i, (aim, flow) in settings {
-    tab.click(role(:tab, ["A", "B", "C"][i]))
-    tab.type("Aim", "{aim}")
-    tab.type("Flow", "{flow}")
-  }
 }
 
 test "a setting that will tear Prism isn't said to suit everyone" {
