@@ -1,7 +1,9 @@
 import json
 import test_tabs { BrowserTab, becomes_true, css, open_blank_tab, wait }
 import ./helpers { full_aquarium, ledger, open_letters, open_tank, pass_night, set_inlets }
+import ./rules/condition { Condition }
 import ./rules/tank { Tank }
+import ./rules/vector { Vector }
 
 with test_tabs
 
@@ -353,4 +355,71 @@ test "closing a second window doesn't mend a tear" {
   expect first.texts(tears) == ["2 torn"]
   first.reload()
   expect first.texts(tears) == ["2 torn"]
+}
+
+type Happening = meal | tear
+
+// The fourth day of a full tank, a moment before Prism eats or the last jelly is knocked.
+fn on_the_verge(happening: Happening) -> Aquarium {
+  var verge = Aquarium { ..full_aquarium(), day: 4 }, dice = random.new(1)
+  if happening == :tear {
+    expect verge.tank.rehome(11)
+    verge.tank.add(Condition { length: 50 }, Vector { y: 1.0 }, 3.1)
+    return verge
+  }
+
+  expect verge.tank.feed_by_hand(1, edit dice)
+  used = `"is_hand_feeding_used":`
+  json.decode<Aquarium>(json.encode(verge).replace("{used}true", "{used}false"))
+}
+
+// The meals that a window shows, and the torn jellies besides Wisp. A night moves meals to the
+// diary.
+fn meals_and_tears(tab: BrowserTab) -> Int {
+  diary = json.decode<Aquarium>(tab.stored(:local, "aquarium") else "").diary
+  ledger(tab)[1] + diary.sum(entry => entry.eaten) + tab.count(css(".resident .torn")) - 1
+}
+
+test "whatever is done in a paused window, a running one keeps what has only just happened" {
+  set_time_limit(120s)
+  deed = each(Deed.all.filter(deed => deed != :start_over))
+  happening = if deed == :feed { each(Happening.all) } else { :meal }
+  running = open_tank(saved: on_the_verge(happening), is_still: true)
+  paused = open_tank(is_still: true)
+  paused.set_frame_rate(1)
+  running.click("Real time")
+  wait(500ms)
+  before = meals_and_tears(running)
+  expect before > 0
+  carry_out(deed, paused)
+  expect meals_and_tears(running) >= before and meals_and_tears(paused) >= before
+}
+
+// The ways in which a window comes to save.
+type Prompt = deed | lights_out | hiding | time_away
+
+test "whatever is done in a paused window that missed a meal or a tear, it isn't taken back" {
+  set_time_limit(120s)
+  prompt = each(Prompt.all)
+  happening = if prompt == :deed { each(Happening.all) } else { :meal }
+  var ahead = Aquarium { ..on_the_verge(happening), seen_at: Clock.now() }, dice = random.new(1)
+  behind = open_tank(saved: ahead, is_still: true)
+  behind.set_frame_rate(1)
+  if prompt == :time_away { behind.hide() }
+  ahead.tank.advance(0.1, edit dice)
+  behind.store(:local, "aquarium", json.encode(ahead), is_heard: false)
+  match prompt {
+    :deed => carry_out(:aim, behind)
+    :lights_out => pass_night(behind)
+    :hiding => behind.hide()
+    :time_away => {
+      wait(61m)
+      behind.show()
+      wait(2s)
+    }
+  }
+
+  behind.reload()
+  expect meals_and_tears(behind) > 0
+  expect behind.texts(css("#day")) == [if prompt is :deed | :hiding { "Day 4" } else { "Day 5" }]
 }
