@@ -90,8 +90,12 @@ round, and each wants a jelly with no torn paddle.
   one night, however long it was. A jelly that's thriving then grows and spawns as at lights out.
   Any other only mends, and keeps its length and its run of thriving nights.
 - Lights out passes the night after two seconds, or at once if you leave the page before then.
-- Every window shows the same tank. If two save at once, the one that has seen more of what you did
-  wins. Only if you act in both at the same instant can one of the two deeds be lost.
+- Every window shows the same tank. What you do, each meal and each tear is saved at once, and so is a
+  pause, after which paused windows match. A paused window never takes back a meal or a tear.
+- Two windows that are both running each move their own copy, and keep to whichever is further on, so
+  the other's jellies can jump. If both copies have a meal or a tear in the same instant, one is lost.
+- A browser has no lock on its storage. So if you act in one window within a few milliseconds of a deed,
+  a meal or a tear in another, that can be lost too, or your deed can lose to the other deed.
 - The forecast runs a copy of the tank for two minutes. Its jellies start where yours are, with their
   sizes and tears, but hungry. They get four pinches of its own, whatever you've fed today.
 - Its paths run from where each jelly was when it was worked out. Green hatching shows where its food

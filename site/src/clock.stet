@@ -25,10 +25,15 @@ fn first_pace() -> Pace {
   if Window.matches_media("(prefers-reduced-motion: reduce)") { :paused } else { :gentle }
 }
 
-pub fn set_pace(pace: Pace) { @pace = pace }
+pub fn set_pace(pace: Pace) {
+  @pace = pace
+
+  // Other windows have to show the tank just as it stopped.
+  if pace == :paused { keeper.save() }
+}
 
 pub fn toggle_pace(pace: Pace) {
-  @pace = if @pace == pace { :gentle } else { pace }
+  set_pace(if @pace == pace { :gentle } else { pace })
 }
 
 task run_tank {

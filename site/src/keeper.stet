@@ -6,7 +6,8 @@ import ./rules/aquarium { Aquarium }
 import ./rules/inlet { Inlet, InletIndex }
 import ./rules/post { Offer, Swap }
 
-// What the keeper does is saved at once. The drifting in between is saved this often, in seconds.
+// What the keeper does is saved at once, and so is a meal or a knock. The drifting in between is
+// saved this often, in seconds.
 const save_interval = 3.0
 
 // If the page is open twice, each tab takes up what the other saves, so there's only one aquarium.
@@ -68,6 +69,7 @@ pub action turn_lights_out() {
 
 // Another tab may have ended the day while the lights were still fading here.
 fn end_day() {
+  catch_up()
   if @ending_day.take() != @aquarium.day { return }
   @aquarium.pass_night()
   save_deed()
@@ -101,6 +103,7 @@ fn catch_up() {
 }
 
 pub fn start_over() {
+  catch_up()
   turn_lights_out.stop()
   @ending_day = none
   @aquarium = Aquarium {
@@ -115,7 +118,9 @@ pub fn start_over() {
 
 // The page calls this on every frame that it's shown, so a long gap is time spent away.
 pub fn look_in() {
-  if @aquarium.look_in(Clock.now()) {
+  now = Clock.now()
+  if @aquarium.is_new_visit(now) { catch_up() }
+  if @aquarium.look_in(now) {
     save()
     tell_news("Welcome back. A night has passed.")
   }
@@ -128,9 +133,10 @@ fn tell_news(greeting: Str) {
 }
 
 pub fn advance(seconds: F64) {
-  @aquarium.tank.advance(seconds, edit @rng)
+  before = @aquarium.tank.meals_and_knocks()
+  @aquarium.advance(seconds, edit @rng)
   @unsaved_seconds += seconds
-  if @unsaved_seconds >= save_interval { save() }
+  if @unsaved_seconds >= save_interval or @aquarium.tank.meals_and_knocks() != before { save() }
 }
 
 fn save_deed() {
@@ -138,7 +144,7 @@ fn save_deed() {
   save()
 }
 
-fn save() {
+pub fn save() {
   mine = copy @aquarium
   @saved.change(stored => if not mine.is_behind(stored) { stored = copy mine })
   @unsaved_seconds = 0.0

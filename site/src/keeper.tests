@@ -1,6 +1,8 @@
 import json
 import test_tabs { BrowserTab, becomes_true, css, open_blank_tab, wait }
-import ./helpers { full_aquarium, ledger, open_letters, open_tank, pass_night, set_inlets }
+import ./helpers {
+  full_aquarium, ledger, open_letters, open_tank, pass_night, saved_tank, set_inlets,
+}
 import ./rules/condition { Condition }
 import ./rules/tank { Tank }
 import ./rules/vector { Vector }
@@ -352,9 +354,9 @@ test "closing a second window doesn't mend a tear" {
   expect becomes_true(20s, () => first.count(tears) == 1)
   first.click("Pause")
   second.close()
-  expect first.texts(tears) == ["2 torn"]
+  expect first.texts(tears) == ["4 torn"]
   first.reload()
-  expect first.texts(tears) == ["2 torn"]
+  expect first.texts(tears) == ["4 torn"]
 }
 
 type Happening = meal | tear
@@ -422,4 +424,29 @@ test "whatever is done in a paused window that missed a meal or a tear, it isn't
   behind.reload()
   expect meals_and_tears(behind) > 0
   expect behind.texts(css("#day")) == [if prompt is :deed | :hiding { "Day 4" } else { "Day 5" }]
+}
+
+test "a pause by the key shows in another window too, though there has only been drifting" {
+  set_time_limit(120s)
+  (first, second) = (open_tank(is_still: true), open_tank(is_still: true))
+  first.press("p")
+  wait(1s)
+  first.press("p")
+  paused = stored_tank(first)
+  expect paused != Aquarium().tank and saved_tank(second) == paused and saved_tank(first) == paused
+}
+
+test "two running windows come to the same meals, and neither count ever falls" {
+  set_time_limit(120s)
+  tabs = [open_tank(saved: on_the_verge(:meal), is_still: true), open_tank(is_still: true)]
+  tabs[0].click("Real time")
+  tabs[1].click("Four times as fast")
+  var eaten = 0
+  for _ in 0..6 {
+    wait(250ms)
+    expect ledger(tabs[0])[1] == ledger(tabs[1])[1] >= eaten
+    eaten = ledger(tabs[0])[1]
+  }
+
+  expect eaten >= 10
 }

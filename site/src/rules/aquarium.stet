@@ -1,5 +1,6 @@
 // Everything that lasts from one visit to the next.
 import json { Json }
+import random { Rng }
 import ./condition { Condition, Night }
 import ./diary { Entry }
 import ./inlet { Inlet, Inlets }
@@ -22,6 +23,7 @@ pub const first_inlets: Inlets = [
 
 // The diary has its newest entry first. `deeds` counts everything that the keeper has done in this
 // browser, even to an earlier tank. `tank_number` tells a new tank from the last, in every window.
+// `steps` counts how far this tank has run.
 pub data Aquarium {
   tank: Tank,
   day: Size = 1,
@@ -30,6 +32,7 @@ pub data Aquarium {
   deeds: Size = 0,
   tank_number: Size = 1,
   post: Post = Post {},
+  steps: Size = 0,
 }
 
 pub Aquarium is Json
@@ -55,8 +58,25 @@ fn travel_worn() -> Paddles {
   worn
 }
 
-// Whether this window's copy lacks something that the keeper has done to another's.
-pub fn Aquarium.is_behind(self, other: Aquarium) -> Bool { @deeds < other.deeds }
+// Whether this window's copy lacks something that has happened in another's. What the keeper has
+// done matters most, and mere drifting least.
+pub fn Aquarium.is_behind(self, other: Aquarium) -> Bool {
+  claim if @deeds != other.deeds { result == (@deeds < other.deeds) }
+
+  @progress() < other.progress()
+}
+
+fn Aquarium.progress(self) -> (Int, Int, Int, Int) {
+  (@deeds, @day, @tank.meals_and_knocks(), @steps)
+}
+
+pub fn Aquarium.advance(edit self, seconds: F64, edit rng: Rng) {
+  // A copy that has stood still can't replace one that has run on.
+  claim (old self).is_behind(self) and not @is_behind(old self)
+
+  @tank.advance(seconds, edit rng)
+  @steps += 1
+}
 
 // The letter that's waiting for an answer.
 pub fn Aquarium.offer(self) -> Offer? {
@@ -144,6 +164,10 @@ fn Aquarium.end_day(edit self, night: Night) {
   @day += 1
 }
 
+pub fn Aquarium.is_new_visit(self, now: Moment) -> Bool {
+  @seen_at is some(then) and now - then >= time_between_visits
+}
+
 // Notes that the keeper is here, and returns true if a night has passed since they last were.
 pub fn Aquarium.look_in(edit self, now: Moment) -> Bool {
   claim result == (old @seen_at is some(then) and now - then >= 1h)
@@ -164,7 +188,7 @@ pub fn Aquarium.look_in(edit self, now: Moment) -> Bool {
   // The night isn't passed a second time on the next look.
   claim @seen_at == now
 
-  is_new_visit = @seen_at is some(then) and now - then >= time_between_visits
+  is_new_visit = @is_new_visit(now)
   if is_new_visit { @end_day(:away) }
   @seen_at = now
   is_new_visit

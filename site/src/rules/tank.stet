@@ -37,6 +37,9 @@ pub fn Tank.for_trial(self) -> Tank {
 
 pub fn Tank.has_room(self) -> Bool { @jellies.size < capacity }
 
+// This goes up whenever a jelly eats or is knocked.
+pub fn Tank.meals_and_knocks(self) -> Int { @food.eaten + @jellies.sum(jelly => jelly.knocks) }
+
 // The nearest jelly that's at a point, or close enough for a finger to have meant it.
 pub fn Tank.jelly_near(self, point: Vector) -> read Jelly? {
   nearest = try @jellies.min_by(jelly => jelly.center.distance_to(point) - jelly.radius())
@@ -153,6 +156,7 @@ pub fn Tank.advance(edit self, seconds: F64, edit rng: Rng) {
   claim @food.released == old @food.released and @jellies.size == old @jellies.size
   claim @meals_rehomed == old @meals_rehomed and @inlets == old @inlets
   claim @food.is_hand_feeding_used == old @food.is_hand_feeding_used
+  claim @meals_and_knocks() >= old @meals_and_knocks()
 
   // Each jelly moves by what's really around it, and `only_touch_matters` says how little that is.
   claim every i in 0..@jellies.size {
@@ -171,6 +175,9 @@ pub fn Tank.advance(edit self, seconds: F64, edit rng: Rng) {
     invariant every waiting in i..@jellies.size {
       identical(@jellies[waiting], before.jellies[waiting])
     }
+
+    invariant @food.eaten >= before.food.eaten
+    invariant @jellies.sum(one => one.knocks) >= before.jellies.sum(one => one.knocks)
 
     proof things_are_true(before, i)
     edit jelly = @jellies[i]
