@@ -450,3 +450,31 @@ test "two running windows come to the same meals, and neither count ever falls" 
 
   expect eaten >= 10
 }
+
+fn lengths(tab: BrowserTab) -> List<Int> {
+  saved_tank(tab).jellies.map(jelly => Int(jelly.condition.length))
+}
+
+fn expect_untouched(tab: BrowserTab) {
+  expect tab.texts(css("#day")) == ["Day 1"] and tab.count(css(".toast")) == 0
+  expect lengths(tab) == [66, 57, 48, 24, 18]
+  tab.click("Diary")
+  expect tab.has_text(css(".residents"), "Nothing yet.")
+}
+
+test "a tank that's started while the lights fade in another window keeps its first day" {
+  set_time_limit(120s)
+  is_first_closed = each(false, true)
+  (first, second) = (open_tank(is_still: true), open_tank(is_still: true))
+  for tab in [first, second] { tab.set_frame_rate(1) }
+  for button in ["Guide", "Start a new tank"] { second.click(button) }
+  first.click("Lights out")
+  wait(1s)
+  second.click("Start over")
+  if is_first_closed { first.close() }
+  wait(10s)
+  if not is_first_closed { expect_untouched(first) }
+  expect_untouched(second)
+  pass_night(second)
+  expect second.texts(css("#day")) == ["Day 2"] and lengths(second) == [65, 56, 47, 23, 17]
+}
