@@ -478,3 +478,33 @@ test "a tank that's started while the lights fade in another window keeps its fi
   pass_night(second)
   expect second.texts(css("#day")) == ["Day 2"] and lengths(second) == [65, 56, 47, 23, 17]
 }
+
+// What another window may do in the dark, and how many nights this one's Lights out then passes.
+table Meanwhile | nights: Int {
+  aims          | 1
+  ends_the_day  | 0
+  starts_over   | 0
+}
+
+test "whatever is saved while the lights fade, a night passes only for that tank on that day" {
+  set_time_limit(120s)
+  (meanwhile, is_heard) = (each(Meanwhile.all), each(true, false))
+  var other = Aquarium { ..Aquarium(), day: if is_heard { 1 } else { 4 } }
+  tab = open_tank(saved: other, is_still: true)
+  tab.set_frame_rate(1)
+  tab.click("Lights out")
+  match meanwhile {
+    :aims => other.tank.inlets[0].flow = 7
+    :ends_the_day => other.pass_night()
+    :starts_over => other.tank_number += 1
+  }
+
+  other.deeds += 1
+  tab.store(:local, "aquarium", json.encode(other), is_heard: is_heard)
+  wait(2100ms)
+  expect tab.is_visible("The night passes…") == (meanwhile != :starts_over)
+  wait(3s)
+  for _ in 0..meanwhile.nights { other.pass_night() }
+  expect tab.texts(css("#day")) == ["Day {other.day}"] and saved_tank(tab) == other.tank
+  expect tab.count(css(".toast")) == (if meanwhile == :starts_over { 0 } else { 1 })
+}
