@@ -89,7 +89,8 @@ round, and each wants a jelly with no torn paddle.
 - The tank stands still while the page is closed or hidden. Being away for an hour or more passes
   one night, however long it was. A jelly that's thriving then grows and spawns as at lights out.
   Any other only mends, and keeps its length and its run of thriving nights.
-- Lights out passes the night after two seconds, or at once if you leave the page before then.
+- Lights out passes the night after two seconds, or at once if you leave the page before then. Starting
+  over in any window calls that night off, and the lights come back on.
 - Every window shows the same tank. What you do, each meal and each tear is saved at once, and so is a
   pause, after which paused windows match. A paused window never takes back a meal or a tear.
 - Two windows that are both running each move their own copy, and keep to whichever is further on, so

@@ -75,6 +75,12 @@ fn end_day() {
   save_deed()
 }
 
+// A night belongs to the tank that it was chosen for, so it goes when that tank does.
+fn call_off_night() {
+  turn_lights_out.stop()
+  @ending_day = none
+}
+
 pub fn rehome(id: Size) -> Bool {
   catch_up()
   has_gone = @aquarium.tank.rehome(id)
@@ -104,8 +110,7 @@ fn catch_up() {
 
 pub fn start_over() {
   catch_up()
-  turn_lights_out.stop()
-  @ending_day = none
+  call_off_night()
   @aquarium = Aquarium {
     ..Aquarium(),
     deeds: @aquarium.deeds,
@@ -156,6 +161,7 @@ fn take_up_saved() {
 
   // Storage has no lock, so another window may save before it hears of the keeper's last deed.
   if found.is_behind(@aquarium) { return save() }
+  if found.tank_number != @aquarium.tank_number { call_off_night() }
   @aquarium = found
   @unsaved_seconds = 0.0
 }

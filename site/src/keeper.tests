@@ -508,3 +508,12 @@ test "whatever is saved while the lights fade, a night passes only for that tank
   expect tab.texts(css("#day")) == ["Day {other.day}"] and saved_tank(tab) == other.tank
   expect tab.count(css(".toast")) == (if meanwhile == :starts_over { 0 } else { 1 })
 }
+
+test "a window that missed what the keeper did can still start over" {
+  behind = open_tank(is_still: true)
+  ahead = Aquarium { ..full_aquarium(), deeds: 5 }
+  behind.store(:local, "aquarium", json.encode(ahead), is_heard: false)
+  carry_out(:start_over, behind)
+  behind.reload()
+  expect_untouched(behind)
+}
