@@ -1,4 +1,4 @@
-import test_tabs { BrowserTab, css, role, wait }
+import test_tabs { BrowserTab, becomes_true, css, role, wait }
 import ../helpers { full_aquarium, ledger, open_tank, pass_night, pick, saved_tank }
 import ../rules/aquarium { Aquarium }
 import ../rules/samples { serve }
@@ -108,4 +108,28 @@ test "rehoming doesn't bring the feeding by hand back, and a new tank does" {
   expect tab.is_visible(role(:img, "Prism, magnified")) and by_hand(tab) == used
   for button in ["Guide", "Start a new tank", "Start over"] { tab.click(button) }
   expect by_hand(tab) == "Feed Opal by hand"
+}
+
+fn tonight(tab: BrowserTab) -> Text { tab.texts(css(".tonight")).join(" ") }
+
+test "Wisp is too torn to grow on its first night, however much it eats, and can be fed by hand" {
+  set_time_limit(120s)
+  tab = open_tank(is_still: true)
+  pick(tab, "Wisp")
+  expect tonight(tab) == "Will shrink unless it eats, and is too torn to grow tonight."
+  for button in ["Feed Wisp by hand", "Real time"] { tab.click(button) }
+  expect becomes_true(20s, () => {
+    expect tonight(tab).contains("too torn to grow tonight") and not tonight(tab).contains("thrive")
+    tonight(tab) == "Fed, but too torn to grow tonight."
+  })
+}
+
+test "a night later Wisp has six torn paddles, and food will make it thrive" {
+  var aquarium = Aquarium()
+  aquarium.pass_night()
+  serve(edit aquarium, [0, 0, 9])
+  tab = open_tank(saved: aquarium, is_still: true)
+  pick(tab, "Wisp")
+  expect tab.has_text(css(".close-up"), "6 of 64 paddles torn")
+  expect tonight(tab) == "Needs 1 more speck to thrive."
 }

@@ -22,6 +22,14 @@ test "a badly torn jelly is told apart from a hungry one" {
   expect on_paddles(torn) == "7 of 64 paddles torn, 1 night to mend"
 }
 
+test "a badly torn jelly that's hungry isn't told that food will make it thrive" {
+  var torn = Condition { length: 50 }
+  for row in 0..7 { torn.paddles.tear(row, 0, 1) }
+  for hungry in [Condition { ..torn, meals: each(1..10) }, Condition { ..torn, length: 12 }] {
+    expect on_tonight(hungry, false) == "It's too torn to grow tonight."
+  }
+}
+
 test "it says all that a jelly lacks, unless it's the wrong species" {
   expect on_lacks([:length(60), :wholeness])
     == "The letter wants 60 mm or more, and no torn paddle."
