@@ -160,7 +160,7 @@ spec fn Condition.figures(self) -> Figures {
   }
 }
 
-spec fn Condition.is_thriving(self) -> Bool {
+pub spec fn Condition.is_thriving(self) -> Bool {
   @meals >= @figures().appetite and @paddles.torn_count() <= 6
 }
 

@@ -22,6 +22,14 @@ pub fn on_paddles(condition: Condition) -> Text {
 
 // What will happen to it tonight, or what it still needs.
 pub fn on_tonight(condition: Condition, will_have_young: Bool) -> Text {
+  // It says that food will make a jelly thrive only if it would.
+  spec fed = Condition { ..condition, meals: 10 }
+  claim if result.ends_with("to thrive.") { fed.is_thriving() and not condition.is_thriving() }
+
+  // It warns of each setback exactly when that's coming.
+  claim result.ends_with("too torn to grow tonight.") == (condition.paddles.torn_count() > 6)
+  claim result.starts_with("Will shrink") == (condition.after_night().length < condition.length)
+
   growth = condition.after_night().length - condition.length
   wanted = (condition.kind().appetite - condition.meals).with_noun("more speck", "more specks")
   match condition.outlook() {
