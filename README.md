@@ -77,6 +77,8 @@ round, and each wants a jelly with no torn paddle.
   half, and safe from another knock for five. A tear mends in two to four nights.
 - A jelly thrives if it's full and has at most six torn paddles. A lobed one then grows 3 mm in the
   night, up to 72 mm, or 6 mm if it's a hatchling. It's an adult from 36 mm.
+- The close-up of a jelly with more than six torn paddles says that it's too torn to grow tonight, however
+  much it has eaten, and also if it would shrink. It can still be fed by hand.
 - A gooseberry is full on 6 specks, and grows 3 mm on a thriving night, up to 30 mm. It's an adult from
   21 mm. At every size it fishes with its whole circle, and floats up toward the drain.
 - An adult spawns on every second thriving night in a row, and its young are of its own species. The

@@ -99,6 +99,14 @@ test "at 1366 by 768, a hungry jelly that fits the letter has all three offers i
   }
 }
 
+test "at 1366 by 768, the longest remark on a torn jelly leaves all twelve names in view" {
+  tab = open_tank(saved: Aquarium { ..mixed_aquarium(), day: 4 }, is_still: true)
+  tab.resize(1366, 768)
+  tab.click(css(".resident .name", text: "Wisp"))
+  expect tab.has_text(css(".tonight"), "Will shrink unless it eats, and is too torn")
+  expect is_in_view(tab, ".roster li:nth-child(12)", 1366, 768)
+}
+
 test "at 800 by 390, the whole tank and the Aim slider are both in view" {
   tab = open_tank(is_still: true)
   tab.resize(800, 390)

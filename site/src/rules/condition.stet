@@ -69,10 +69,12 @@ pub fn Condition.is_full(self) -> Bool {
   @meals >= @kind().appetite
 }
 
+pub fn Condition.is_too_torn(self) -> Bool { @paddles.torn_count() > most_torn_to_thrive }
+
 pub fn Condition.outlook(self) -> Outlook {
   if @meals == 0 { return :starving }
   if not @is_full() { return :peckish }
-  if @paddles.torn_count() > most_torn_to_thrive { :too_torn } else { :thriving }
+  if @is_too_torn() { :too_torn } else { :thriving }
 }
 
 pub fn Condition.will_spawn(self) -> Bool {

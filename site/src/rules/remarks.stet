@@ -32,8 +32,12 @@ pub fn on_tonight(condition: Condition, will_have_young: Bool) -> Text {
 
   growth = condition.after_night().length - condition.length
   wanted = (condition.kind().appetite - condition.meals).with_noun("more speck", "more specks")
+  is_too_torn = condition.is_too_torn()
   match condition.outlook() {
+    :starving if growth < 0 and is_too_torn =>
+      "Will shrink unless it eats, and is too torn to grow tonight."
     :starving if growth < 0 => "Will shrink tonight unless it eats."
+    :starving | :peckish if is_too_torn => "It's too torn to grow tonight."
     :starving | :peckish => "Needs {wanted} to thrive."
     :too_torn => "Fed, but too torn to grow tonight."
     :thriving => on_thriving(growth, condition.will_spawn(), will_have_young)
