@@ -21,6 +21,26 @@ test "a setting that will tear Prism isn't said to suit everyone" {
   expect tab.is_visible("Your jellies, over the next two minutes")
 }
 
+test "Opal is named for a setting that tears it in 23 seconds, at either pace and any frame rate" {
+  set_time_limit(120s)
+  (rate, (key, speed)) = (each(10, 30, 60), each(("h", 4), ("p", 1)))
+  tab = open_tank(is_still: true)
+  set_inlets(tab, [(40, 8), (50, 7), (-10, 6)])
+  expect lines(tab)[0] == "scrape the glass"
+  expect tab.texts(css(".knocked")) == ["Opal would be knocked."]
+
+  // A small tank is much quicker to draw.
+  tab.resize(340, 190)
+  tab.set_frame_rate(rate)
+  wait(500ms)
+  tab.press(key)
+  tears = css(".roster li:first-child .torn")
+  wait(22s / speed)
+  expect tab.count(tears) == 0
+  wait(2s / speed)
+  expect tab.count(tears) == 1
+}
+
 test "a forecast changes nothing in the real tank, though its jellies are torn and fed" {
   tab = open_tank(is_still: true)
   set_inlets(tab, [(30, 4), (60, 3), (-5, 6)])
