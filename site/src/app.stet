@@ -10,7 +10,7 @@ import ./panels/forecast { Outlook }
 import ./panels/inlets { InletControls }
 import ./panels/residents { Residents }
 import ./panels/toolbar { Toolbar }
-import ./rules/tank { Tank }
+import ./rules/tank { Tank, step_seconds }
 import ./stage { Stage }
 
 // Nothing is given up unless the keeper has said yes.
@@ -21,6 +21,9 @@ claim before keeper.start_over() { dialog.confirm returned true }
 // Nor can a handler go around the keeper to the tank itself.
 claim before Tank.rehome(_, _) { dialog.confirm returned true }
 claim before Tank.exchange(_, _, _) { dialog.confirm returned true }
+
+// The tank and its forecast take the very same steps, whatever the pace and the frame rate.
+claim before Tank.advance(_, seconds, _) { seconds == step_seconds }
 
 view Page() {
   <main

@@ -4,8 +4,7 @@ import ./keeper
 import ./paint/animal { Light }
 import ./rules/current { Current }
 import ./rules/silt { Mote }
-
-const step_seconds = 0.1
+import ./rules/tank { step_seconds }
 
 // How long the lights take to fade out or in.
 const fade_seconds = 1.2

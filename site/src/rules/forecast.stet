@@ -77,18 +77,11 @@ pub type Trial {
 }
 
 pub fn Trial.new(real: Tank, feeding_inlet: InletIndex) -> Trial {
-  // It has the keeper's own jellies, as and where they are, with today's meals and knocks left out.
+  // It has the keeper's own jellies, just as and where they are, with only today's meals left out.
   claim result.tank.inlets == real.inlets and result.tank.food.released == 0
   claim result.tank.jellies.size == real.jellies.size
   claim every i, tried in result.tank.jellies {
-    tried.id == real.jellies[i].id
-      and identical(tried.center, real.jellies[i].center)
-      and identical(tried.heading, real.jellies[i].heading)
-      and tried.condition.species == real.jellies[i].condition.species
-      and tried.condition.length == real.jellies[i].condition.length
-      and tried.condition.paddles == real.jellies[i].condition.paddles
-      and tried.condition.meals == 0
-      and tried.knocks == 0
+    tried.is_same_but_for_meals(real.jellies[i]) and tried.condition.meals == 0
   }
 
   tracks = real.jellies.map(jelly => Track { kind: jelly.condition.kind(), points: [jelly.center] })

@@ -12,6 +12,9 @@ import ./vector { Vector }
 
 pub const capacity = 12
 
+// A step of another length takes a jelly along another path, so the page only takes this one.
+pub const step_seconds = 0.1
+
 // Why a jelly can't be fed by hand.
 pub type Hindrance = used_today | full | no_pinch
 
