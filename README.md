@@ -101,6 +101,9 @@ round, and each wants a jelly with no torn paddle.
   a meal or a tear in another, that can be lost too, or your deed can lose to the other deed.
 - The forecast runs a copy of the tank for two minutes. Its jellies start where yours are, with their
   sizes and tears, but hungry. They get four pinches of its own, whatever you've fed today.
+- It takes the same steps as the tank, ten to a second of the tank's time, whatever the pace and the frame
+  rate. Its first pinch is at 30 seconds. So with no food in the water, it knocks until then just those
+  that the tank would. After that, where each speck goes is partly luck.
 - Its paths run from where each jelly was when it was worked out. Green hatching shows where its food
   goes, since only real food is amber.
 - Its three kinds are lobed adults, lobed hatchlings, and gooseberries of any age.

@@ -20,6 +20,9 @@ pub var light = Light { time: 0.0, darkness: 0.0 }
 pub var motes: List<Mote> = []
 var rng = random.new(1)
 
+// The tank's time that has gone by since its last step.
+var spare_seconds = 0.0
+
 fn first_pace() -> Pace {
   if Window.matches_media("(prefers-reduced-motion: reduce)") { :paused } else { :gentle }
 }
@@ -44,7 +47,8 @@ task run_tank {
 
     // A hidden tab gets no frames, so a long gap counts as a short one.
     seconds = min(now - last_frame, 250.0) / 1000.0
-    advance(seconds * @pace.speed)
+    advance_tank(seconds * @pace.speed)
+    advance_silt(seconds * @pace.speed)
 
     // The shimmer isn't hurried, since it would turn into a flicker.
     if @pace != :paused { @light.time += seconds }
@@ -53,12 +57,19 @@ task run_tank {
   }
 }
 
-fn advance(seconds: F64) {
+fn advance_tank(seconds: F64) {
+  @spare_seconds += seconds
+  while @spare_seconds >= step_seconds {
+    keeper.advance()
+    @spare_seconds -= step_seconds
+  }
+}
+
+fn advance_silt(seconds: F64) {
   current = Current(keeper.aquarium.tank.inlets)
   var left = seconds
   while left > 0.0 {
     step = min(left, step_seconds)
-    keeper.advance(step)
     for edit mote in @motes { mote.advance(current, step, edit @rng) }
     left -= step
   }

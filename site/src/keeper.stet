@@ -5,6 +5,7 @@ import widgets/toasts
 import ./rules/aquarium { Aquarium }
 import ./rules/inlet { Inlet, InletIndex }
 import ./rules/post { Offer, Swap }
+import ./rules/tank { step_seconds }
 
 // What the keeper does is saved at once, and so is a meal or a knock. The drifting in between is
 // saved this often, in seconds.
@@ -137,10 +138,10 @@ fn tell_news(greeting: Str) {
   toasts.show("{greeting} {latest.sentences().join(" ")}{mail}", duration: 9s)
 }
 
-pub fn advance(seconds: F64) {
+pub fn advance() {
   before = @aquarium.tank.meals_and_knocks()
-  @aquarium.advance(seconds, edit @rng)
-  @unsaved_seconds += seconds
+  @aquarium.advance(edit @rng)
+  @unsaved_seconds += step_seconds
   if @unsaved_seconds >= save_interval or @aquarium.tank.meals_and_knocks() != before { save() }
 }
 

@@ -4,7 +4,7 @@ import ../rules/forecast { Forecast, Trial, Verdict }
 import ../rules/inlet { letter_of }
 import ../rules/names { listed }
 
-const steps_at_a_time = 30
+const steps_at_a_time = 60
 
 var latest: Forecast? = none
 var is_stale = true

@@ -186,7 +186,7 @@ test "it's for food from the chosen inlet" {
   from_a = lines(tab)[3]
   tab.click(role(:tab, "C"))
   var trial = Trial(Aquarium().tank, 2)
-  percent = trial.run(600)?.percent_filtered else panic("the trial didn't end")
+  percent = trial.run(1200)?.percent_filtered else panic("the trial didn't end")
   expect lines(tab)[3] == "{percent}% down the drain" and lines(tab)[3] != from_a
   expect tab.is_visible("Food from C")
 }

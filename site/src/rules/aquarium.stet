@@ -6,7 +6,7 @@ import ./diary { Entry }
 import ./inlet { Inlet, Inlets }
 import ./paddles { Paddles }
 import ./post { Offer, Post, Refusal, Swap, first_letter_day }
-import ./tank { Tank }
+import ./tank { Tank, step_seconds }
 import ./vector { Vector }
 
 const diary_size = 30
@@ -70,11 +70,11 @@ fn Aquarium.progress(self) -> (Int, Int, Int, Int) {
   (@deeds, @day, @tank.meals_and_knocks(), @steps)
 }
 
-pub fn Aquarium.advance(edit self, seconds: F64, edit rng: Rng) {
+pub fn Aquarium.advance(edit self, edit rng: Rng) {
   // A copy that has stood still can't replace one that has run on.
   claim (old self).is_behind(self) and not @is_behind(old self)
 
-  @tank.advance(seconds, edit rng)
+  @tank.advance(step_seconds, edit rng)
   @steps += 1
 }
 

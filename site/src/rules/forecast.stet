@@ -2,18 +2,21 @@
 // It's a guide and not a promise, since a knock can come later, or with other feeding.
 import random { Rng }
 import ./condition { Kind }
-import ./drift { longest_step }
 import ./inlet { InletIndex }
-import ./tank { Tank }
+import ./jelly { Jelly }
+import ./tank { Tank, step_seconds }
 import ./vector { Vector }
 
-// These are counted in steps, of which there are five a second.
-const settled_at = 150
-const steps_between_pinches = 75
-const halfway = 300
-const fed_by = 450
-const last_step = 600
-const steps_between_points = 3
+// These are counted in steps, of which there are ten a second.
+const settled_at = 300
+const steps_between_pinches = 150
+const halfway = 600
+const fed_by = 900
+const last_step = 1200
+const steps_between_points = 6
+
+// Every trial scatters its food with the same luck, so a tank and a setting have just one forecast.
+const food_seed = 9
 
 // A group that goes hungry is stranded if it averages this near the middle in the second minute.
 const middle_radius = 0.45
@@ -68,6 +71,7 @@ pub table advice(adults: Verdict, hatchlings: Verdict, gooseberries: Verdict) ->
 // A trial is run a little at a time, so that the page needn't stall for it.
 pub type Trial {
   tank: Tank,
+  starters: List<Jelly>,
   feeding_inlet: InletIndex,
   rng: Rng,
   step: Size = 0,
@@ -79,13 +83,19 @@ pub type Trial {
 pub fn Trial.new(real: Tank, feeding_inlet: InletIndex) -> Trial {
   // It has the keeper's own jellies, just as and where they are, with only today's meals left out.
   claim result.tank.inlets == real.inlets and result.tank.food.released == 0
-  claim result.tank.jellies.size == real.jellies.size
+  claim result.tank.jellies.size == real.jellies.size and identical(result.starters, real.jellies)
   claim every i, tried in result.tank.jellies {
     tried.is_same_but_for_meals(real.jellies[i]) and tried.condition.meals == 0
   }
 
   tracks = real.jellies.map(jelly => Track { kind: jelly.condition.kind(), points: [jelly.center] })
-  Trial { tank: real.for_trial(), feeding_inlet, rng: random.new(1), tracks }
+  Trial {
+    tank: real.for_trial(),
+    starters: real.jellies,
+    feeding_inlet,
+    rng: random.new(food_seed),
+    tracks,
+  }
 }
 
 // Runs up to `steps` more of the trial, and returns the forecast once it's over.
@@ -94,8 +104,13 @@ pub fn Trial.run(edit self, steps: Size) -> Forecast? {
   claim if result is some(forecast)
       and advice(forecast.adults, forecast.hatchlings, forecast.gooseberries)
         .starts_with("This suits everyone") {
-    every jelly in @tank.jellies { jelly.knocks <= 0 and jelly.condition.meals > 0 }
+    every jelly in @tank.jellies {
+      jelly.condition.meals > 0
+        and every starter in @starters { starter.id != jelly.id or jelly.knocks <= starter.knocks }
+    }
   }
+
+  claim identical(@starters, old @starters)
 
   // It judges the inlets, so nobody is helped by hand.
   claim Tank.feed_by_hand never called
@@ -106,7 +121,7 @@ pub fn Trial.run(edit self, steps: Size) -> Forecast? {
     adults: @verdict(:adult),
     hatchlings: @verdict(:hatchling),
     gooseberries: @verdict(:gooseberry),
-    knocked: @tank.jellies.filter(jelly => jelly.knocks > 0).map(jelly => jelly.id),
+    knocked: @tank.jellies.filter(jelly => @has_knocked(jelly)).map(jelly => jelly.id),
     percent_filtered: 100 * @tank.food.filtered / max(1, @tank.food.released),
     tracks: @tracks,
     food_trail: @food_trail,
@@ -117,7 +132,7 @@ pub fn Trial.run(edit self, steps: Size) -> Forecast? {
 fn Trial.take_step(edit self) {
   is_feeding_time = settled_at <= @step < fed_by and @step % steps_between_pinches == 0
   if is_feeding_time { @tank.feed(@feeding_inlet, edit @rng) }
-  @tank.advance(longest_step, edit @rng)
+  @tank.advance(step_seconds, edit @rng)
   @step += 1
   for jelly in @tank.jellies {
     if jelly.since_knock == 0.0 { @knock_spots.push(jelly.center.direction()) }
@@ -130,10 +145,14 @@ fn Trial.take_step(edit self) {
   }
 }
 
+fn Trial.has_knocked(self, jelly: Jelly) -> Bool {
+  @starters.any(starter => starter.id == jelly.id and starter.knocks < jelly.knocks)
+}
+
 fn Trial.verdict(self, kind: Kind) -> Verdict {
   group = @tank.jellies.filter(jelly => jelly.condition.kind() == kind)
   if group.is_empty() { return :absent }
-  if group.any(jelly => jelly.knocks > 0) { return :scraping }
+  if group.any(jelly => @has_knocked(jelly)) { return :scraping }
 
   // The trial has half of a day's food, so half of a day's meals is doing well.
   meals = group.sum(jelly => jelly.condition.meals)

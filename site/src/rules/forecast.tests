@@ -1,6 +1,7 @@
 import ./aquarium { Aquarium, first_inlets }
 import ./condition { Condition }
 import ./inlet { Flow, Inlet, Inlets }
+import ./samples { serve }
 
 fn wheel(flow: Flow, last_aim: inlet.Aim = 70) -> Inlets {
   [
@@ -48,8 +49,8 @@ test "a feeding by hand makes no difference to the forecast" {
 
 test "a trial gives the same forecast however it's cut up" {
   var trial = Trial(new_tank(wheel(4)), 1)
-  for _ in 0..8 { expect trial.run(70) is none }
-  expect trial.run(70) == forecast_of(new_tank(wheel(4)), 1)
+  for _ in 0..8 { expect trial.run(140) is none }
+  expect trial.run(140) == forecast_of(new_tank(wheel(4)), 1)
 }
 
 test "in still water, some jellies sink to the glass and others rise to it" {
@@ -231,10 +232,10 @@ fn stocked(inlets: Inlets, residents: [Resident]) -> Tank {
 
 // The real tank after two minutes, with a pinch at 30, 45, 60 and 75 seconds.
 fn two_minutes_on(take kept: Tank, feeding_inlet: InletIndex) -> Tank {
-  var rng = random.new(1)
-  for step in 0..600 {
-    if step is 150 | 225 | 300 | 375 { kept.feed(feeding_inlet, edit rng) }
-    kept.advance(0.2, edit rng)
+  var rng = random.new(food_seed)
+  for step in 0..1200 {
+    if step is 300 | 450 | 600 | 750 { kept.feed(feeding_inlet, edit rng) }
+    kept.advance(0.1, edit rng)
   }
 
   kept
@@ -268,5 +269,26 @@ test "whatever is in the tank, the forecast tells what becomes of it" (
     is_fed = group.all(jelly => jelly.condition.meals > 0)
       and 2 * group.sum(jelly => jelly.condition.meals) >= group.size * kind.appetite
     expect (verdict == :thriving) == (is_fed and verdict != :scraping)
+  }
+}
+
+test "with no food, a trial's first 30 seconds are the tank's own, whatever it has been through" (
+  earlier_inlets: Inlets,
+  inlets: Inlets,
+  residents: Residents,
+) {
+  set_time_limit(120s)
+  var kept = Aquarium { tank: stocked(earlier_inlets, residents) }, rng = random.new(2)
+  serve(edit kept, residents.map(resident => Int(resident.condition.meals)))
+  for _ in 0..200 { kept.advance(edit rng) }
+  kept.tank.inlets = inlets
+  var trial = Trial(kept.tank, 0)
+  expect trial.run(300) is none
+  before = copy kept.tank.jellies
+  for _ in 0..300 { kept.advance(edit rng) }
+  for i, jelly in kept.tank.jellies {
+    tried = trial.tank.jellies[i]
+    expect tried.center == jelly.center and tried.condition.paddles == jelly.condition.paddles
+    expect trial.has_knocked(tried) == (jelly.knocks > before[i].knocks)
   }
 }

@@ -213,9 +213,9 @@ fn Jelly.knock(edit self) {
   @stroke = :halted
 }
 
-// The jelly just as it is, but hungry, and with its knocks counted from now.
+// The jelly just as it is, but hungry.
 pub fn Jelly.for_trial(self) -> Jelly {
-  Jelly { ..self, condition: Condition { ..@condition, meals: 0 }, knocks: 0 }
+  Jelly { ..self, condition: Condition { ..@condition, meals: 0 } }
 }
 
 pub fn Jelly.after_night(self, night: Night) -> Jelly {
