@@ -99,6 +99,7 @@ round, and each wants a jelly with no torn paddle.
   the other's jellies can jump. If both copies have a meal or a tear in the same instant, one is lost.
 - A browser has no lock on its storage. So if you act in one window within a few milliseconds of a deed,
   a meal or a tear in another, that can be lost too, or your deed can lose to the other deed.
+- Between steps, jellies and food are drawn on their way to the next. A paused tank is drawn at its last step.
 - The forecast runs a copy of the tank for two minutes. Its jellies start where yours are, with their
   sizes and tears, but hungry. They get four pinches of its own, whatever you've fed today.
 - It takes the same steps as the tank, ten to a second of the tank's time, whatever the pace and the frame

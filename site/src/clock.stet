@@ -23,15 +23,19 @@ var rng = random.new(1)
 // The tank's time that has gone by since its last step.
 var spare_seconds = 0.0
 
+pub live share_of_step = @spare_seconds / step_seconds
+
 fn first_pace() -> Pace {
   if Window.matches_media("(prefers-reduced-motion: reduce)") { :paused } else { :gentle }
 }
 
 pub fn set_pace(pace: Pace) {
   @pace = pace
+  if pace != :paused { return }
 
-  // Other windows have to show the tank just as it stopped.
-  if pace == :paused { keeper.save() }
+  // Every window shows the tank just as its last step left it.
+  @spare_seconds = 0.0
+  keeper.save()
 }
 
 pub fn toggle_pace(pace: Pace) {

@@ -18,8 +18,9 @@ fn animate(canvas: HTMLCanvasElement) {
 }
 
 fn draw(pen: Pen) {
+  tank = keeper.aquarium.tank.partway(clock.share_of_step)
   picture = Scene {
-    tank: keeper.aquarium.tank,
+    tank,
     motes: clock.motes,
     light: clock.light,
     chosen_inlet: keeper.chosen_inlet,

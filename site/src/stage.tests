@@ -4,6 +4,7 @@ import test_tabs { BrowserTab, TestColor, css, wait }
 import ./helpers { gooseberry, is_rainbow, open_tank, pixel_of, posed, saved_tank }
 import ./rules/aquarium { Aquarium, first_inlets }
 import ./rules/condition { Condition }
+import ./rules/inlet { Inlet }
 import ./rules/jelly { Jelly }
 import ./rules/tank { Tank }
 
@@ -241,4 +242,30 @@ fn is_pink(color: TestColor) -> Bool { color.r > color.g + 15 and color.b < colo
 
 fn is_violet(color: TestColor) -> Bool {
   color.r > 60 and color.r >= color.g - 5 and color.b > color.r + 30
+}
+
+// How far along a line across its path the circle round the watched jelly is, in pixels.
+fn edge_of_circle(tab: BrowserTab, from: Vector) -> F64 {
+  start = pixel_of(tab, from)
+  whites = List.filled_by(24, i => {
+    F64(max(0, tab.color_at(css("#tank"), start.x, start.y - F64(i)).r - 110))
+  })
+
+  List.filled_by(24, i => F64(i) * whites[i]).sum() / whites.sum()
+}
+
+test "a jelly moves a little in every frame, and not in a jump at each step" {
+  set_time_limit(120s)
+  var tank = Tank([Inlet { place: 60, aim: 70, flow: 10 }; 3])
+  tank.add(Condition { length: 40 }, Vector { x: -0.6 }, 0.0)
+  tab = show_still(tank)
+  tab.set_frame_rate(50)
+  wait(500ms)
+  tab.click("Real time")
+  edges = List.filled_by(9, _ => {
+    wait(20ms)
+    edge_of_circle(tab, Vector { x: -0.6, y: -0.09 })
+  })
+
+  expect List.filled_by(7, i => edges[i + 2] - edges[i + 1]).all(moved => 0.3 < moved < 3.0)
 }

@@ -89,6 +89,16 @@ pub fn Food.drift(edit self, current: Current, seconds: F64, edit rng: Rng) {
   @clear_drain()
 }
 
+// The food as it is, but a share of the way to where a drift of `seconds` would take it.
+pub fn Food.partway(self, current: Current, seconds: F64, share: F64) -> Food {
+  floating = @floating.map(speck => {
+    wanted = speck.position + speck.travel(current, seconds) * share
+    Speck { ..speck, position: glass.confine(wanted, speck_radius) }
+  })
+
+  Food { ..self, floating }
+}
+
 fn Food.clear_drain(edit self) {
   // The filter takes the specks that are at the drain, and leaves every other as it was.
   claim identical(
@@ -103,12 +113,15 @@ fn Food.clear_drain(edit self) {
 
 fn Speck.is_on_drain(self) -> Bool { glass.is_on_drain(@position, speck_radius) }
 
+fn Speck.travel(self, current: Current, seconds: F64) -> Vector {
+  (Drifter.prey.velocity(current, @position, speck_radius, seconds) + @velocity) * seconds
+}
+
 fn Speck.drifted(self, current: Current, seconds: F64, edit rng: Rng) -> Speck {
-  carried = Drifter.prey.velocity(current, @position, speck_radius, seconds)
   forgotten = seconds / coasting_seconds
   wriggle = jitter(edit rng) * (wriggle_speed * (2.0 * forgotten).sqrt())
   Speck {
-    position: glass.confine(@position + (carried + @velocity) * seconds, speck_radius),
+    position: glass.confine(@position + @travel(current, seconds), speck_radius),
     velocity: @velocity * (1.0 - forgotten) + wriggle,
   }
 }

@@ -1,6 +1,6 @@
 // One comb jelly, as it drifts, swims and meets the glass.
 import json { Json }
-import math { tau }
+import math { pi, tau }
 import ./condition { Condition, Kind, Night }
 import ./current { Current }
 import ./drift { Drifter }
@@ -118,6 +118,13 @@ pub fn Jelly.advanced(self, current: Current, others: [Thing], seconds: F64) -> 
   var later = self
   later.advance(current, others, seconds)
   later
+}
+
+// The jelly as it is, but a share of the way to where it's about to be.
+pub fn Jelly.partway_to(self, next: Jelly, share: F64) -> Jelly {
+  center = glass.confine(@center + (next.center - @center) * share, @radius())
+  turn = (next.heading - @heading + pi).floor_mod(tau) - pi
+  Jelly { ..self, center, heading: @heading + turn * share }
 }
 
 // What isn't touching a jelly makes no difference to it of any kind, however much there is.

@@ -189,6 +189,25 @@ pub fn Tank.advance(edit self, seconds: F64, edit rng: Rng) {
   }
 }
 
+// The tank a share of the way through its next step, which is drawn so that it moves smoothly.
+pub fn Tank.partway(self, share: F64) -> Tank {
+  // Things only move. Nothing is shown eaten or torn before it is.
+  claim result.jellies.size == @jellies.size and result.food.floating.size == @food.floating.size
+  claim every i, jelly in @jellies {
+    result.jellies[i].condition == jelly.condition and result.jellies[i].stroke == jelly.stroke
+  }
+
+  if share == 0.0 { return self }
+  (current, things) = (Current(@inlets), @things())
+  var jellies = @jellies
+  for i, jelly in @jellies {
+    next = jelly.advanced(current, things[..i] + things[i + 1..], step_seconds)
+    jellies[i] = jelly.partway_to(next, share)
+  }
+
+  Tank { ..self, jellies, food: @food.partway(current, step_seconds, share) }
+}
+
 fn offer_food(edit food: Food, edit jelly: Jelly) {
   // It eats one speck, exactly when it's hungry and there's one in its trap.
   spec trap = (old jelly).mouth()
