@@ -96,6 +96,26 @@ test "the usual setting tears gooseberries, and the advice leads to one that sui
   expect tab.has_text(css(".advice"), "This suits everyone")
 }
 
+test "a gooseberry that scrapes on the advised setting gets other advice, whichever inlet is chosen" {
+  set_time_limit(120s)
+  var aquarium = Aquarium()
+  aquarium.tank.add(gooseberry(30), Vector { y: -170.0 / 200.0 }, 0.0)
+  tab = open_tank(saved: aquarium, is_still: true)
+  expect lines(tab)[2] == "scrape the glass"
+  expect tab.has_text(
+    css(".advice"),
+    "At flow 5, aim the upper inlets 80° clockwise and the lowest",
+  )
+  set_inlets(tab, [(80, 5), (-25, 5), (80, 5)])
+  for letter in ["A", "B", "C"] {
+    tab.click(role(:tab, letter))
+    expect lines(tab)[2] == "scrape the glass"
+    expect tab.texts(css(".advice")) == [
+      "Iris would be knocked. Gooseberries float up to the drain, even in this sweep. Try easing the lowest inlet to flow 3.",
+    ]
+  }
+}
+
 test "adults and hatchlings count lobed jellies only, and a new tank has no gooseberries" {
   var kept = Tank(first_inlets)
   kept.add(gooseberry(12), Vector {}, 0.0)
