@@ -292,3 +292,27 @@ test "with no food, a trial's first 30 seconds are the tank's own, whatever it h
     expect trial.has_knocked(tried) == (jelly.knocks > before[i].knocks)
   }
 }
+
+test "wherever the inlets are, the gooseberries' setting is advised exactly when it isn't made" (
+  placed: Inlets,
+  feeding_inlet: InletIndex,
+  residents: Residents,
+  slip: (InletIndex, Bool)?,
+) {
+  set_time_limit(120s)
+
+  // The keeper follows the advice, though perhaps with one slip.
+  var inlets = placed.map(inlet => Inlet { ..inlet, aim: 80, flow: 5 })
+  lowest = inlet.indexes.min_by(i => (inlets[i].place - 180).abs()) else panic("there's no inlet")
+  inlets[lowest].aim = -25
+  if slip is some((i, is_aim)) {
+    if is_aim { inlets[i].aim -= 1 } else { inlets[i].flow = 3 }
+  }
+
+  kept = stocked([inlets[0], inlets[1], inlets[2]], residents)
+  given = advice_for(kept, feeding_inlet)
+  if given.starts_with("Gooseberries") {
+    expect given.contains("aim the upper inlets 80°") == (slip is not none)
+    expect given.contains("Try ") == (slip is none)
+  }
+}
