@@ -111,6 +111,10 @@ round, and each wants a jelly with no torn paddle.
 - A kind "scrapes the glass" if any of them is knocked in that trial, and those are named. Otherwise it
   "drifts through the food" if each of them ate, and together they had half of a day's meals. A kind
   that's absent has no bearing on the advice. If gooseberries scrape, the advice is about them first.
+- The advice for gooseberries that scrape or miss the food is flow 5, with the lowest inlet aimed at -25 and
+  the others at 80. If that's set already, whichever inlet is chosen, it suggests easing the lowest to
+  flow 3, or for hungry ones feeding from another inlet. That's only a guess. If it doesn't help, the first
+  advice comes back, and you may have to find a setting of your own.
 - The forecast is worked out afresh when the page opens, when an inlet or the choice of inlet changes,
   and after a night, a rehoming, a swap or a new tank. Drifting and feeding don't change it.
 - Scrolling never changes an inlet. A finger sets a slider once it lifts or has gone 20 pixels sideways,

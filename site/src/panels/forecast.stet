@@ -63,7 +63,7 @@ pub view Outlook() {
           <span class="knocked">"{listed(latest.knocked)} would be knocked. "</span>
         }
 
-        {forecast.advice(latest.adults, latest.hatchlings, latest.gooseberries)}
+        {latest.advice()}
       }
     </p>
   </section>

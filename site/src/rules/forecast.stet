@@ -2,7 +2,7 @@
 // It's a guide and not a promise, since a knock can come later, or with other feeding.
 import random { Rng }
 import ./condition { Kind }
-import ./inlet { InletIndex }
+import ./inlet { Inlet, InletIndex }
 import ./jelly { Jelly }
 import ./tank { Tank, step_seconds }
 import ./vector { Vector }
@@ -50,6 +50,7 @@ pub data Forecast {
   adults: Verdict,
   hatchlings: Verdict,
   gooseberries: Verdict,
+  is_sweep_set: Bool,
   knocked: List<Size>,
   percent_filtered: Int,
   tracks: List<Track>,
@@ -57,15 +58,27 @@ pub data Forecast {
   knock_spots: List<Vector>,
 }
 
-// A hint about the worst problem. The gooseberries' hints lead to a setting that suits every kind.
-pub table advice(adults: Verdict, hatchlings: Verdict, gooseberries: Verdict) -> Str {
-  _                    | _                    | :scraping            => "Gooseberries float up to the drain. At flow 5, aim the upper inlets 80° clockwise and the lowest 25° against, and feed from it."
-  :scraping            | _                    | _                    => "Only a steady sweep along the glass holds adults off it. Too slow and they sink, too fast and they're flung."
-  _                    | :scraping            | _                    => "Hatchlings fetch up where the water is slack. Keep it moving all the way round."
-  _                    | _                    | :stranded or :hungry => "Gooseberries miss the food. At flow 5, aim the upper inlets 80° clockwise and the lowest 25° against, and feed from it."
-  _                    | :stranded            | _                    => "Hatchlings gather in the eddy's eye. Aim one inlet across it, a little against the turn, and feed from there."
-  :thriving or :absent | :thriving or :absent | _                    => "This suits everyone. Feed a pinch at a time, as the hungry ones come by."
-  _                    | _                    | _                    => "Everyone is safe, but the food passes some by. Try another aim, or feed from another inlet."
+pub fn Forecast.advice(self) -> Str { hint(@adults, @hatchlings, @gooseberries, @is_sweep_set) }
+
+// A hint about the worst problem. The gooseberries' first hints give a sweep that usually suits
+// every kind. Once that's set, there's only a guess left to offer.
+table hint(adults: Verdict, hatchlings: Verdict, gooseberries: Verdict, is_sweep_set: Bool) -> Str {
+  _                    | _                    | :scraping            | true  => "Gooseberries float up to the drain, even in this sweep. Try easing the lowest inlet to flow 3."
+  _                    | _                    | :scraping            | false => "Gooseberries float up to the drain. At flow 5, aim the upper inlets 80° clockwise and the lowest 25° against, and feed from it."
+  :scraping            | _                    | _                    | _     => "Only a steady sweep along the glass holds adults off it. Too slow and they sink, too fast and they're flung."
+  _                    | :scraping            | _                    | _     => "Hatchlings fetch up where the water is slack. Keep it moving all the way round."
+  _                    | _                    | :stranded or :hungry | true  => "Gooseberries miss the food, even in this sweep. Try feeding from another inlet, or easing the lowest to flow 3."
+  _                    | _                    | :stranded or :hungry | false => "Gooseberries miss the food. At flow 5, aim the upper inlets 80° clockwise and the lowest 25° against, and feed from it."
+  _                    | :stranded            | _                    | _     => "Hatchlings gather in the eddy's eye. Aim one inlet across it, a little against the turn, and feed from there."
+  :thriving or :absent | :thriving or :absent | _                    | _     => "This suits everyone. Feed a pinch at a time, as the hungry ones come by."
+  _                    | _                    | _                    | _     => "Everyone is safe, but the food passes some by. Try another aim, or feed from another inlet."
+}
+
+// Whether the aims and flows are those that the gooseberries' first hints ask for.
+fn is_sweep(inlets: [Inlet]) -> Bool {
+  inlets.all(inlet => inlet.flow == 5)
+    and inlets.count(inlet => inlet.aim == 80) == 2
+    and inlets.any(inlet => inlet.aim == -25 and inlets.all(other => not other.is_below(inlet)))
 }
 
 // A trial is run a little at a time, so that the page needn't stall for it.
@@ -101,9 +114,7 @@ pub fn Trial.new(real: Tank, feeding_inlet: InletIndex) -> Trial {
 // Runs up to `steps` more of the trial, and returns the forecast once it's over.
 pub fn Trial.run(edit self, steps: Size) -> Forecast? {
   // A setting is never praised if any jelly was knocked or ate nothing.
-  claim if result is some(forecast)
-      and advice(forecast.adults, forecast.hatchlings, forecast.gooseberries)
-        .starts_with("This suits everyone") {
+  claim if result is some(forecast) and forecast.advice().starts_with("This suits everyone") {
     every jelly in @tank.jellies {
       jelly.condition.meals > 0
         and every starter in @starters { starter.id != jelly.id or jelly.knocks <= starter.knocks }
@@ -121,6 +132,7 @@ pub fn Trial.run(edit self, steps: Size) -> Forecast? {
     adults: @verdict(:adult),
     hatchlings: @verdict(:hatchling),
     gooseberries: @verdict(:gooseberry),
+    is_sweep_set: is_sweep(@tank.inlets),
     knocked: @tank.jellies.filter(jelly => @has_knocked(jelly)).map(jelly => jelly.id),
     percent_filtered: 100 * @tank.food.filtered / max(1, @tank.food.released),
     tracks: @tracks,

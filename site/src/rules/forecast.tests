@@ -84,11 +84,12 @@ test "a setting that suits the first five can tear twelve full-grown adults" {
 }
 
 test "a kind that's absent has no bearing on the advice" {
+  is_set = each(false, true)
   for verdict in Verdict.all {
     for other in Verdict.all {
-      expect advice(verdict, :absent, other) == advice(verdict, :thriving, other)
-      expect advice(:absent, verdict, other) == advice(:thriving, verdict, other)
-      expect advice(verdict, other, :absent) == advice(verdict, other, :thriving)
+      expect hint(verdict, :absent, other, is_set) == hint(verdict, :thriving, other, is_set)
+      expect hint(:absent, verdict, other, is_set) == hint(:thriving, verdict, other, is_set)
+      expect hint(verdict, other, :absent, is_set) == hint(verdict, other, :thriving, is_set)
     }
   }
 }
@@ -146,8 +147,7 @@ fn with_gooseberries(inlets: Inlets, lengths: [condition.Length]) -> Tank {
 }
 
 fn advice_for(kept: Tank, feeding_inlet: InletIndex) -> Text {
-  forecast = forecast_of(kept, feeding_inlet)
-  advice(forecast.adults, forecast.hatchlings, forecast.gooseberries)
+  forecast_of(kept, feeding_inlet).advice()
 }
 
 const usual_setting = aimed([(70, 5), (70, 5), (-20, 5)])
@@ -171,8 +171,16 @@ test "following the advice on gooseberries suits everyone, whatever their size" 
 
 test "gooseberries that are safe but go hungry get advice of their own" {
   for verdict in [Verdict.stranded, Verdict.hungry] {
-    expect advice(:thriving, :thriving, verdict).starts_with("Gooseberries miss the food.")
+    expect hint(:thriving, :thriving, verdict, false)
+      .starts_with("Gooseberries miss the food. At flow 5")
+    expect hint(:thriving, :thriving, verdict, true)
+      .starts_with("Gooseberries miss the food, even in this sweep. Try feeding")
   }
+}
+
+test "the same aims on other inlets aren't the advised setting" {
+  expect is_sweep(gooseberry_setting)
+  expect not is_sweep(aimed([(-25, 5), (80, 5), (80, 5)]))
 }
 
 test "with README.md's setting, nobody is knocked in at least eight of ten real feedings" {
