@@ -162,6 +162,12 @@ fn Trial.has_knocked(self, jelly: Jelly) -> Bool {
 }
 
 fn Trial.verdict(self, kind: Kind) -> Verdict {
+  claim if result is :thriving | :absent {
+    every jelly in @tank.jellies {
+      jelly.condition.kind() != kind or (jelly.condition.meals > 0 and not @has_knocked(jelly))
+    }
+  }
+
   group = @tank.jellies.filter(jelly => jelly.condition.kind() == kind)
   if group.is_empty() { return :absent }
   if group.any(jelly => @has_knocked(jelly)) { return :scraping }

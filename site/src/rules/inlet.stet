@@ -27,7 +27,9 @@ pub fn Inlet.mouth(self) -> Vector { Vector.toward(F64(@place).to_radians()) }
 
 pub fn Inlet.direction(self) -> Vector { Vector.toward(F64(@place + 180 - @aim).to_radians()) }
 
-pub fn Inlet.is_below(self, other: Inlet) -> Bool { (@place - 180).abs() < (other.place - 180).abs() }
+pub fn Inlet.is_below(self, other: Inlet) -> Bool {
+  (@place - 180).abs() < (other.place - 180).abs()
+}
 
 // The flow as a share of the most that an inlet can give.
 pub fn Inlet.strength(self) -> F64 { F64(@flow) / F64(most_flow) }
