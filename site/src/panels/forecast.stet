@@ -4,7 +4,8 @@ import ../rules/forecast { Forecast, Trial, Verdict }
 import ../rules/inlet { letter_of }
 import ../rules/names { listed }
 
-const steps_at_a_time = 60
+// Each slice of a trial waits for the page to be drawn, so a few long ones finish sooner than many.
+const steps_at_a_time = 120
 
 var latest: Forecast? = none
 var is_stale = true
