@@ -93,18 +93,19 @@ round, and each wants a jelly with no torn paddle.
   Any other only mends, and keeps its length and its run of thriving nights.
 - Lights out passes the night after two seconds, or at once if you leave the page before then. Starting
   over in any window calls that night off, and the lights come back on.
-- Every window shows the same tank. What you do, each meal and each tear is saved at once, and so is a
-  pause, after which paused windows match. A paused window never takes back a meal or a tear.
+- Every window shows the same tank. What you do, each meal and each tear are saved at once, and so is a
+  pause, after which the paused windows match. So a paused window takes back no meal or tear.
 - Two windows that are both running each move their own copy, and keep to whichever is further on, so
-  the other's jellies can jump. If both copies have a meal or a tear in the same instant, one is lost.
-- A browser has no lock on its storage. So if you act in one window within a few milliseconds of a deed,
-  a meal or a tear in another, that can be lost too, or your deed can lose to the other deed.
-- Between steps, jellies and food are drawn on their way to the next. A paused tank is drawn at its last step.
+  the jellies can jump. If both copies have a meal or a tear in the same instant, one of those is lost.
+- A browser has no lock on its storage. So what you do in one window can still undo a deed, a meal or a
+  tear that came in another within a few milliseconds of it.
+- The tank moves in ten steps to a second of its time, at either pace and any frame rate, and a jelly eats
+  at most one speck in each. Between steps, jellies and food are drawn on their way to the next. A paused
+  tank is drawn at its last step.
 - The forecast runs a copy of the tank for two minutes. Its jellies start where yours are, with their
   sizes and tears, but hungry. They get four pinches of its own, whatever you've fed today.
-- It takes the same steps as the tank, ten to a second of the tank's time, whatever the pace and the frame
-  rate. Its first pinch is at 30 seconds. So with no food in the water, it knocks until then just those
-  that the tank would. After that, where each speck goes is partly luck.
+- It takes the same steps as the tank, and its first pinch is at 30 seconds. So with no food in the water,
+  it knocks until then just those that the tank would. After that, where each speck goes is partly luck.
 - Its paths run from where each jelly was when it was worked out. Green hatching shows where its food
   goes, since only real food is amber.
 - Its three kinds are lobed adults, lobed hatchlings, and gooseberries of any age.
@@ -125,8 +126,8 @@ round, and each wants a jelly with no torn paddle.
 
 The proofs are about one window's copy of the tank, and hold for both species. It's only tested that each
 button acts on the right jelly, that the page shows what the rules work out, and that the tank is saved and
-shared between windows. Another window's save replaces the whole tank, and can take back what has just
-happened in this one. REVIEWS.md lists the known bugs.
+shared between windows. A save from a window that's further on replaces the whole tank, within the limits
+above. REVIEWS.md has the reviews' open questions.
 
 | Rule | Proved | Only tested |
 |-|-|-|
@@ -139,7 +140,9 @@ happened in this one. REVIEWS.md lists the known bugs.
 | Jellies tear against the glass and the drain | While the tank runs, a jelly is knocked exactly when it's touching the glass and has had five seconds since its last knock. That leaves it limp. A whole jelly tears two paddles, or four on the drain, and a torn one no more than that. Nothing else changes its paddles as it moves. | Which paddles tear, and how deeply. That a torn jelly tears again just where a whole one would. |
 | Healthy jellies lengthen and multiply, and rows mend | At lights out, each jelly grows, shrinks and spawns by the numbers above, and every tear gets one night nearer to whole. Each parent has one whole, 12 mm hatchling of its own species while there's room, in the order above, so the species with fewer jellies never loses a place to the other. The parents that are counted as ready to spawn are exactly those that would get a hatchling. No jelly is lost. | That the tank holds twelve, where the jellies wake up, and the diary's news of them. That the close-up says "ready to spawn" for those parents, and "no room" for the rest. |
 | Time away is one night, and does no harm | After an hour or more, the tank passes exactly one night. A thriving jelly grows and spawns as at lights out, and any other only mends. None shrinks, and an adult's run of thriving nights ends only when it's due to spawn. A shorter time leaves the tank as it was. | That the page notes when you're there, with one tab or two. |
-| The forecast is for your own jellies | Its trial starts with your inlets and every one of your jellies, at its place, species, size and tears, with no meals or knocks. It feeds nobody by hand. The advice isn't "This suits everyone" if any of them was knocked or ate nothing in the trial. That's no promise about the real tank, where a jelly can still tear within the two minutes. | That the trial runs for two minutes, and that the verdicts and the names match it. When it's worked out afresh, and that it changes nothing in the real tank. That the advice on gooseberries leads to a good setting. |
+| The forecast is for your own jellies | Its trial starts with your inlets, no food, and an exact copy of each of your jellies, but hungry. Every step of a trial or of the tank is the same length. It feeds nobody by hand. The advice isn't "This suits everyone" if any of them was knocked or ate nothing in the trial. That's no promise about the real tank, where a jelly can still tear within the two minutes. | That its first 30 seconds match the unfed tank's, and that the tank moves smoothly. That the trial runs for two minutes, and that the verdicts and the names match it. When it's worked out afresh, and that it changes nothing in the real tank. That the advice on gooseberries leads to a good setting in a young tank, and doesn't ask for the one that's made. Whether its guess helps isn't checked. |
+| A close-up says that food will make a jelly thrive only if it would | Its remark ends "to thrive" only for a jelly that isn't thriving, and would be if it were full. It says "too torn to grow tonight" exactly when more than six paddles are torn, and "Will shrink" exactly when lights out would shrink it. | How many specks it asks for, and that the page shows the watched jelly's remark. |
+| A paused window takes back no meal or tear | A step always puts a copy of the tank further on than it was. One that has seen more of your deeds is always further on. | That meals, tears and pauses are saved at once, and that a window catches up before it acts and never saves over a copy that's further on. That Lights out passes a night only for the tank and the day that it was chosen on. |
 | A letter is taken up once at most, and only with a jelly that fits | A letter waits from day 4, unless one was answered that day. A swap goes ahead exactly when that very letter is waiting and the jelly fits the table above, and otherwise changes nothing. Accepting or declining uses the letter up, and a night neither brings it back nor takes a waiting one away. | The letters' order and words, that the page names who fits and says why it refused, and that a second window's yes is refused. |
 | In a swap, that jelly alone leaves, and exactly one comes | The others, the inlets and the food stay as they were. The newcomer is last in the roster, in the middle and hungry, with the next name and no thriving nights. Neither drifting nor a night changes a jelly's species, or whether it came by swap. That day's diary entry records the swap. | The newcomer's species, size and tears, and the diary's words. |
 

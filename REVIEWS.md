@@ -1,5 +1,9 @@
 # Reviews
 
+Bugs 1 to 4 below have been fixed, and a badly torn jelly no longer says that food will make it thrive.
+The advice for a grown tank now has a second thing to try, and Lights out catches up with a swap that it
+missed. The other questions stand.
+
 ## 2027-01-09, after feeding by hand
 
 I read all of the code, and used the page in Chromium on the real clock, in one window and in two. I tried

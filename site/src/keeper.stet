@@ -102,8 +102,8 @@ pub fn decline(offer: Offer) {
   if @aquarium.decline(offer) { save_deed() }
 }
 
-// Another window may have fed the jellies or answered the letter without this one hearing of it.
-// A deed on top of the older tank would be saved over that, and let it be done again.
+// The tank may have moved on in another window without this one hearing of it. A deed or a night on
+// top of the older tank would be saved over that, and undo it.
 fn catch_up() {
   @saved.read_again()
   if @saved.found is some(found) and @aquarium.is_behind(found) { take_up_saved() }
