@@ -121,13 +121,18 @@ round, and each wants a jelly with no torn paddle.
 - Scrolling never changes an inlet. A finger sets a slider once it lifts or has gone 20 pixels sideways,
   and a drag that the browser interrupts is undone.
 - Food that's still floating at night is filtered out. The pale streaks are silt, and aren't food.
+- A 36 mm adult that shrinks is a hatchling again, and can come of age twice.
+- A reload forgets the choice of inlet, and Pause.
+- A jelly that's on the glass at lights out can be knocked again as it wakes.
+- Only the window where the lights were turned out goes dark.
+- A refused save isn't offered back.
 
 ## Its rules, and how they're checked
 
 The proofs are about one window's copy of the tank, and hold for both species. It's only tested that each
 button acts on the right jelly, that the page shows what the rules work out, and that the tank is saved and
 shared between windows. A save from a window that's further on replaces the whole tank, within the limits
-above. REVIEWS.md has the reviews' open questions.
+above.
 
 | Rule | Proved | Only tested |
 |-|-|-|
