@@ -1,9 +1,10 @@
 import test_tabs { BrowserTab, css, role, wait }
-import ./helpers { full_aquarium, gooseberry, ledger, mixed_aquarium, open_tank }
+import ./helpers { ledger, open_tank }
 import ./rules/aquarium { Aquarium }
 import ./rules/condition { Condition }
 import ./rules/inlet { Inlet }
 import ./rules/names
+import ./rules/samples { full_aquarium, gooseberry, mixed_aquarium }
 import ./rules/vector { Vector }
 
 with test_tabs

@@ -2,7 +2,6 @@ import json
 import test_tabs { BrowserTab, TestColor, becomes_true, css, open_blank_tab, role, wait }
 import ./paint/scene
 import ./rules/aquarium { Aquarium }
-import ./rules/condition { Condition, Length }
 import ./rules/paddles { Stroke }
 import ./rules/tank { Tank }
 import ./rules/vector { Vector }
@@ -87,29 +86,4 @@ pub fn feed_everyone(tab: BrowserTab) {
   }
 
   expect tab.is_visible("5 of 5 fed")
-}
-
-pub fn gooseberry(length: Length) -> Condition { Condition { species: :gooseberry, length } }
-
-// Twelve jellies, of which the last four are gooseberries.
-pub fn mixed_aquarium() -> Aquarium {
-  lobed = [Condition { length: 72 }, Condition { length: 12 }, Condition { length: 30 }]
-  var aquarium = Aquarium()
-  for i, condition in lobed[..] + [gooseberry(12), gooseberry(18), gooseberry(24), gooseberry(30)] {
-    turn = F64(i)
-    aquarium.tank.add(condition, Vector.toward(turn * 0.9) * 0.7, turn * 2.0)
-  }
-
-  aquarium
-}
-
-pub fn full_aquarium() -> Aquarium {
-  lengths: List<Length> = [72, 12, 60, 39, 30, 54, 45]
-  var aquarium = Aquarium()
-  for i, length in lengths {
-    turn = F64(i)
-    aquarium.tank.add(Condition { length }, Vector.toward(turn * 0.9) * 0.7, turn * 2.0)
-  }
-
-  aquarium
 }

@@ -1,9 +1,8 @@
 import json
 import test_tabs { BrowserTab, becomes_true, css, open_blank_tab, wait }
-import ./helpers {
-  full_aquarium, ledger, open_letters, open_tank, pass_night, saved_tank, set_inlets,
-}
+import ./helpers { ledger, open_letters, open_tank, pass_night, saved_tank, set_inlets }
 import ./rules/condition { Condition }
+import ./rules/samples { full_aquarium }
 import ./rules/tank { Tank }
 import ./rules/vector { Vector }
 

@@ -1,8 +1,9 @@
 import json
 import test_tabs { BrowserTab, css, role, wait }
-import ./helpers { full_aquarium, open_letters, open_tank, pass_night, pick, saved_tank }
+import ./helpers { open_letters, open_tank, pass_night, pick, saved_tank }
 import ./rules/aquarium { Aquarium, first_inlets }
 import ./rules/condition { Condition }
+import ./rules/samples { full_aquarium }
 import ./rules/tank { Tank }
 import ./rules/vector { Vector }
 

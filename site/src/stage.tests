@@ -1,11 +1,12 @@
 // These read the canvas back, with the tank paused so that everything is where it was put.
 import random
 import test_tabs { BrowserTab, TestColor, css, wait }
-import ./helpers { gooseberry, is_rainbow, open_tank, pixel_of, posed, saved_tank }
+import ./helpers { is_rainbow, open_tank, pixel_of, posed, saved_tank }
 import ./rules/aquarium { Aquarium, first_inlets }
 import ./rules/condition { Condition }
 import ./rules/inlet { Inlet }
 import ./rules/jelly { Jelly }
+import ./rules/samples { gooseberry }
 import ./rules/tank { Tank }
 
 with test_tabs

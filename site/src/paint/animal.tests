@@ -1,10 +1,11 @@
 // These read the close-up back, since there's nothing behind the jelly there.
 import json
 import test_tabs { BrowserTab, TestColor, css, wait }
-import ../helpers { gooseberry, is_rainbow, open_tank, posed }
+import ../helpers { is_rainbow, open_tank, posed }
 import ../rules/aquarium { Aquarium, first_inlets }
 import ../rules/condition { Condition, Length }
 import ../rules/paddles { Stroke }
+import ../rules/samples { gooseberry }
 import ../rules/tank { Tank }
 
 with test_tabs

@@ -1,7 +1,7 @@
 import test_tabs { BrowserTab, becomes_true, css, role, wait }
-import ../helpers { full_aquarium, ledger, open_tank, pass_night, pick, saved_tank }
+import ../helpers { ledger, open_tank, pass_night, pick, saved_tank }
 import ../rules/aquarium { Aquarium }
-import ../rules/samples { serve }
+import ../rules/samples { full_aquarium, serve }
 import ../rules/vector { Vector }
 
 with test_tabs

@@ -1,7 +1,8 @@
 import test_tabs { BrowserTab, css, role, wait }
-import ../helpers { gooseberry, ledger, open_tank, pass_night, saved_tank, set_inlets }
+import ../helpers { ledger, open_tank, pass_night, saved_tank, set_inlets }
 import ../rules/aquarium { Aquarium, first_inlets }
 import ../rules/condition { Condition }
+import ../rules/samples { gooseberry }
 import ../rules/tank { Tank }
 import ../rules/vector { Vector }
 

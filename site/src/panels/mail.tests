@@ -1,7 +1,8 @@
 import test_tabs { BrowserTab, css, wait }
-import ../helpers { mixed_aquarium, open_letters, open_tank, pass_night }
+import ../helpers { open_letters, open_tank, pass_night }
 import ../rules/aquarium { Aquarium }
 import ../rules/post { Post }
+import ../rules/samples { mixed_aquarium }
 
 with test_tabs
 

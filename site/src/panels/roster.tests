@@ -1,8 +1,8 @@
 import test_tabs { BrowserTab, css, role, wait }
-import ../helpers { full_aquarium, ledger, mixed_aquarium, open_tank, pixel_of }
+import ../helpers { ledger, open_tank, pixel_of }
 import ../rules/aquarium { Aquarium }
 import ../rules/condition { Condition }
-import ../rules/samples { adult, evening_of }
+import ../rules/samples { adult, evening_of, full_aquarium, mixed_aquarium }
 import ../rules/vector { Vector }
 
 with test_tabs

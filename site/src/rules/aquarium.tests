@@ -3,13 +3,12 @@ import ./condition { Species }
 import ./inlet { InletIndex }
 import ./letters { Letter }
 import ./names
-import ./samples { adult, evening_of, serve, two_species, with_meals }
+import ./samples { adult, evening_of, serve, two_species, wheel, with_meals }
 
 // A day on which the last inlet cuts across the wheel, and the whole ration is given.
 fn spend_good_day(edit aquarium: Aquarium) {
   var rng = random.new(aquarium.day)
-  for edit inlet in aquarium.tank.inlets { inlet = Inlet { ..inlet, aim: 70, flow: 5 } }
-  aquarium.tank.inlets[2].aim = -20
+  aquarium.tank.inlets = wheel(5, last_aim: -20)
   for step in 0..1200 {
     if step % 120 == 60 { aquarium.tank.feed(2, edit rng) }
     aquarium.tank.advance(0.2, edit rng)
@@ -180,18 +179,18 @@ test "it's the jellies that are counted, and not the parents" {
   expect young_after(edit aquarium, :lights_out) == [:gooseberry, :gooseberry, :gooseberry]
 }
 
-data Resident { species: Species, is_due: Bool }
-type Residents = List<Resident> where it.size <= 12
+data Breeder { species: Species, is_due: Bool }
+type Crowd = List<Breeder> where it.size <= 12
 
-test "exactly those that were promised a hatchling get one" (drawn: Residents, extra: Resident) {
+test "exactly those that were promised a hatchling get one" (drawn: Crowd, extra: Breeder) {
   // Room is only short in a crowd, so the tank is topped up to nine.
-  residents = drawn + List.filled(max(0, 9 - drawn.size), extra)
-  var aquarium = evening_of(residents.map(resident => adult(resident.species, resident.is_due)))
+  crowd = drawn + List.filled(max(0, 9 - drawn.size), extra)
+  var aquarium = evening_of(crowd.map(one => adult(one.species, one.is_due)))
   evening = copy aquarium.tank
   aquarium.pass_night()
 
   // A hatchling faces as its parent did, and no two of these face alike.
-  parents = aquarium.tank.jellies[residents.size..].map(young => young.heading)
+  parents = aquarium.tank.jellies[crowd.size..].map(young => young.heading)
   for jelly in evening.jellies {
     expect evening.will_have_young(jelly.id) == parents.has(jelly.heading)
   }

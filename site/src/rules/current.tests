@@ -1,6 +1,6 @@
 import ./inlet { Inlets }
+import ./samples { Degrees }
 
-type Degrees = Int where 0 <= it < 360
 type Percent = Int where 0 <= it <= 99
 
 fn point_at(bearing: Degrees, out: Int) -> Vector {

@@ -1,10 +1,8 @@
-import ./inlet { Inlet }
+import ./inlet { Inlets }
+import ./samples { wheel }
 
-fn wheel(flow: u8) -> Current {
-  Current([60, 180, 300].map(place => Inlet { place, aim: 70, flow: Int(flow) }))
-}
-
-fn after_a_minute(drifter: Drifter, current: Current, start: Vector, step: F64 = 0.1) -> Vector {
+fn after_a_minute(drifter: Drifter, inlets: Inlets, start: Vector, step: F64 = 0.1) -> Vector {
+  current = Current(inlets)
   var center = start
   for _ in 0..(60.0 / step).round().to_int_clamped() {
     center = glass.confine(center + drifter.velocity(current, center, 0.1, step) * step, 0.1)

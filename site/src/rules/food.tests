@@ -1,4 +1,5 @@
 import random
+import ./samples { Degrees }
 
 const left_inlet = Inlet { place: 270, aim: 0, flow: 5 }
 
@@ -39,8 +40,6 @@ test "a mouth gets the speck that it reaches, and only once" {
   expect not food.give_to(Vector { x: 0.45 }, 0.06)
   expect food.eaten == 1 and food.floating.all(speck => speck.position.x <= 0.0)
 }
-
-type Degrees = Int where 0 <= it < 360
 
 // The proof only says that a speck is inside, which would allow one to come back in elsewhere.
 test "a speck that's flung at the glass stops against it" (bearing: Degrees) {

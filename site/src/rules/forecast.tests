@@ -1,15 +1,7 @@
 import ./aquarium { Aquarium, first_inlets }
 import ./condition { Condition }
 import ./inlet { Flow, Inlet, Inlets }
-import ./samples { serve }
-
-fn wheel(flow: Flow, last_aim: inlet.Aim = 70) -> Inlets {
-  [
-    Inlet { place: 60, aim: 70, flow },
-    Inlet { place: 180, aim: 70, flow },
-    Inlet { place: 300, aim: last_aim, flow },
-  ]
-}
+import ./samples { Degrees, gooseberry, serve, wheel }
 
 fn new_tank(inlets: Inlets) -> Tank {
   var kept = Aquarium().tank
@@ -140,7 +132,7 @@ test "the trial's jellies start hungry and get its own food, whatever has been f
 fn with_gooseberries(inlets: Inlets, lengths: [condition.Length]) -> Tank {
   var kept = new_tank(inlets)
   for i, length in lengths {
-    kept.add(Condition { species: :gooseberry, length }, Vector { x: 0.3 * F64(i) }, F64(i))
+    kept.add(gooseberry(length), Vector { x: 0.3 * F64(i) }, F64(i))
   }
 
   kept
@@ -219,20 +211,20 @@ test "most settings near README.md's suit all three kinds too, and so do others 
 }
 
 // A jelly that's anywhere in the tank, in any state of repair. Its place is in millimeters.
-data Resident {
+data Placement {
   condition: Condition,
   x: Int where -150 <= it <= 150,
   y: Int where -150 <= it <= 150,
-  heading: Int where 0 <= it < 360,
+  heading: Degrees,
 }
 
-type Residents = List<Resident> where it.size <= tank.capacity
+type Placements = List<Placement> where it.size <= tank.capacity
 
-fn stocked(inlets: Inlets, residents: [Resident]) -> Tank {
+fn stocked(inlets: Inlets, placements: [Placement]) -> Tank {
   var kept = Tank(inlets)
-  for resident in residents {
-    place = Vector { x: F64(resident.x), y: F64(resident.y) } / 200.0
-    kept.add(resident.condition, place, F64(resident.heading).to_radians())
+  for placement in placements {
+    place = Vector { x: F64(placement.x), y: F64(placement.y) } / 200.0
+    kept.add(placement.condition, place, F64(placement.heading).to_radians())
   }
 
   kept
@@ -252,17 +244,17 @@ fn two_minutes_on(take kept: Tank, feeding_inlet: InletIndex) -> Tank {
 test "whatever is in the tank, the forecast tells what becomes of it" (
   inlets: Inlets,
   feeding_inlet: InletIndex,
-  residents: Residents,
+  placements: Placements,
 ) {
   set_time_limit(120s)
-  kept = stocked(inlets, residents)
+  kept = stocked(inlets, placements)
   forecast = forecast_of(kept, feeding_inlet)
   later = two_minutes_on(kept, feeding_inlet)
   torn = later.jellies.filter(jelly => jelly.knocks > 0)
   expect forecast.knocked == torn.map(jelly => jelly.id)
   ends = forecast.tracks.map(track => (track.points.first(), track.points.last()))
   expect ends == List.filled_by(
-    residents.size,
+    placements.size,
     i => (some(kept.jellies[i].center), some(later.jellies[i].center)),
   )
   for (kind, verdict) in [
@@ -283,11 +275,11 @@ test "whatever is in the tank, the forecast tells what becomes of it" (
 test "with no food, a trial's first 30 seconds are the tank's own, whatever it has been through" (
   earlier_inlets: Inlets,
   inlets: Inlets,
-  residents: Residents,
+  placements: Placements,
 ) {
   set_time_limit(120s)
-  var kept = Aquarium { tank: stocked(earlier_inlets, residents) }, rng = random.new(2)
-  serve(edit kept, residents.map(resident => Int(resident.condition.meals)))
+  var kept = Aquarium { tank: stocked(earlier_inlets, placements) }, rng = random.new(2)
+  serve(edit kept, placements.map(placement => Int(placement.condition.meals)))
   for _ in 0..200 { kept.advance(edit rng) }
   kept.tank.inlets = inlets
   var trial = Trial(kept.tank, 0)
@@ -304,7 +296,7 @@ test "with no food, a trial's first 30 seconds are the tank's own, whatever it h
 test "wherever the inlets are, the gooseberries' setting is advised exactly when it isn't made" (
   placed: Inlets,
   feeding_inlet: InletIndex,
-  residents: Residents,
+  placements: Placements,
   slip: (InletIndex, Bool)?,
 ) {
   set_time_limit(120s)
@@ -317,7 +309,7 @@ test "wherever the inlets are, the gooseberries' setting is advised exactly when
     if is_aim { inlets[i].aim -= 1 } else { inlets[i].flow = 3 }
   }
 
-  kept = stocked([inlets[0], inlets[1], inlets[2]], residents)
+  kept = stocked([inlets[0], inlets[1], inlets[2]], placements)
   given = advice_for(kept, feeding_inlet)
   if given.starts_with("Gooseberries") {
     expect given.contains("aim the upper inlets 80°") == (slip is not none)

@@ -1,5 +1,5 @@
 import math { pi }
-import ./inlet { Inlet }
+import ./samples { Degrees, gooseberry, wheel }
 
 fn adult_at(x: F64, y: F64, heading: F64) -> Jelly {
   Jelly(0, Condition { length: 40 }, Vector { x, y }, heading)
@@ -62,8 +62,6 @@ test "the drain tears four" {
   head_on = after(1, Jelly(0, Condition { length: 12 }, glass.drain, 0.1))
   for row in 4..8 { expect head_on.condition.paddles.tear_at(row, 6) == 4 }
 }
-
-type Degrees = Int where 0 <= it < 360
 
 // The proof would let a jelly that's torn already come to no more harm.
 test "a knock tears a torn jelly just where it would a whole one" (
@@ -177,7 +175,7 @@ test "at every size and heading, its mouth reaches the front of its circle and n
 
 test "at every size, a gooseberry fishes with its whole circle, and floats" {
   for length in 12..=30 {
-    berry = Jelly(0, Condition { species: :gooseberry, length }, Vector {}, pi / 2.0)
+    berry = Jelly(0, gooseberry(length), Vector {}, pi / 2.0)
     expect berry.mouth() == (berry.center, (F64(length) / 2.0 + 15.0) / 200.0)
     expect after(10, berry).center.distance_to(Vector { x: 0.09, y: -0.28 }) < 0.001
     expect after(40, berry).knocks > 0
@@ -186,7 +184,7 @@ test "at every size, a gooseberry fishes with its whole circle, and floats" {
 
 test "a wheel of water tumbles it the same way round" {
   var jelly = adult_at(0.0, 0.0, 1.0)
-  jelly.advance(Current([60, 180, 300].map(place => Inlet { place, aim: 70, flow: 4 })), [], 0.1)
+  jelly.advance(Current(wheel(4)), [], 0.1)
   expect jelly.heading > 1.005
 }
 

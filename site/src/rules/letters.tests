@@ -1,8 +1,7 @@
 import ./condition { Length }
+import ./samples { gooseberry }
 
 fn lobed(length: Length) -> Condition { Condition { length } }
-
-fn gooseberry(length: Length) -> Condition { Condition { species: :gooseberry, length } }
 
 fn torn(take jelly: Condition) -> Condition {
   jelly.paddles.tear(3, 3, 1)

@@ -1,9 +1,23 @@
-// Tanks whose jellies have already eaten, for the tests of the rules and of the page.
+// Inlets, jellies and tanks for the tests of the rules and of the page.
 import json
 import ./aquarium { Aquarium, first_inlets }
-import ./condition { Condition, Species }
+import ./condition { Condition, Length, Species }
+import ./inlet { Aim, Flow, Inlet, Inlets }
 import ./tank { Tank }
 import ./vector { Vector }
+
+pub type Degrees = Int where 0 <= it < 360
+
+// Three inlets that turn the water clockwise, unless the last is aimed across it.
+pub fn wheel(flow: Flow, last_aim: Aim = 70) -> Inlets {
+  [
+    Inlet { place: 60, aim: 70, flow },
+    Inlet { place: 180, aim: 70, flow },
+    Inlet { place: 300, aim: last_aim, flow },
+  ]
+}
+
+pub fn gooseberry(length: Length) -> Condition { Condition { species: :gooseberry, length } }
 
 // Releases enough pinches for each jelly to eat just so many specks. The rest go down the drain.
 pub fn serve(edit aquarium: Aquarium, meals: [Int]) {
@@ -51,4 +65,26 @@ pub fn two_species(first: Species, counts: (Size, Size), due: [Int]) -> Aquarium
       i => adult(if i < counts.0 { first } else { second }, due.has(i)),
     )
   )
+}
+
+// Twelve lobed jellies.
+pub fn full_aquarium() -> Aquarium {
+  lengths: List<Length> = [72, 12, 60, 39, 30, 54, 45]
+  first_five_and(lengths.map(length => Condition { length }))
+}
+
+// Twelve jellies, of which the last four are gooseberries.
+pub fn mixed_aquarium() -> Aquarium {
+  lobed = [Condition { length: 72 }, Condition { length: 12 }, Condition { length: 30 }]
+  first_five_and(lobed[..] + [gooseberry(12), gooseberry(18), gooseberry(24), gooseberry(30)])
+}
+
+fn first_five_and(others: [Condition]) -> Aquarium {
+  var aquarium = Aquarium()
+  for i, condition in others {
+    turn = F64(i)
+    aquarium.tank.add(condition, Vector.toward(turn * 0.9) * 0.7, turn * 2.0)
+  }
+
+  aquarium
 }

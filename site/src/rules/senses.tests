@@ -1,3 +1,5 @@
+import ./samples { Degrees }
+
 // It faces up the tank, so its right is the tank's right.
 const body = Body { center: Vector {}, radius: 0.1, facing: Vector { y: -1.0 } }
 
@@ -28,7 +30,6 @@ test "it can't tell that it's heading for the glass until it gets there" {
   expect against.steer([against.nearest_wall()]) == :left
 }
 
-type Degrees = Int where 0 <= it < 360
 type Millimeters = Int where 6 <= it <= 36
 
 // The proofs take the wall's place on trust, since they can't follow a sine.

@@ -2,8 +2,9 @@ import math
 import random
 import ./aquarium { first_inlets }
 import ./glass
+import ./samples { gooseberry, wheel }
 
-fn stocked(inlets: Inlets) -> Tank {
+fn with_three_lobed(inlets: Inlets) -> Tank {
   var tank = Tank(inlets)
   tank.add(Condition { length: 72 }, Vector { x: 0.6 }, 1.0)
   tank.add(Condition { length: 45 }, Vector { x: -0.6 }, 2.0)
@@ -11,21 +12,11 @@ fn stocked(inlets: Inlets) -> Tank {
   tank
 }
 
-fn add_gooseberry(edit tank: Tank) {
-  tank.add(Condition { species: :gooseberry, length: 24 }, Vector { y: -0.3 }, 4.0)
-}
-
-fn wheel(flow: inlet.Flow) -> Inlets {
-  [
-    Inlet { place: 60, aim: 70, flow },
-    Inlet { place: 180, aim: 70, flow },
-    Inlet { place: 300, aim: 70, flow },
-  ]
-}
+fn add_gooseberry(edit tank: Tank) { tank.add(gooseberry(24), Vector { y: -0.3 }, 4.0) }
 
 // Four minutes, with a pinch from the last inlet in each.
 fn kept_with(inlets: Inlets) -> Tank {
-  var tank = stocked(inlets), rng = random.new(1)
+  var tank = with_three_lobed(inlets), rng = random.new(1)
   for step in 0..1200 {
     if step % 300 == 100 { tank.feed(2, edit rng) }
     tank.advance(0.2, edit rng)
@@ -47,9 +38,7 @@ test "a plain wheel suits the adults, and strands a hatchling in the middle" {
 }
 
 test "an inlet that cuts across the wheel feeds everyone" {
-  var inlets = wheel(5)
-  inlets[2] = Inlet { place: 300, aim: -20, flow: 5 }
-  tank = kept_with(inlets)
+  tank = kept_with(wheel(5, last_aim: -20))
   expect tank.jellies.map(jelly => (jelly.knocks, jelly.condition.meals))
     == [(0, 10), (0, 10), (0, 4)]
 }
@@ -59,7 +48,7 @@ test "whatever the inlets do, everything moves smoothly and stays in the water" 
   inlets: Inlets,
   has_gooseberry: Bool,
 ) {
-  var tank = stocked(inlets), rng = random.new(2)
+  var tank = with_three_lobed(inlets), rng = random.new(2)
   if has_gooseberry { add_gooseberry(edit tank) }
   tank.feed(0, edit rng)
   for _ in 0..100 {
@@ -84,7 +73,7 @@ fn clearance_mm(tank: Tank, jelly: Jelly) -> F64 {
 }
 
 test "in a busy tank, a jelly that nothing touches moves as it would alone" {
-  var tank = stocked(wheel(4)), rng = random.new(3), near_misses = 0, steered = 0
+  var tank = with_three_lobed(wheel(4)), rng = random.new(3), near_misses = 0, steered = 0
   if each(false, true) { add_gooseberry(edit tank) }
   for step in 0..600 {
     if step % 150 == 0 { tank.feed(1, edit rng) }
@@ -106,9 +95,8 @@ test "in a busy tank, a jelly that nothing touches moves as it would alone" {
 }
 
 test "a speck only ever goes into a jelly that it's touching, or down the drain" {
-  var inlets = wheel(5)
-  inlets[2].aim = -20
-  var tank = stocked(inlets), rng = random.new(1)
+  inlets = wheel(5, last_aim: -20)
+  var tank = with_three_lobed(inlets), rng = random.new(1)
   if each(false, true) { add_gooseberry(edit tank) }
   for step in 0..900 {
     if step % 300 == 0 { tank.feed(2, edit rng) }
