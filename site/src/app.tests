@@ -1,5 +1,5 @@
 import test_tabs { BrowserTab, css, role, wait }
-import ./helpers { ledger, open_tank }
+import ./helpers { ledger, open_tank, pick }
 import ./rules/aquarium { Aquarium }
 import ./rules/condition { Condition }
 import ./rules/inlet { Inlet }
@@ -72,7 +72,7 @@ test "at 1366 by 768, with a letter waiting, all twelve names, the forecast and 
   tab = open_tank(saved: Aquarium { ..mixed_aquarium(), day: 12 }, is_still: true)
   tab.resize(1366, 768)
   wait(1s)
-  tab.click(css(".resident .name", text: each("Opal", "Wisp", "Vela")))
+  pick(tab, each("Opal", "Wisp", "Vela"))
   for shown in [
     ".masthead",
     ".waiting",
@@ -103,7 +103,7 @@ test "at 1366 by 768, a hungry jelly that fits the letter has all three offers i
 test "at 1366 by 768, the longest remark on a torn jelly leaves all twelve names in view" {
   tab = open_tank(saved: Aquarium { ..mixed_aquarium(), day: 4 }, is_still: true)
   tab.resize(1366, 768)
-  tab.click(css(".resident .name", text: "Wisp"))
+  pick(tab, "Wisp")
   expect tab.has_text(css(".tonight"), "Will shrink unless it eats, and is too torn")
   expect is_in_view(tab, ".roster li:nth-child(12)", 1366, 768)
 }

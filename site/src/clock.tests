@@ -1,16 +1,12 @@
-import json
 import test_tabs { BrowserTab, wait }
-import ./helpers { open_tank }
+import ./helpers { open_tank, tank_in }
 import ./rules/aquarium { Aquarium }
 
 with test_tabs
 
-// How far round the tank Opal has been carried, in radians. Hiding the tab makes it save.
+// How far round the tank Opal has been carried, in radians.
 fn travel(tab: BrowserTab) -> F64 {
-  tab.hide()
-  saved = json.decode<Aquarium>(tab.stored(:local, "aquarium") else "")
-  tab.show()
-  saved.tank.jellies[0].center.bearing() - Aquarium().tank.jellies[0].center.bearing()
+  tank_in(tab).jellies[0].center.bearing() - Aquarium().tank.jellies[0].center.bearing()
 }
 
 test "a paused tank stays still, and a hurried one goes four times as fast" {

@@ -1,5 +1,5 @@
 import test_tabs { BrowserTab, css, role }
-import ./helpers { open_tank, pixel_of }
+import ./helpers { open_tank, pixel_of, readings }
 
 with test_tabs
 
@@ -7,8 +7,6 @@ fn point_to(tab: BrowserTab, point: Vector) {
   pixel = pixel_of(tab, point)
   tab.point_at(css(".porthole"), pixel.x, pixel.y)
 }
-
-fn readings(tab: BrowserTab) -> List<Text> { tab.texts(css(".reading")) }
 
 // Inlet B starts at the bottom of the tank.
 const knob_b = Vector { y: 1.05 }

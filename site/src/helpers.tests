@@ -1,5 +1,6 @@
+// Ways to open, use and read the page, for the tests of every part of it.
 import json
-import test_tabs { BrowserTab, TestColor, becomes_true, css, open_blank_tab, role, wait }
+import test_tabs { BrowserTab, TestColor, css, open_blank_tab, role, wait }
 import ./paint/scene
 import ./rules/aquarium { Aquarium }
 import ./rules/paddles { Stroke }
@@ -17,7 +18,7 @@ pub fn open_tank(
   tab.set_reduced_motion(is_still)
   tab.resize(1280, 800)
   tab.set_frame_rate(4)
-  if saved is some(aquarium) { tab.store(:local, "aquarium", json.encode(aquarium)) }
+  if saved is some(aquarium) { write_save(tab, json.encode(aquarium)) }
   tab.visit("/")
   tab
 }
@@ -26,6 +27,11 @@ pub fn open_tank(
 pub fn ledger(tab: BrowserTab) -> List<Int> {
   tab.texts(css(".ledger dd")).map(text => text.to_int() else panic("a count isn't a number"))
 }
+
+pub fn roster(tab: BrowserTab) -> List<Text> { tab.texts(css(".resident .name")) }
+
+// The chosen inlet's flow, aim and place, in words.
+pub fn readings(tab: BrowserTab) -> List<Text> { tab.texts(css(".reading")) }
 
 // Where a point of the tank is on the canvas.
 pub fn pixel_of(tab: BrowserTab, point: Vector) -> Vector {
@@ -45,10 +51,20 @@ pub fn posed(tank: Tank, stroke: Stroke) -> Tank {
   edited
 }
 
-// Hiding the tab makes it save.
-pub fn saved_tank(tab: BrowserTab) -> Tank {
+pub fn save_text(tab: BrowserTab) -> Text? { tab.stored(:local, "aquarium") }
+
+// What another window would open now. This doesn't make the tab save, which could mask a loss.
+pub fn read_save(tab: BrowserTab) -> Aquarium { json.decode<Aquarium>(save_text(tab) else "") }
+
+// Saves as another window would. A tab doesn't always hear of that.
+pub fn write_save(tab: BrowserTab, text: Str?, is_heard: Bool = true) {
+  tab.store(:local, "aquarium", text, is_heard: is_heard)
+}
+
+// The tank just as the tab has it, since hiding the tab makes it save.
+pub fn tank_in(tab: BrowserTab) -> Tank {
   tab.hide()
-  saved = json.decode<Aquarium>(tab.stored(:local, "aquarium") else "")
+  saved = read_save(tab)
   tab.show()
   saved.tank
 }
@@ -60,6 +76,27 @@ pub fn pass_night(tab: BrowserTab) {
 
 pub fn pick(tab: BrowserTab, name: Str) { tab.click(css(".resident .name", text: name)) }
 
+// Each of these two gives up the jelly that's being watched, and says yes when it's asked.
+pub fn rehome(tab: BrowserTab, name: Str) {
+  tab.click("Find {name} a new home")
+  tab.click("Send {name}")
+}
+
+pub fn swap(tab: BrowserTab, name: Str) {
+  tab.click("Offer {name} for the swap")
+  tab.click("Swap {name}")
+}
+
+pub fn ask_for_new_tank(tab: BrowserTab) {
+  tab.click("Guide")
+  tab.click("Start a new tank")
+}
+
+pub fn start_over(tab: BrowserTab) {
+  ask_for_new_tank(tab)
+  tab.click("Start over")
+}
+
 pub fn open_letters(tab: BrowserTab) { tab.click(css(".residents [role=tab]:nth-child(2)")) }
 
 // Sets the aim and flow of A, B and C in turn, which leaves C chosen.
@@ -69,21 +106,4 @@ pub fn set_inlets(tab: BrowserTab, settings: [(Int, Int)]) {
     tab.type("Aim", "{aim}")
     tab.type("Flow", "{flow}")
   }
-}
-
-// Turns inlet C across the wheel, as a good keeper would, and feeds from it until all five are
-// full.
-pub fn feed_everyone(tab: BrowserTab) {
-  for (letter, aim) in [("A", "70"), ("B", "70"), ("C", "-20")] {
-    tab.click(role(:tab, letter))
-    tab.type("Flow", "5")
-    tab.type("Aim", aim)
-  }
-
-  for _ in 0..8 {
-    tab.click("Release a pinch from C")
-    if becomes_true(15s, () => tab.is_visible("5 of 5 fed")) { return }
-  }
-
-  expect tab.is_visible("5 of 5 fed")
 }

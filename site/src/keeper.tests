@@ -1,9 +1,11 @@
 import json
 import test_tabs { BrowserTab, becomes_true, css, open_blank_tab, wait }
-import ./helpers { ledger, open_letters, open_tank, pass_night, saved_tank, set_inlets }
+import ./helpers {
+  ask_for_new_tank, ledger, open_letters, open_tank, pass_night, pick, read_save, roster, save_text,
+  set_inlets, tank_in, write_save,
+}
 import ./rules/condition { Condition }
 import ./rules/samples { full_aquarium }
-import ./rules/tank { Tank }
 import ./rules/vector { Vector }
 
 with test_tabs
@@ -67,7 +69,7 @@ test "releasing one pinch and leaving for an hour shrinks nobody" {
   wait(1s)
   expect tab.texts(css("#day")) == ["Day 2"] and ledger(tab) == [0, 0, 0]
   for (name, length) in [("Opal", 66), ("Prism", 57), ("Wisp", 48), ("Pip", 24), ("Dot", 18)] {
-    tab.click(css(".resident .name", text: name))
+    pick(tab, name)
     expect tab.has_text(css(".close-up hgroup"), "{length} mm")
   }
 
@@ -106,7 +108,7 @@ test "two tabs share one ration, and both turning the lights out is one night" {
 test "a saved tank whose food doesn't add up is refused, and the page says so" {
   tab = open_blank_tab()
   forged = json.encode(Aquarium()).replace(`"released":0`, `"released":30`)
-  tab.store(:local, "aquarium", forged)
+  write_save(tab, forged)
   tab.visit("/")
   expect tab.has_text(css(".toast"), "Your saved tank couldn't be read")
   expect tab.is_visible("8 of 8 pinches left")
@@ -132,10 +134,10 @@ test "a save from before the letters opens as it was, with the first waiting fro
   day = each(3, 4, 12)
   tab = open_blank_tab()
   tab.set_reduced_motion(true)
-  tab.store(:local, "aquarium", old_save(day))
+  write_save(tab, old_save(day))
   tab.visit("/")
   expect tab.texts(css("#day")) == ["Day {day}"] and tab.count(css(".toast, .berry")) == 0
-  expect tab.texts(css(".resident .name")) == ["Opal", "Dot"] and tab.is_visible("63 mm adult")
+  expect roster(tab) == ["Opal", "Dot"] and tab.is_visible("63 mm adult")
   tab.click("Diary")
   expect tab.texts(css(".diary p")) == ["Iris, Halo and Glim hatched. Opal and Dot grew."]
   open_letters(tab)
@@ -146,11 +148,7 @@ test "a save from before feeding by hand, with three pinches gone, has five left
   tab = open_blank_tab()
   tab.set_reduced_motion(true)
   three_gone = `"released":90,"eaten":0,"filtered":90`
-  tab.store(
-    :local,
-    "aquarium",
-    old_save(4).replace(`"released":0,"eaten":0,"filtered":0`, three_gone),
-  )
+  write_save(tab, old_save(4).replace(`"released":0,"eaten":0,"filtered":0`, three_gone))
   tab.visit("/")
   expect tab.is_visible("5 of 8 pinches left")
   tab.click("Feed Opal by hand")
@@ -168,7 +166,7 @@ test "the tank goes on when nothing can be saved" {
 test "an open tank survives its save being spoiled" {
   tab = open_tank()
   pass_night(tab)
-  tab.store(:local, "aquarium", "nonsense")
+  write_save(tab, "nonsense")
   wait(4s)
   tab.reload()
   expect tab.texts(css("#day")) == ["Day 2"]
@@ -195,13 +193,13 @@ fn carry_out(deed: Deed, tab: BrowserTab) {
     :feed => tab.click("Release a pinch from A")
     :by_hand => tab.click("Feed Opal by hand")
     :lights_out => tab.click("Lights out")
-    :rehome => for button in ["Find Opal a new home", "Send Opal"] { tab.click(button) }
-    :swap => for button in ["Offer Opal for the swap", "Swap Opal"] { tab.click(button) }
+    :rehome => helpers.rehome(tab, "Opal")
+    :swap => helpers.swap(tab, "Opal")
     :decline => {
       open_letters(tab)
       for button in ["Decline", "Jellies, 12 of 12"] { tab.click(button) }
     }
-    :start_over => for button in ["Guide", "Start a new tank", "Start over"] { tab.click(button) }
+    :start_over => helpers.start_over(tab)
   }
 }
 
@@ -230,9 +228,9 @@ test "whatever the keeper does is done once, however soon they leave" {
 test "an inlet stays put when another window's routine save crosses with its own" {
   tab = open_tank()
   wait(4s)
-  routine = tab.stored(:local, "aquarium")
+  routine = save_text(tab)
   tab.type("Flow", "7")
-  tab.store(:local, "aquarium", routine)
+  write_save(tab, routine)
   tab.reload()
   expect tab.value("Flow") == "7"
 }
@@ -245,10 +243,10 @@ test "whatever the keeper does outlasts a save from a window that hadn't heard o
 
   // The other window has heard of an earlier deed, so only the last one sets the two apart.
   tab.type("Aim", "50")
-  routine = tab.stored(:local, "aquarium")
+  routine = save_text(tab)
   carry_out(deed, tab)
   wait(2100ms)
-  tab.store(:local, "aquarium", routine)
+  write_save(tab, routine)
   expect_done(deed, tab)
   expect_done(deed, open_tank())
 }
@@ -260,11 +258,11 @@ test "a window that missed what the keeper did doesn't save over it" {
   behind.set_frame_rate(1)
   other = open_blank_tab(browser: "elsewhere")
   other.set_frame_rate(1)
-  other.store(:local, "aquarium", behind.stored(:local, "aquarium"))
+  write_save(other, save_text(behind))
   other.visit("/")
   carry_out(deed, other)
   other.hide()
-  behind.store(:local, "aquarium", other.stored(:local, "aquarium"), is_heard: false)
+  write_save(behind, save_text(other), is_heard: false)
   wait(15s)
   expect_done(deed, behind)
   behind.reload()
@@ -279,13 +277,8 @@ fn open_behind(pinches: Int) -> BrowserTab {
   behind = open_tank(saved: ahead, is_still: true)
   expect ahead.tank.feed_by_hand(4, edit dice)
   ahead.deeds += 1
-  behind.store(:local, "aquarium", json.encode(ahead), is_heard: false)
+  write_save(behind, json.encode(ahead), is_heard: false)
   behind
-}
-
-// What another window would open now. Hiding the tab would save again, and could mask a loss.
-fn stored_tank(tab: BrowserTab) -> Tank {
-  json.decode<Aquarium>(tab.stored(:local, "aquarium") else "").tank
 }
 
 test "a window that missed a feeding by hand can't give a second, or bring it back" {
@@ -294,7 +287,7 @@ test "a window that missed a feeding by hand can't give a second, or bring it ba
   behind = open_behind(0)
   carry_out(deed, behind)
   expect behind.is_visible("Today's feeding by hand is used.")
-  tank = stored_tank(behind)
+  tank = read_save(behind).tank
   expect tank.food.is_hand_feeding_used
     and tank.food.released == (if deed == :feed { 60 } else { 30 })
   dot = tank.jellies.first_where(jelly => jelly.id == 4) else panic("Dot has gone")
@@ -304,7 +297,7 @@ test "a window that missed a feeding by hand can't give a second, or bring it ba
 test "a window that missed the eighth pinch going by hand can't release a ninth" {
   behind = open_behind(7)
   behind.click("Release a pinch from A")
-  expect ledger(behind) == [240, 0, 0] and stored_tank(behind).food.is_hand_feeding_used
+  expect ledger(behind) == [240, 0, 0] and read_save(behind).tank.food.is_hand_feeding_used
 }
 
 fn meals_of_opal(tab: BrowserTab) -> Text? {
@@ -341,7 +334,7 @@ test "after a pause both windows show the meals, and nothing in the second takes
   meet(fate, second)
   expect meals_of_opal(first) == "has eaten 10 of 10"
   pass_night(if fate is :closed | :hidden { first } else { second })
-  expect first.is_visible("69 mm adult") and first.texts(css(".resident .name")).has("Iris")
+  expect first.is_visible("69 mm adult") and roster(first).has("Iris")
 }
 
 test "closing a second window doesn't mend a tear" {
@@ -377,7 +370,7 @@ fn on_the_verge(happening: Happening) -> Aquarium {
 // The meals that a window shows, and the torn jellies besides Wisp. A night moves meals to the
 // diary.
 fn meals_and_tears(tab: BrowserTab) -> Int {
-  diary = json.decode<Aquarium>(tab.stored(:local, "aquarium") else "").diary
+  diary = read_save(tab).diary
   ledger(tab)[1] + diary.sum(entry => entry.eaten) + tab.count(css(".resident .torn")) - 1
 }
 
@@ -408,7 +401,7 @@ test "whatever is done in a paused window that missed a meal or a tear, it isn't
   behind.set_frame_rate(1)
   if prompt == :time_away { behind.hide() }
   ahead.tank.advance(0.1, edit dice)
-  behind.store(:local, "aquarium", json.encode(ahead), is_heard: false)
+  write_save(behind, json.encode(ahead), is_heard: false)
   match prompt {
     :deed => carry_out(:aim, behind)
     :lights_out => pass_night(behind)
@@ -431,8 +424,8 @@ test "a pause by the key shows in another window too, though there has only been
   first.press("p")
   wait(1s)
   first.press("p")
-  paused = stored_tank(first)
-  expect paused != Aquarium().tank and saved_tank(second) == paused and saved_tank(first) == paused
+  paused = read_save(first).tank
+  expect paused != Aquarium().tank and tank_in(second) == paused and tank_in(first) == paused
 }
 
 test "two running windows come to the same meals, and neither count ever falls" {
@@ -451,7 +444,7 @@ test "two running windows come to the same meals, and neither count ever falls" 
 }
 
 fn lengths(tab: BrowserTab) -> List<Int> {
-  saved_tank(tab).jellies.map(jelly => Int(jelly.condition.length))
+  tank_in(tab).jellies.map(jelly => Int(jelly.condition.length))
 }
 
 fn expect_untouched(tab: BrowserTab) {
@@ -466,7 +459,7 @@ test "a tank that's started while the lights fade in another window keeps its fi
   is_first_closed = each(false, true)
   (first, second) = (open_tank(is_still: true), open_tank(is_still: true))
   for tab in [first, second] { tab.set_frame_rate(1) }
-  for button in ["Guide", "Start a new tank"] { second.click(button) }
+  ask_for_new_tank(second)
   first.click("Lights out")
   wait(1s)
   second.click("Start over")
@@ -499,19 +492,19 @@ test "whatever is saved while the lights fade, a night passes only for that tank
   }
 
   other.deeds += 1
-  tab.store(:local, "aquarium", json.encode(other), is_heard: is_heard)
+  write_save(tab, json.encode(other), is_heard: is_heard)
   wait(2100ms)
   expect tab.is_visible("The night passes…") == (meanwhile != :starts_over)
   wait(3s)
   for _ in 0..meanwhile.nights { other.pass_night() }
-  expect tab.texts(css("#day")) == ["Day {other.day}"] and saved_tank(tab) == other.tank
+  expect tab.texts(css("#day")) == ["Day {other.day}"] and tank_in(tab) == other.tank
   expect tab.count(css(".toast")) == (if meanwhile == :starts_over { 0 } else { 1 })
 }
 
 test "a window that missed what the keeper did can still start over" {
   behind = open_tank(is_still: true)
   ahead = Aquarium { ..full_aquarium(), deeds: 5 }
-  behind.store(:local, "aquarium", json.encode(ahead), is_heard: false)
+  write_save(behind, json.encode(ahead), is_heard: false)
   carry_out(:start_over, behind)
   behind.reload()
   expect_untouched(behind)

@@ -1,6 +1,9 @@
 import json
 import test_tabs { BrowserTab, css, role, wait }
-import ./helpers { open_letters, open_tank, pass_night, pick, saved_tank }
+import ./helpers {
+  ask_for_new_tank, open_letters, open_tank, pass_night, pick, read_save, rehome, roster,
+  start_over, swap, tank_in, write_save,
+}
 import ./rules/aquarium { Aquarium, first_inlets }
 import ./rules/condition { Condition }
 import ./rules/samples { full_aquarium }
@@ -11,14 +14,13 @@ with test_tabs
 
 test "a full tank can send the watched jelly away, if the keeper is sure" {
   tab = open_tank(saved: full_aquarium())
-  tab.click(css(".resident .name", text: "Prism"))
+  pick(tab, "Prism")
   tab.click("Find Prism a new home")
   tab.press("escape")
   expect tab.is_visible("Jellies, 12 of 12")
-  tab.click("Find Prism a new home")
-  tab.click("Send Prism")
+  rehome(tab, "Prism")
   expect tab.is_visible("Jellies, 11 of 12") and tab.is_visible("Prism has gone to a new home.")
-  expect tab.texts(css(".resident .name"))[..2] == ["Opal", "Wisp"]
+  expect roster(tab)[..2] == ["Opal", "Wisp"]
   expect tab.texts(css(".close-up h3")) == ["Opal"]
   expect tab.texts(css(".close-up button")) == ["Feed Opal by hand"]
 }
@@ -27,13 +29,10 @@ test "starting over asks first, and then forgets everything" {
   tab = open_tank()
   tab.type("Flow", "5")
   pass_night(tab)
-  tab.click("Guide")
-  tab.click("Start a new tank")
+  ask_for_new_tank(tab)
   tab.click("Cancel")
   expect tab.texts(css("#day")) == ["Day 2"]
-  tab.click("Guide")
-  tab.click("Start a new tank")
-  tab.click("Start over")
+  start_over(tab)
   tab.reload()
   expect tab.texts(css("#day")) == ["Day 1"] and tab.value("Flow") == "4"
 }
@@ -41,16 +40,12 @@ test "starting over asks first, and then forgets everything" {
 test "starting over at dusk doesn't put the new tank through a night" {
   tab = open_tank()
   tab.click("Lights out")
-  tab.click("Guide")
-  tab.click("Start a new tank")
-  tab.click("Start over")
+  start_over(tab)
   wait(6s)
   expect tab.texts(css("#day")) == ["Day 1"] and tab.is_enabled("Lights out")
   tab.reload()
   expect tab.texts(css("#day")) == ["Day 1"]
 }
-
-fn roster(tab: BrowserTab) -> List<Text> { tab.texts(css(".resident .name")) }
 
 test "on day 4, Opal can be swapped for a gooseberry, if the keeper is sure" {
   set_time_limit(120s)
@@ -60,13 +55,12 @@ test "on day 4, Opal can be swapped for a gooseberry, if the keeper is sure" {
   expect tab.is_visible("The letter wants 60 mm or more.")
     and tab.texts(css(".close-up button")) == ["Feed Prism by hand"]
   pick(tab, "Opal")
-  before = saved_tank(tab)
+  before = tank_in(tab)
   tab.click("Offer Opal for the swap")
   expect tab.is_visible("They send a whole 24 mm gooseberry. Opal won't come back.")
   tab.click("Cancel")
-  expect saved_tank(tab) == before and tab.count(css(".waiting")) == 1
-  tab.click("Offer Opal for the swap")
-  tab.click("Swap Opal")
+  expect tank_in(tab) == before and tab.count(css(".waiting")) == 1
+  swap(tab, "Opal")
   expect tab.is_visible("Opal has gone to Saltmarsh Aquarium, and Iris has come.")
   expect tab.texts(css(".close-up h3")) == ["Iris"] and tab.is_visible("24 mm gooseberry")
   for _ in 0..2 {
@@ -134,27 +128,27 @@ test "if two windows ask about different jellies, only the first yes counts" {
   expect roster(first) == roster(second)
     and roster(first).has("Iris")
     and not roster(first).has("Opal")
-  expect saved_tank(first) == saved_tank(second)
+  expect tank_in(first) == tank_in(second)
 }
 
 test "a window that missed the first yes doesn't take the letter up again" {
   set_time_limit(120s)
   behind = open_with_letter()
   behind.click("Offer Opal for the swap")
-  var ahead = json.decode<Aquarium>(behind.stored(:local, "aquarium") else "")
+  var ahead = read_save(behind)
   _ = ahead.swap(ahead.offer() else panic("no letter is waiting"), 5)
   ahead.deeds += 1
-  behind.store(:local, "aquarium", json.encode(ahead), is_heard: false)
+  write_save(behind, json.encode(ahead), is_heard: false)
   behind.click("Swap Opal")
   expect behind.has_text(css(".toast"), "That letter is no longer waiting.")
-  expect saved_tank(behind) == ahead.tank and roster(behind)[0] == "Opal"
+  expect tank_in(behind) == ahead.tank and roster(behind)[0] == "Opal"
 }
 
 test "a yes for a jelly that another window has rehomed does nothing, and says why" {
   first = open_with_letter()
   second = open_tank(is_still: true)
   first.click("Offer Opal for the swap")
-  for button in ["Find Opal a new home", "Send Opal"] { second.click(button) }
+  rehome(second, "Opal")
   first.click("Swap Opal")
   expect first.has_text(css(".toast"), "Nothing was swapped. Opal is no longer in the tank.")
   expect roster(first).size == 11 and first.count(css(".waiting")) == 1

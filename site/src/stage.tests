@@ -1,7 +1,7 @@
 // These read the canvas back, with the tank paused so that everything is where it was put.
 import random
 import test_tabs { BrowserTab, TestColor, css, wait }
-import ./helpers { is_rainbow, open_tank, pixel_of, posed, saved_tank }
+import ./helpers { is_rainbow, open_tank, pick, pixel_of, posed, tank_in }
 import ./rules/aquarium { Aquarium, first_inlets }
 import ./rules/condition { Condition }
 import ./rules/inlet { Inlet }
@@ -107,7 +107,7 @@ test "the close-up is a picture of the jelly that's picked" {
   tank.add(torn_from(0), Vector { x: 0.4 }, 0.0)
   tab = show_still(tank)
   expect portrait_shimmers(tab)
-  tab.click(css(".resident .name", text: "Prism"))
+  pick(tab, "Prism")
   wait(1s)
   expect not portrait_shimmers(tab)
 }
@@ -164,11 +164,11 @@ test "the watched jelly is marked with the circle that it touches things by, whi
   expect white_points(tab, pip, 23.0) == 0
 
   // Pip is 24 mm long, and has 11 mm of tentacle.
-  tab.click(css(".resident .name", text: "Pip"))
+  pick(tab, "Pip")
   wait(1s)
   expect white_points(tab, pip, 23.0) == 12 and white_points(tab, opal, 33.0) == 0
   run_for_a_moment(tab)
-  moved = saved_tank(tab).jellies[3]
+  moved = tank_in(tab).jellies[3]
   expect moved.center.distance_to(pip.center) > 0.03 and white_points(tab, moved, 23.0) == 12
 }
 

@@ -1,7 +1,7 @@
 // These read the close-up back, since there's nothing behind the jelly there.
 import json
 import test_tabs { BrowserTab, TestColor, css, wait }
-import ../helpers { is_rainbow, open_tank, posed }
+import ../helpers { is_rainbow, open_tank, posed, write_save }
 import ../rules/aquarium { Aquarium, first_inlets }
 import ../rules/condition { Condition, Length }
 import ../rules/paddles { Stroke }
@@ -21,7 +21,7 @@ fn show(tab: BrowserTab, condition: Condition, stroke: Stroke) -> Jelly {
   var tank = Tank(first_inlets)
   tank.add(condition, Vector {}, 0.0)
   aquarium = Aquarium { tank: posed(tank, stroke), deeds: 100 }
-  tab.store(:local, "aquarium", json.encode(aquarium))
+  write_save(tab, json.encode(aquarium))
   wait(500ms)
   aquarium.tank.jellies[0]
 }

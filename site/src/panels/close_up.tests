@@ -1,5 +1,5 @@
 import test_tabs { BrowserTab, becomes_true, css, role, wait }
-import ../helpers { ledger, open_tank, pass_night, pick, saved_tank }
+import ../helpers { ledger, open_tank, pass_night, pick, rehome, start_over, swap, tank_in }
 import ../rules/aquarium { Aquarium }
 import ../rules/samples { full_aquarium, serve }
 import ../rules/vector { Vector }
@@ -20,13 +20,13 @@ test "a feeding by hand waits ahead of the watched jelly while paused, and then 
   set_time_limit(120s)
   (name, id, appetite, ahead_mm) = each(("Dot", 4, 4, 20.0), ("Opal", 0, 10, 33.0))
   tab = open_tank(is_still: true)
-  before = saved_tank(tab)
+  before = tank_in(tab)
   feed_by_hand(tab, name)
   wait(1s)
   expect tab.is_visible("7 of 8 pinches left") and ledger(tab) == [30, 0, 0]
   meals = css(".resident[aria-pressed=true] .meals")
   expect tab.attribute(meals, "aria-label") == "has eaten 0 of {appetite}"
-  after = saved_tank(tab)
+  after = tank_in(tab)
   expect after.jellies == before.jellies and after.inlets == before.inlets
   center_mm =
     before.jellies[id].center * 200.0 + Vector.toward(before.jellies[id].heading) * ahead_mm
@@ -89,7 +89,8 @@ test "nobody can be fed by hand at dusk or before dawn" {
 test "a swap doesn't bring the feeding by hand back, nor 59 minutes away, but a night away does" {
   set_time_limit(120s)
   tab = open_tank(saved: Aquarium { ..Aquarium(), day: 4 }, is_still: true)
-  for button in ["Feed Opal by hand", "Offer Opal for the swap", "Swap Opal"] { tab.click(button) }
+  tab.click("Feed Opal by hand")
+  swap(tab, "Opal")
   expect ledger(tab) == [30, 0, 0] and tab.is_visible("7 of 8 pinches left")
   expect tab.is_visible(role(:img, "Iris, magnified")) and by_hand(tab) == used
   wait(1s)
@@ -104,9 +105,10 @@ test "a swap doesn't bring the feeding by hand back, nor 59 minutes away, but a 
 
 test "rehoming doesn't bring the feeding by hand back, and a new tank does" {
   tab = open_tank(saved: full_aquarium(), is_still: true)
-  for button in ["Feed Opal by hand", "Find Opal a new home", "Send Opal"] { tab.click(button) }
+  tab.click("Feed Opal by hand")
+  rehome(tab, "Opal")
   expect tab.is_visible(role(:img, "Prism, magnified")) and by_hand(tab) == used
-  for button in ["Guide", "Start a new tank", "Start over"] { tab.click(button) }
+  start_over(tab)
   expect by_hand(tab) == "Feed Opal by hand"
 }
 

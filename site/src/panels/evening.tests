@@ -1,9 +1,21 @@
-import test_tabs { css, role, wait }
-import ../helpers { feed_everyone, ledger, open_tank, pass_night }
+import test_tabs { BrowserTab, becomes_true, css, role, wait }
+import ../helpers { ledger, open_tank, pass_night, pick, rehome, set_inlets }
 import ../rules/condition { Species }
 import ../rules/samples { two_species }
 
 with test_tabs
+
+// Turns inlet C across the wheel, as a good keeper would, and feeds from it until all five are
+// full.
+fn feed_everyone(tab: BrowserTab) {
+  set_inlets(tab, [(70, 5), (70, 5), (-20, 5)])
+  for _ in 0..8 {
+    tab.click("Release a pinch from C")
+    if becomes_true(15s, () => tab.is_visible("5 of 5 fed")) { return }
+  }
+
+  expect tab.is_visible("5 of 5 fed")
+}
 
 test "after a good day, the morning brings growth, a hatchling and a new ration" {
   set_time_limit(120s)
@@ -29,22 +41,22 @@ test "the close-ups say who gets the last place, and the night bears them out" {
   many = each(Species.all)
   tab = open_tank(saved: two_species(many, (9, 2), [0, 10]), is_still: true)
   expect tab.is_visible("Will grow 3 mm tonight, but there's no room for its young.")
-  tab.click(css(".resident .name", text: "Mote"))
+  pick(tab, "Mote")
   expect tab.is_visible("Will grow 3 mm tonight, and is ready to spawn.")
   pass_night(tab)
   expect tab.has_text(css(".toast"), "There was no room for more hatchlings.")
 
   // The news lies over the end of the roster until it fades.
   wait(10s)
-  tab.click(css(".resident .name", text: "Vela"))
+  pick(tab, "Vela")
   expect tab.is_visible(if many == :lobed { "12 mm gooseberry" } else { "12 mm hatchling" })
 }
 
 test "a parent in a full tank has no room for its young, until another is rehomed" {
   tab = open_tank(saved: two_species(:lobed, (12, 0), [0]), is_still: true)
   expect tab.has_text(css(".tonight"), "there's no room for its young")
-  tab.click(css(".resident .name", text: "Pip"))
-  for button in ["Find Pip a new home", "Send Pip"] { tab.click(button) }
+  pick(tab, "Pip")
+  rehome(tab, "Pip")
   expect tab.texts(css(".close-up h3")) == ["Opal"]
     and tab.has_text(css(".tonight"), "ready to spawn")
 }

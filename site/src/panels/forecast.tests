@@ -1,5 +1,5 @@
 import test_tabs { BrowserTab, css, role, wait }
-import ../helpers { ledger, open_tank, pass_night, saved_tank, set_inlets }
+import ../helpers { ledger, open_tank, pass_night, pick, rehome, set_inlets, start_over, tank_in }
 import ../rules/aquarium { Aquarium, first_inlets }
 import ../rules/condition { Condition }
 import ../rules/samples { gooseberry }
@@ -46,7 +46,7 @@ test "a forecast changes nothing in the real tank, though its jellies are torn a
   tab = open_tank(is_still: true)
   set_inlets(tab, [(30, 4), (60, 3), (-5, 6)])
   expect lines(tab)[0] == "scrape the glass"
-  kept = saved_tank(tab)
+  kept = tank_in(tab)
   expect kept.jellies == Aquarium().tank.jellies and kept.food == Aquarium().tank.food
   expect tab.is_visible("8 of 8 pinches left")
 }
@@ -152,10 +152,10 @@ fn bring_about(occasion: Occasion, tab: BrowserTab) {
       tab.show()
     }
     :rehoming => {
-      tab.click(css(".resident .name", text: "Pip"))
-      for button in ["Find Pip a new home", "Send Pip"] { tab.click(button) }
+      pick(tab, "Pip")
+      rehome(tab, "Pip")
     }
-    :new_tank => for button in ["Guide", "Start a new tank", "Start over"] { tab.click(button) }
+    :new_tank => start_over(tab)
   }
 }
 

@@ -1,5 +1,5 @@
 import test_tabs { BrowserTab, css, role, wait }
-import ../helpers { ledger, open_tank }
+import ../helpers { ledger, open_tank, readings, save_text }
 import ../rules/vector { Vector }
 
 with test_tabs
@@ -7,14 +7,14 @@ with test_tabs
 test "each inlet has its own settings" {
   tab = open_tank()
   tab.click(role(:tab, "C"))
-  expect tab.texts(css(".reading")) == ["4 of 10", "70° clockwise", "300° from the top"]
+  expect readings(tab) == ["4 of 10", "70° clockwise", "300° from the top"]
   tab.type("Flow", "0")
   tab.type("Aim", "-25")
   tab.type("Place", "200")
-  expect tab.texts(css(".reading")) == ["shut", "25° counterclockwise", "200° from the top"]
+  expect readings(tab) == ["shut", "25° counterclockwise", "200° from the top"]
   tab.click(role(:tab, "A"))
   tab.type("Aim", "0")
-  expect tab.texts(css(".reading")) == ["4 of 10", "at the middle", "60° from the top"]
+  expect readings(tab) == ["4 of 10", "at the middle", "60° from the top"]
   tab.click(role(:tab, "C"))
   expect [tab.value("Flow"), tab.value("Aim"), tab.value("Place")] == ["0", "-25", "200"]
 }
@@ -41,8 +41,6 @@ test "most of a pinch that's aimed at the drain is wasted" { expect filtered_fro
 test "food comes from the chosen inlet" { expect filtered_from("B") == 0 }
 
 const as_it_began: List<Text> = ["4 of 10", "45° clockwise", "60° from the top"]
-
-fn readings(tab: BrowserTab) -> List<Text> { tab.texts(css(".reading")) }
 
 fn thumbs(tab: BrowserTab) -> List<Text> { ["Flow", "Aim", "Place"].map(label => tab.value(label)) }
 
@@ -131,7 +129,7 @@ test "wherever a finger lands and whichever way it goes, it never both scrolls a
   var scrolls = 0
   for turn in 0..16 {
     scroll_to_sliders(tab)
-    (before, saved) = (thumbs(tab), tab.stored(:local, "aquarium"))
+    (before, saved) = (thumbs(tab), save_text(tab))
     box = tab.bounding_box(target)
     start = Vector { x: box.x + box.width * (0.1 + F64(turn) / 20.0), y: box.y + box.height / 2.0 }
     end = start + Vector.toward((22.5 * F64(turn)).to_radians()) * 40.0
@@ -140,7 +138,7 @@ test "wherever a finger lands and whichever way it goes, it never both scrolls a
     tab.finger_up()
     if scrolled(tab) == 300.0 { continue }
     scrolls += 1
-    expect thumbs(tab) == before and tab.stored(:local, "aquarium") == saved
+    expect thumbs(tab) == before and save_text(tab) == saved
   }
 
   expect (scrolls >= 6) == (target != knob)

@@ -1,5 +1,5 @@
 import test_tabs { BrowserTab, css, wait }
-import ../helpers { open_letters, open_tank, pass_night }
+import ../helpers { open_letters, open_tank, pass_night, start_over }
 import ../rules/aquarium { Aquarium }
 import ../rules/post { Post }
 import ../rules/samples { mixed_aquarium }
@@ -77,7 +77,7 @@ test "a new tank starts the letters again" {
   )
   open_letters(tab)
   expect tab.is_visible("North Quay Laboratory") and tab.is_visible("2 swaps made")
-  for button in ["Guide", "Start a new tank", "Start over"] { tab.click(button) }
+  start_over(tab)
   expect tab.count(css(".letter")) == 0 and tab.is_visible("0 swaps made")
   for _ in 0..3 { pass_night(tab) }
   expect tab.is_visible("Saltmarsh Aquarium")

@@ -1,5 +1,5 @@
 import test_tabs { BrowserTab, css, role, wait }
-import ../helpers { ledger, open_tank, pixel_of }
+import ../helpers { ledger, open_tank, pick, pixel_of, roster }
 import ../rules/aquarium { Aquarium }
 import ../rules/condition { Condition }
 import ../rules/samples { adult, evening_of, full_aquarium, mixed_aquarium }
@@ -9,10 +9,10 @@ with test_tabs
 
 test "the roster lists everyone, and the close-up shows whoever is picked" {
   tab = open_tank()
-  expect tab.texts(css(".resident .name")) == ["Opal", "Prism", "Wisp", "Pip", "Dot"]
+  expect roster(tab) == ["Opal", "Prism", "Wisp", "Pip", "Dot"]
   expect tab.texts(css(".resident .torn")) == ["9 torn"]
   expect tab.is_visible("66 mm adult") and tab.is_visible("All 64 paddles intact.")
-  tab.click(css(".resident .name", text: "Wisp"))
+  pick(tab, "Wisp")
   expect tab.is_visible("48 mm adult") and tab.is_visible("9 of 64 paddles torn, 3 nights to mend.")
 }
 
@@ -20,7 +20,7 @@ test "the roster marks each gooseberry, and the close-up says what it is" {
   tab = open_tank(saved: mixed_aquarium(), is_still: true)
   expect tab.texts(css(".resident:has(.berry) .name")) == ["Nacre", "Lumen", "Mote", "Vela"]
   expect tab.count(role(:img, "gooseberry")) == 4 and tab.count(role(:img, "has eaten 0 of 6")) == 4
-  tab.click(css(".resident .name", text: "Mote"))
+  pick(tab, "Mote")
   expect tab.is_visible("24 mm gooseberry")
 }
 
@@ -47,14 +47,6 @@ test "there's a dot for each speck of appetite, and a lit one for each that's be
   expect ledger(tab)[1] > 0 and tab.count(css(".meals .eaten")) == ledger(tab)[1]
 }
 
-test "the twelfth jelly shows at 1366 by 768" {
-  tab = open_tank(saved: full_aquarium(), is_still: true)
-  tab.resize(1366, 768)
-  last = tab.bounding_box(css(".resident .name", text: "Vela"))
-  panel = tab.bounding_box(css(".residents .panel"))
-  expect last.y + last.height <= min(panel.y + panel.height, 768.0)
-}
-
 const laptops: List<(Int, Int)> = [
   (1041, 640), (1041, 716), (1041, 761), (1041, 791), (1280, 640), (1366, 768), (1920, 640),
   (1920, 716), (1920, 761),
@@ -76,7 +68,7 @@ test "every jelly's row shows without scrolling, on any laptop and whoever is wa
   for (width, height) in laptops {
     tab.resize(width, height)
     for name in ["Opal", "Wisp", "Halo"] {
-      tab.click(css(".resident .name", text: name))
+      pick(tab, name)
       expect_all_rows_shown(tab, height)
     }
   }
