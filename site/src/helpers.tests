@@ -4,6 +4,7 @@ import test_tabs { BrowserTab, TestColor, css, open_blank_tab, role, wait }
 import ./paint/scene
 import ./rules/aquarium { Aquarium }
 import ./rules/paddles { Stroke }
+import ./rules/samples { lengths }
 import ./rules/tank { Tank }
 import ./rules/vector { Vector }
 
@@ -106,4 +107,12 @@ pub fn set_inlets(tab: BrowserTab, settings: [(Int, Int)]) {
     tab.type("Aim", "{aim}")
     tab.type("Flow", "{flow}")
   }
+}
+
+// It's a new tank that no night has touched.
+pub fn expect_untouched(tab: BrowserTab) {
+  expect tab.texts(css("#day")) == ["Day 1"] and tab.count(css(".toast")) == 0
+  expect lengths(tank_in(tab)) == [66, 57, 48, 24, 18]
+  tab.click("Diary")
+  expect tab.has_text(css(".residents"), "Nothing yet.")
 }

@@ -3,7 +3,7 @@ import ./condition { Species }
 import ./inlet { InletIndex }
 import ./letters { Letter }
 import ./names
-import ./samples { adult, evening_of, serve, two_species, wheel, with_meals }
+import ./samples { adult, evening_of, lengths, serve, two_species, wheel, with_meals }
 
 // A day on which the last inlet cuts across the wheel, and the whole ration is given.
 fn spend_good_day(edit aquarium: Aquarium) {
@@ -15,15 +15,11 @@ fn spend_good_day(edit aquarium: Aquarium) {
   }
 }
 
-fn lengths(aquarium: Aquarium) -> List<Int> {
-  aquarium.tank.jellies.map(jelly => Int(jelly.condition.length))
-}
-
 test "after a good day, the healthy grow, one spawns, and the torn one only mends" {
   var aquarium = Aquarium()
   spend_good_day(edit aquarium)
   aquarium.pass_night()
-  expect lengths(aquarium) == [69, 60, 48, 30, 24, 12]
+  expect lengths(aquarium.tank) == [69, 60, 48, 30, 24, 12]
   expect (aquarium.day, aquarium.diary[0].eaten, aquarium.diary[0].filtered) == (2, 38, 202)
   expect aquarium.diary[0].sentences()
     == ["Iris hatched.", "Opal, Prism, Pip and Dot grew.", "3 paddles mended."]
@@ -50,7 +46,7 @@ test "jellies that are never fed shrink back to hatchlings, and none dies" {
     == ["3 paddles mended.", "Opal, Prism, Wisp, Pip and Dot went hungry and shrank."]
 
   for _ in 0..60 { aquarium.pass_night() }
-  expect lengths(aquarium) == [12, 12, 12, 12, 12]
+  expect lengths(aquarium.tank) == [12, 12, 12, 12, 12]
   expect aquarium.diary.size == 30 and aquarium.diary[0].sentences() == ["It was a quiet night."]
 }
 
@@ -71,10 +67,10 @@ test "a clock that's set back passes no night, and an hour from then does" {
 test "leaving after feeding brings growth, and leaving before it costs nothing" {
   now = Clock.now()
   var aquarium = Aquarium { ..Aquarium(), seen_at: now }
-  expect aquarium.look_in(now + 24h) and lengths(aquarium) == [66, 57, 48, 24, 18]
+  expect aquarium.look_in(now + 24h) and lengths(aquarium.tank) == [66, 57, 48, 24, 18]
   expect aquarium.diary[0].sentences() == ["3 paddles mended."]
   spend_good_day(edit aquarium)
-  expect aquarium.look_in(now + 48h) and lengths(aquarium) == [69, 60, 51, 30, 24, 12]
+  expect aquarium.look_in(now + 48h) and lengths(aquarium.tank) == [69, 60, 51, 30, 24, 12]
 }
 
 // The first five, after these meals. Opal and Prism each have one thriving night behind them.
@@ -100,14 +96,14 @@ fn hatched_after(edit aquarium: Aquarium, meals: [Int]) -> Text {
 test "a run of thriving nights outlasts a pinch that was left uneaten" {
   var aquarium = Aquarium { ..Aquarium(), seen_at: Clock.now() }, rng = random.new(1)
   aquarium.tank.feed(0, edit rng)
-  expect aquarium.look_in(Clock.now() + 61m) and lengths(aquarium) == [66, 57, 48, 24, 18]
-  expect hatched_after(edit aquarium, [10]) == "Iris" and lengths(aquarium)[0] == 69
+  expect aquarium.look_in(Clock.now() + 61m) and lengths(aquarium.tank) == [66, 57, 48, 24, 18]
+  expect hatched_after(edit aquarium, [10]) == "Iris" and lengths(aquarium.tank)[0] == 69
 }
 
 test "while the keeper is away, the thriving grow and spawn, and the rest only mend" {
   var aquarium = evening_with([10, 3])
   expect aquarium.look_in(Clock.now() + 72h) and aquarium.day == 2
-  expect lengths(aquarium) == [69, 57, 48, 24, 18, 12]
+  expect lengths(aquarium.tank) == [69, 57, 48, 24, 18, 12]
   expect aquarium.diary[0].sentences() == ["Iris hatched.", "Opal grew.", "3 paddles mended."]
   expect hatched_after(edit aquarium, [0, 10]) == "Halo"
 }
@@ -115,7 +111,7 @@ test "while the keeper is away, the thriving grow and spawn, and the rest only m
 test "at lights out, the starved shrink, and the peckish lose their run" {
   var aquarium = evening_with([10, 3])
   aquarium.pass_night()
-  expect lengths(aquarium) == [69, 57, 47, 23, 17, 12] and aquarium.diary[0].hatched == [5]
+  expect lengths(aquarium.tank) == [69, 57, 47, 23, 17, 12] and aquarium.diary[0].hatched == [5]
   expect hatched_after(edit aquarium, [0, 10]) == ""
   expect hatched_after(edit aquarium, [0, 10]) == "Halo"
 }
@@ -132,7 +128,7 @@ fn four_gooseberries() -> Aquarium {
 test "at lights out, gooseberries grow, come of age, shrink and have their own young" {
   var aquarium = four_gooseberries()
   aquarium.pass_night()
-  expect lengths(aquarium) == [30, 24, 21, 23, 12]
+  expect lengths(aquarium.tank) == [30, 24, 21, 23, 12]
   expect aquarium.tank.jellies.all(jelly => jelly.condition.species == :gooseberry)
   expect aquarium.tank.jellies[1].condition.good_nights == 0
   expect aquarium.diary[0].sentences()
@@ -141,7 +137,7 @@ test "at lights out, gooseberries grow, come of age, shrink and have their own y
 
 test "in a night away, no gooseberry shrinks or loses its run" {
   var aquarium = four_gooseberries()
-  expect aquarium.look_in(Clock.now() + 2h) and lengths(aquarium) == [30, 24, 21, 24, 12]
+  expect aquarium.look_in(Clock.now() + 2h) and lengths(aquarium.tank) == [30, 24, 21, 24, 12]
   expect aquarium.tank.jellies.all(jelly => jelly.condition.species == :gooseberry)
   expect aquarium.tank.jellies[1].condition.good_nights == 1
 }
@@ -271,14 +267,14 @@ fn fourth_morning() -> Aquarium {
 test "the first letter comes on day 4, and Opal can go for a gooseberry" {
   var aquarium = fourth_morning()
   offer = waiting(aquarium)
-  expect lengths(aquarium) == [63, 54, 45, 21, 15] and offer.letter() == Letter.all[0]
+  expect lengths(aquarium.tank) == [63, 54, 45, 21, 15] and offer.letter() == Letter.all[0]
   expect aquarium.swap(offer, 1) fails Refusal.unfit([:length(60)])
   expect aquarium.swap(offer, 9) fails Refusal.jelly_gone
   expect aquarium.swap(offer, 0) == Swap { left: 0, came: 5 }
-  expect lengths(aquarium) == [54, 45, 21, 15, 24] and aquarium.offer() is none
+  expect lengths(aquarium.tank) == [54, 45, 21, 15, 24] and aquarium.offer() is none
   aquarium.pass_night()
   expect aquarium.diary[0].sentences()[0] == "Opal left and Iris came."
-  expect aquarium.diary[0].hatched.is_empty() and lengths(aquarium)[4] == 23
+  expect aquarium.diary[0].hatched.is_empty() and lengths(aquarium.tank)[4] == 23
   expect waiting(aquarium).letter() == Letter.all[1] and aquarium.post.swaps == 1
   aquarium.pass_night()
   expect aquarium.diary[0].swap is none

@@ -19,6 +19,8 @@ pub fn wheel(flow: Flow, last_aim: Aim = 70) -> Inlets {
 
 pub fn gooseberry(length: Length) -> Condition { Condition { species: :gooseberry, length } }
 
+pub fn lengths(tank: Tank) -> List<Int> { tank.jellies.map(jelly => Int(jelly.condition.length)) }
+
 // Releases enough pinches for each jelly to eat just so many specks. The rest go down the drain.
 pub fn serve(edit aquarium: Aquarium, meals: [Int]) {
   saved = with_meals(json.encode(aquarium.tank), aquarium.tank, meals)
@@ -69,8 +71,8 @@ pub fn two_species(first: Species, counts: (Size, Size), due: [Int]) -> Aquarium
 
 // Twelve lobed jellies.
 pub fn full_aquarium() -> Aquarium {
-  lengths: List<Length> = [72, 12, 60, 39, 30, 54, 45]
-  first_five_and(lengths.map(length => Condition { length }))
+  others: List<Length> = [72, 12, 60, 39, 30, 54, 45]
+  first_five_and(others.map(length => Condition { length }))
 }
 
 // Twelve jellies, of which the last four are gooseberries.
