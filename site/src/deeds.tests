@@ -4,14 +4,14 @@ import ./helpers { ledger, open_letters, rehome, start_over, swap }
 
 // The columns are what the page shows once it's been done on the fourth day of a full tank.
 pub table Deed | day: Int | flow: Int | specks: Int | jellies: Int | berries: Int | letters: Int {
-  aim        | 4 | 7 | 0  | 12 | 0 | 1
-  feed       | 4 | 4 | 30 | 12 | 0 | 1
-  by_hand    | 4 | 4 | 30 | 12 | 0 | 1
-  lights_out | 5 | 4 | 0  | 12 | 0 | 1
-  rehome     | 4 | 4 | 0  | 11 | 0 | 1
-  swap       | 4 | 4 | 0  | 12 | 1 | 0
-  decline    | 4 | 4 | 0  | 12 | 0 | 0
-  start_over | 1 | 4 | 0  | 5  | 0 | 0
+  aim          | 4        | 7         | 0           | 12           | 0            | 1
+  feed         | 4        | 4         | 30          | 12           | 0            | 1
+  by_hand      | 4        | 4         | 30          | 12           | 0            | 1
+  lights_out   | 5        | 4         | 0           | 12           | 0            | 1
+  rehome       | 4        | 4         | 0           | 11           | 0            | 1
+  swap         | 4        | 4         | 0           | 12           | 1            | 0
+  decline      | 4        | 4         | 0           | 12           | 0            | 0
+  start_over   | 1        | 4         | 0           | 5            | 0            | 0
 }
 
 pub fn carry_out(deed: Deed, tab: BrowserTab) {

@@ -31,6 +31,8 @@ pub fn ledger(tab: BrowserTab) -> List<Int> {
 
 pub fn roster(tab: BrowserTab) -> List<Text> { tab.texts(css(".resident .name")) }
 
+pub fn watched_name(tab: BrowserTab) -> Text { tab.texts(css(".close-up h3")).join(" ") }
+
 // The chosen inlet's flow, aim and place, in words.
 pub fn readings(tab: BrowserTab) -> List<Text> { tab.texts(css(".reading")) }
 

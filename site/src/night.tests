@@ -1,13 +1,45 @@
 // Lights out, and the night that passes while the keeper is away.
 import json
-import test_tabs { BrowserTab, css, wait }
+import test_tabs { BrowserTab, becomes_true, css, wait }
 import ./helpers {
-  ask_for_new_tank, expect_untouched, ledger, open_tank, pass_night, pick, tank_in, write_save,
+  ask_for_new_tank, expect_untouched, ledger, open_tank, pass_night, pick, swap, tank_in,
+  write_save,
 }
-import ./rules/aquarium { Aquarium }
+import ./rules/aquarium { Aquarium, first_inlets }
+import ./rules/condition { Condition }
 import ./rules/samples { lengths }
+import ./rules/tank { Tank }
+import ./rules/vector { Vector }
 
 with test_tabs
+
+test "a 36 mm adult that shrinks is a hatchling again, and comes of age a second time" {
+  set_time_limit(120s)
+  var tank = Tank(first_inlets)
+  tank.add(Condition { length: 36 }, Vector {}, 0.0)
+  tab = open_tank(saved: Aquarium { tank }, is_still: true)
+  pass_night(tab)
+  expect tab.is_visible("35 mm hatchling")
+  expect tab.is_visible("Good morning. Opal went hungry and shrank.")
+  for button in ["Feed Opal by hand", "Real time"] { tab.click(button) }
+  expect becomes_true(20s, () => tab.is_visible("Will grow 6 mm tonight."))
+  pass_night(tab)
+  expect tab.is_visible("41 mm adult") and tab.is_visible("Good morning. Opal came of age.")
+}
+
+test "a swap while the lights fade counts for the day that's ending, and the night still passes" {
+  tab = open_tank(saved: Aquarium { ..Aquarium(), day: 4 }, is_still: true)
+  tab.click("Lights out")
+  wait(500ms)
+  swap(tab, "Opal")
+  wait(5s)
+  expect tab.texts(css("#day")) == ["Day 5"] and tab.count(css(".waiting")) == 1
+  tab.click("Diary")
+  expect tab.texts(css(".diary h3")) == ["Day 4"]
+  expect tab.texts(css(".diary p")) == [
+    "Opal left and Iris came. 3 paddles mended. Prism, Wisp, Pip, Dot and Iris went hungry and shrank.",
+  ]
+}
 
 test "closing the page as the lights fade still ends the day" {
   tab = open_tank()
@@ -32,6 +64,22 @@ test "two tabs share one ration, and both turning the lights out is one night" {
   second.click("Lights out")
   wait(8s)
   expect first.texts(css("#day")) == ["Day 2"] and second.texts(css("#day")) == ["Day 2"]
+}
+
+test "only the window where the lights were turned out goes dark, and has the morning's news" {
+  set_time_limit(120s)
+  (first, second) = (open_tank(is_still: true), open_tank(is_still: true))
+  first.click("Lights out")
+  wait(1s)
+  expect second.is_enabled("Lights out")
+  second.click("Release a pinch from A")
+  wait(5s)
+  expect first.has_text(css(".toast"), "Good morning.") and second.count(css(".toast")) == 0
+  for tab in [first, second] {
+    tab.click("Diary")
+    expect tab.texts(css("#day")) == ["Day 2"] and tab.texts(css(".diary h3")) == ["Day 1"]
+    expect tab.texts(css(".diary small")) == ["0 eaten, 30 filtered"]
+  }
 }
 
 test "a tank that's started while the lights fade in another window keeps its first day" {

@@ -2,7 +2,7 @@ import json
 import test_tabs { BrowserTab, css, role, wait }
 import ./helpers {
   ask_for_new_tank, open_letters, open_tank, pass_night, pick, read_save, rehome, roster,
-  start_over, swap, tank_in, write_save,
+  start_over, swap, tank_in, watched_name, write_save,
 }
 import ./rules/aquarium { Aquarium, first_inlets }
 import ./rules/condition { Condition }
@@ -21,8 +21,21 @@ test "a full tank can send the watched jelly away, if the keeper is sure" {
   rehome(tab, "Prism")
   expect tab.is_visible("Jellies, 11 of 12") and tab.is_visible("Prism has gone to a new home.")
   expect roster(tab)[..2] == ["Opal", "Wisp"]
-  expect tab.texts(css(".close-up h3")) == ["Opal"]
+  expect watched_name(tab) == "Opal"
   expect tab.texts(css(".close-up button")) == ["Feed Opal by hand"]
+}
+
+test "if two windows ask to rehome the same jelly, only the first yes counts" {
+  set_time_limit(120s)
+  (first, second) = (open_tank(saved: full_aquarium(), is_still: true), open_tank(is_still: true))
+  for tab in [first, second] {
+    pick(tab, "Pip")
+    tab.click("Find Pip a new home")
+  }
+
+  for tab in [second, first] { tab.click("Send Pip") }
+  expect roster(first).size == 11 and roster(second) == roster(first)
+  expect second.is_visible("Pip has gone to a new home.") and first.count(css(".toast")) == 0
 }
 
 test "starting over asks first, and then forgets everything" {
@@ -35,6 +48,15 @@ test "starting over asks first, and then forgets everything" {
   start_over(tab)
   tab.reload()
   expect tab.texts(css("#day")) == ["Day 1"] and tab.value("Flow") == "4"
+}
+
+test "starting over turns the close-up to Opal, and keeps the pace, the chosen inlet and the paths" {
+  tab = open_tank(is_still: true)
+  for button in [role(:tab, "B"), "Show paths"] { tab.click(button) }
+  pick(tab, "Dot")
+  start_over(tab)
+  expect watched_name(tab) == "Opal" and tab.is_visible("Paused")
+  expect tab.is_visible("Release a pinch from B") and tab.is_checked("Show paths")
 }
 
 test "starting over at dusk doesn't put the new tank through a night" {
@@ -62,7 +84,7 @@ test "on day 4, Opal can be swapped for a gooseberry, if the keeper is sure" {
   expect tank_in(tab) == before and tab.count(css(".waiting")) == 1
   swap(tab, "Opal")
   expect tab.is_visible("Opal has gone to Saltmarsh Aquarium, and Iris has come.")
-  expect tab.texts(css(".close-up h3")) == ["Iris"] and tab.is_visible("24 mm gooseberry")
+  expect watched_name(tab) == "Iris" and tab.is_visible("24 mm gooseberry")
   for _ in 0..2 {
     expect roster(tab) == ["Prism", "Wisp", "Pip", "Dot", "Iris"]
       and tab.is_visible(role(:img, "has eaten 0 of 6"))
@@ -80,6 +102,18 @@ test "on day 4, Opal can be swapped for a gooseberry, if the keeper is sure" {
   tab.click("Diary")
   expect tab.texts(css(".diary h3"))[0] == "Day 4"
   expect tab.texts(css(".diary p"))[0].starts_with("Opal left and Iris came. ")
+}
+
+test "a swap turns only its own window's close-up, and each window keeps its choice of inlet" {
+  set_time_limit(120s)
+  first = open_tank(saved: Aquarium { ..Aquarium(), day: 4 }, is_still: true)
+  second = open_tank(is_still: true)
+  pick(first, "Dot")
+  first.click(role(:tab, "C"))
+  swap(second, "Opal")
+  expect roster(first) == ["Prism", "Wisp", "Pip", "Dot", "Iris"]
+  expect watched_name(first) == "Dot" and first.is_visible("Release a pinch from C")
+  expect watched_name(second) == "Iris" and second.is_visible("Release a pinch from A")
 }
 
 // A full tank in which Opal, Iris and Glim fit the letter that's waiting.

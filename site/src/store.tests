@@ -1,7 +1,9 @@
 // Saving the aquarium and opening it again. windows.tests has more, with two windows.
 import json
-import test_tabs { css, open_blank_tab, wait }
-import ./helpers { ledger, open_letters, open_tank, pass_night, roster, write_save }
+import test_tabs { css, open_blank_tab, role, wait }
+import ./helpers {
+  ledger, open_letters, open_tank, pass_night, pick, roster, watched_name, write_save,
+}
 import ./rules/aquarium { Aquarium }
 
 with test_tabs
@@ -18,6 +20,18 @@ test "a reload keeps the inlets, the food, the day and the diary" {
   expect tab.texts(css("#day")) == ["Day 2"] and tab.is_visible("65 mm adult")
   tab.click("Diary")
   expect tab.texts(css(".diary h3")) == ["Day 1"]
+}
+
+test "a reload forgets the pace, the choice of inlet, who was watched and the paths" {
+  tab = open_tank()
+  for button in ["Pause", role(:tab, "B"), "Show paths"] { tab.click(button) }
+  tab.type("Flow", "7")
+  pick(tab, "Dot")
+  tab.reload()
+  expect tab.attribute("Real time", "aria-pressed") == "true" and not tab.is_checked("Show paths")
+  expect tab.is_visible("Release a pinch from A") and watched_name(tab) == "Opal"
+  tab.click(role(:tab, "B"))
+  expect tab.value("Flow") == "7"
 }
 
 test "the tank goes on when nothing can be saved" {
@@ -85,4 +99,27 @@ test "a save from before feeding by hand, with three pinches gone, has five left
   expect tab.is_visible("5 of 8 pinches left")
   tab.click("Feed Opal by hand")
   expect tab.is_visible("4 of 8 pinches left") and ledger(tab) == [30, 0, 90]
+}
+
+// A save from a day on which a jelly ate seven specks, and was then swapped.
+fn save_after_swap() -> Text {
+  whole = json.encode(List.filled(64, 0))
+  """
+    \{"tank":\{"inlets":[\{"place":60,"aim":45,"flow":4},\{"place":180,"aim":70,"flow":4},
+    \{"place":300,"aim":70,"flow":4}],"jellies":[\{"id":1,"condition":\{"species":"gooseberry",
+    "length":24,"paddles":\{"tears":{whole}},"meals":0,"good_nights":0,"came_by_swap":true},
+    "center":\{"x":0,"y":0},"heading":0,"stroke":"ahead","knocks":0,"since_knock":5,"since_stroke":0}],
+    "food":\{"floating":[],"released":30,"eaten":7,"filtered":23,"is_hand_feeding_used":false},
+    "next_id":2,"meals_rehomed":7},"day":4,"diary":[],"deeds":3,"tank_number":1,
+    "post":\{"answered":1,"swaps":1,"todays_reply":\{"accepted":\{"left":0,"came":1}}},"steps":90}
+    """.replace("\n", "")
+}
+
+test "a save with the meals of a jelly that has left opens, and is written with the same names" {
+  expect json.encode(json.decode<Aquarium>(save_after_swap())) == save_after_swap()
+  tab = open_blank_tab()
+  tab.set_reduced_motion(true)
+  write_save(tab, save_after_swap())
+  tab.visit("/")
+  expect ledger(tab) == [0, 7, 23] and roster(tab) == ["Prism"] and tab.count(css(".toast")) == 0
 }

@@ -1,5 +1,5 @@
 import test_tabs { BrowserTab, becomes_true, css, role, wait }
-import ../helpers { ledger, open_tank, pass_night, pick, rehome, set_inlets }
+import ../helpers { ledger, open_tank, pass_night, pick, rehome, set_inlets, watched_name }
 import ../rules/condition { Species }
 import ../rules/samples { two_species }
 
@@ -57,8 +57,7 @@ test "a parent in a full tank has no room for its young, until another is rehome
   expect tab.has_text(css(".tonight"), "there's no room for its young")
   pick(tab, "Pip")
   rehome(tab, "Pip")
-  expect tab.texts(css(".close-up h3")) == ["Opal"]
-    and tab.has_text(css(".tonight"), "ready to spawn")
+  expect watched_name(tab) == "Opal" and tab.has_text(css(".tonight"), "ready to spawn")
 }
 
 test "a double click is one night, and there's no feeding in the dark" {

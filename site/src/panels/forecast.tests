@@ -13,6 +13,19 @@ fn lines(tab: BrowserTab) -> List<Text> {
   tab.texts(css(".forecast dd"))
 }
 
+test "a new tank's forecast strands the hatchlings, and two known settings suit everyone" {
+  (fed, none_there) = ("drift through the food", "none in the tank")
+  tab = open_tank(is_still: true)
+  expect lines(tab) == [fed, "stranded in the middle", none_there, "7% down the drain"]
+  set_inlets(tab, [(70, 5), (70, 5), (-20, 5)])
+  expect lines(tab) == [fed, fed, none_there, "2% down the drain"]
+  expect tab.has_text(css(".advice"), "This suits everyone")
+  set_inlets(tab, [(80, 5), (-25, 5), (80, 5)])
+  tab.click(role(:tab, "B"))
+  expect lines(tab) == [fed, fed, none_there, "1% down the drain"]
+  expect tab.has_text(css(".advice"), "This suits everyone")
+}
+
 test "a setting that will tear Prism isn't said to suit everyone" {
   tab = open_tank(is_still: true)
   set_inlets(tab, [(30, 4), (60, 3), (-5, 6)])
