@@ -173,7 +173,8 @@ Everything is in site/src.
   `spec` functions say again what the code has to do, and are kept apart from it on purpose. The letters
   are in `letters.stet`, and `aquarium.stet` answers them.
 - `paint/` draws on the canvas, starting from `scene.stet`.
-- `keeper.stet` holds the aquarium and saves it, and `clock.stet` runs the frames.
+- `store.stet` holds the aquarium and saves it. `keeper.stet` has the keeper's deeds, `night.stet` and
+  `news.stet` end the day, and `clock.stet` runs the frames.
 - `app.stet`, `stage.stet`, `handles.stet` and `panels/` are the views.
 
 The page uses Stet's look, icons, tabs, dialogs, toasts, tooltips and shortcuts. It leaves out

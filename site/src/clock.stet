@@ -1,10 +1,12 @@
 // The frame loop, and the things that it moves that aren't worth saving: the silt and the light.
 import random
 import ./keeper
+import ./night
 import ./paint/animal { Light }
 import ./rules/current { Current }
 import ./rules/silt { Mote }
 import ./rules/tank { step_seconds }
+import ./store
 
 // How long the lights take to fade out or in.
 const fade_seconds = 1.2
@@ -35,7 +37,7 @@ pub fn set_pace(pace: Pace) {
 
   // Every window shows the tank just as its last step left it.
   @spare_seconds = 0.0
-  keeper.save()
+  store.save()
 }
 
 pub fn toggle_pace(pace: Pace) {
@@ -47,7 +49,7 @@ task run_tank {
   var last_frame = await Window.next_frame()
   loop {
     now = await Window.next_frame()
-    keeper.look_in()
+    night.pass_if_away()
 
     // A hidden tab gets no frames, so a long gap counts as a short one.
     seconds = min(now - last_frame, 250.0) / 1000.0
@@ -64,13 +66,13 @@ task run_tank {
 fn advance_tank(seconds: F64) {
   @spare_seconds += seconds
   while @spare_seconds >= step_seconds {
-    keeper.advance()
+    store.advance()
     @spare_seconds -= step_seconds
   }
 }
 
 fn advance_silt(seconds: F64) {
-  current = Current(keeper.aquarium.tank.inlets)
+  current = Current(store.aquarium.tank.inlets)
   var left = seconds
   while left > 0.0 {
     step = min(left, step_seconds)
@@ -80,6 +82,6 @@ fn advance_silt(seconds: F64) {
 }
 
 fn fade_lights(seconds: F64) {
-  change = (if keeper.is_night { seconds } else { -seconds }) / fade_seconds
+  change = (if night.is_dark { seconds } else { -seconds }) / fade_seconds
   @light.darkness = (@light.darkness + change).clamp(0.0, 1.0)
 }

@@ -5,6 +5,7 @@ import ./paint/scene
 import ./rules/handles { Handle }
 import ./rules/inlet { Inlet, InletIndex, letter_of }
 import ./rules/vector { Vector }
+import ./store
 
 // `grabbed` is where the pointer went down, in pixels, and `before` is the inlet as it was then.
 data Drag { pointer: Int, index: InletIndex, handle: Handle, grabbed: Vector, before: Inlet }
@@ -14,7 +15,7 @@ var drag: Drag? = none
 fn grab(event: PointerEvent, index: InletIndex, handle: Handle) {
   if event.button != 0 or @drag is not none { return }
   keeper.choose_inlet(index)
-  before = keeper.aquarium.tank.inlets[index]
+  before = store.aquarium.tank.inlets[index]
   @drag = Drag { pointer: event.id, index, handle, grabbed: on_screen(event), before }
 }
 
@@ -60,7 +61,7 @@ pub view Handles() {
   >
     for index in inlet.indexes {
       for handle in Handle.all {
-        position = handle.position(keeper.aquarium.tank.inlets[index])
+        position = handle.position(store.aquarium.tank.inlets[index])
         <div
           class="handle {handle.name}"
           class.chosen={index == keeper.chosen_inlet}

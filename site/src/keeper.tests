@@ -1,5 +1,6 @@
 // Each deed is done once and stays done, whatever this window or another goes on to do.
 import json
+import random
 import test_tabs { BrowserTab, open_blank_tab, wait }
 import ./deeds { Deed, carry_out, expect_done }
 import ./helpers { expect_untouched, ledger, open_tank, read_save, save_text, write_save }

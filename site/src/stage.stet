@@ -7,6 +7,7 @@ import ./paint/shapes { Pen, start_frame }
 import ./paint/scene { Scene }
 import ./panels/forecast
 import ./rules/vector { Vector }
+import ./store
 
 fn animate(canvas: HTMLCanvasElement) {
   context = canvas.get_context("2d") else return
@@ -18,7 +19,7 @@ fn animate(canvas: HTMLCanvasElement) {
 }
 
 fn draw(pen: Pen) {
-  tank = keeper.aquarium.tank.partway(clock.share_of_step)
+  tank = store.aquarium.tank.partway(clock.share_of_step)
   picture = Scene {
     tank,
     motes: clock.motes,
@@ -34,12 +35,12 @@ fn draw(pen: Pen) {
 fn pick_jelly(event: PointerEvent) {
   middle = Vector { x: event.width, y: event.height } / 2.0
   point = (Vector { x: event.x, y: event.y } - middle) * (scene.extent / middle.x)
-  jelly = keeper.aquarium.tank.jelly_near(point) else return
+  jelly = store.aquarium.tank.jelly_near(point) else return
   keeper.watch(jelly.id)
 }
 
 pub view Stage() {
-  live count = keeper.aquarium.tank.jellies.size
+  live count = store.aquarium.tank.jellies.size
 
   <div class="stage">
     <div class="porthole">

@@ -2,12 +2,14 @@
 import browser
 import ../clock
 import ../keeper
+import ../night
 import ../paint/animal
 import ../paint/shapes { start_frame }
 import ../partings
 import ../rules/jelly { Jelly }
 import ../rules/names { name_of }
 import ../rules/remarks
+import ../store
 
 fn animate(canvas: HTMLCanvasElement) {
   pen = canvas.get_context("2d") else return
@@ -38,14 +40,14 @@ pub view CloseUp(jelly: Jelly) {
     </hgroup>
     <p>"{remarks.on_paddles(jelly.condition)}."</p>
     <p class="tonight">
-      {remarks.on_tonight(jelly.condition, keeper.aquarium.tank.will_have_young(jelly.id))}
+      {remarks.on_tonight(jelly.condition, store.aquarium.tank.will_have_young(jelly.id))}
     </p>
-    if keeper.aquarium.tank.hindrance_to_feeding(jelly) is some(hindrance) {
+    if store.aquarium.tank.hindrance_to_feeding(jelly) is some(hindrance) {
       <p class="hindrance">{remarks.on_hindrance(hindrance)}</p>
     } else {
       <button
         class="link by-hand"
-        disabled={keeper.is_night}
+        disabled={night.is_dark}
         on.click={keeper.feed_by_hand(jelly.id)}
       >
         "Feed {@name} by hand"
@@ -63,7 +65,7 @@ pub view CloseUp(jelly: Jelly) {
       }
     }
 
-    if not keeper.aquarium.tank.has_room() {
+    if not store.aquarium.tank.has_room() {
       <button class="link" on.click={partings.ask_to_rehome(jelly.id)}>
         "Find {@name} a new home"
       </button>

@@ -1,14 +1,15 @@
 // The keeper's diary, with the latest day first.
 import ../keeper
+import ../store
 
 pub view Diary() {
-  if keeper.aquarium.diary.is_empty() {
+  if store.aquarium.diary.is_empty() {
     <p class="blank">
       "Nothing yet. Feed the jellies, turn the lights out, and see what the night brings."
     </p>
   } else {
     <ol class="diary" aria-label="Diary">
-      for entry in keeper.aquarium.diary {
+      for entry in store.aquarium.diary {
         <li>
           <header>
             <h3>"Day {entry.day}"</h3>

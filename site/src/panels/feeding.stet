@@ -1,11 +1,13 @@
 // The button that releases food, and the count of where today's has gone.
 import icons { Icon }
 import ../keeper
+import ../night
 import ../rules/food { pinches_a_day }
 import ../rules/inlet { letter_of }
+import ../store
 
 pub view Feeding() {
-  live ledger = keeper.aquarium.tank.food
+  live ledger = store.aquarium.tank.food
   live pinches_left = @ledger.pinches_left()
 
   <section class="feeding" aria-label="Food">
@@ -13,7 +15,7 @@ pub view Feeding() {
       <h2>"Food"</h2>
       <small id="pinches">"{@pinches_left} of {pinches_a_day} pinches left"</small>
     </header>
-    <button class="feed" disabled={@pinches_left == 0 or keeper.is_night} on.click={keeper.feed()}>
+    <button class="feed" disabled={@pinches_left == 0 or night.is_dark} on.click={keeper.feed()}>
       <Icon name={icons.sparkles}/>
       if @pinches_left == 0 {
         "No more until morning"

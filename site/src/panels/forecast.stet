@@ -3,6 +3,7 @@ import ../keeper
 import ../rules/forecast { Forecast, Trial, Verdict }
 import ../rules/inlet { letter_of }
 import ../rules/names { listed }
+import ../store
 
 // Each slice of a trial waits for the page to be drawn, so a few long ones finish sooner than many.
 const steps_at_a_time = 120
@@ -15,10 +16,10 @@ var shows_paths = false
 pub live drawn = if @shows_paths { @latest } else { none }
 
 // A change to any of these calls for a new trial. Drifting and feeding change none of them.
-live inlets = keeper.aquarium.tank.inlets
-live day = keeper.aquarium.day
-live residents = keeper.aquarium.tank.jellies.map(jelly => jelly.id)
-live tank_number = keeper.aquarium.tank_number
+live inlets = store.aquarium.tank.inlets
+live day = store.aquarium.day
+live residents = store.aquarium.tank.jellies.map(jelly => jelly.id)
+live tank_number = store.aquarium.tank_number
 
 pub fn toggle_paths() { @shows_paths = not @shows_paths }
 
@@ -26,7 +27,7 @@ task try_inlets {
   restart on @inlets, keeper.chosen_inlet, @day, @residents, @tank_number
 
   @is_stale = true
-  var trial = Trial(keeper.aquarium.tank, keeper.chosen_inlet)
+  var trial = Trial(store.aquarium.tank, keeper.chosen_inlet)
   loop {
     await sleep(4ms)
     if trial.run(steps_at_a_time) is some(finished) {

@@ -3,6 +3,7 @@ import widgets/tabs
 import ../keeper
 import ../rules/inlet { Aim, Inlet, InletIndex, letter_of }
 import ../rules/vector { Vector }
+import ../store
 
 // A browser decides whether a finger is scrolling before it has gone this many pixels.
 const deciding_distance = 20.0
@@ -21,7 +22,7 @@ fn describe_aim(aim: Aim) -> Text {
 }
 
 pub view InletControls() {
-  live chosen = keeper.aquarium.tank.inlets[keeper.chosen_inlet]
+  live chosen = store.aquarium.tank.inlets[keeper.chosen_inlet]
 
   <section aria-label="Inlets">
     <header>

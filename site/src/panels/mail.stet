@@ -4,22 +4,23 @@ import ../partings
 import ../rules/letters
 import ../rules/names { listed, name_of }
 import ../rules/post { Offer, first_letter_day }
+import ../store
 
 pub view Mail() {
   if keeper.offer is some(offer) {
     <Waiting offer={offer}/>
-  } else if keeper.aquarium.day < first_letter_day {
+  } else if store.aquarium.day < first_letter_day {
     <p class="blank">"Other aquariums will write to offer swaps, from day {first_letter_day}."</p>
   } else {
     <p class="blank">"No letter is waiting. The next comes after the night."</p>
   }
 
-  <small id="swaps">"{keeper.aquarium.post.swaps.with_noun("swap", "swaps")} made"</small>
+  <small id="swaps">"{store.aquarium.post.swaps.with_noun("swap", "swaps")} made"</small>
 }
 
 view Waiting(offer: Offer) {
   live letter = offer.letter()
-  live fitting = keeper.aquarium.tank.jellies
+  live fitting = store.aquarium.tank.jellies
     .filter(jelly => @letter.lacks(jelly.condition).is_empty())
     .map(jelly => jelly.id)
 

@@ -2,6 +2,7 @@
 import widgets/tabs
 import ../keeper
 import ../rules/tank { capacity }
+import ../store
 import ./diary { Diary }
 import ./mail { Mail }
 import ./roster { Roster }
@@ -10,7 +11,7 @@ type Side = jellies | letters | diary
 
 pub view Residents() {
   var side = Side.jellies
-  live count = keeper.aquarium.tank.jellies.size
+  live count = store.aquarium.tank.jellies.size
 
   <div class="residents">
     <tabs.Tabs

@@ -2,12 +2,13 @@
 import ../keeper
 import ../rules/jelly { Jelly }
 import ../rules/names { name_of }
+import ../store
 import ./close_up { CloseUp }
 
 pub view Roster() {
   if keeper.watched is some(jelly) { <CloseUp jelly={jelly}/> }
   <ul class="roster" aria-label="Jellies">
-    for jelly in keeper.aquarium.tank.jellies key jelly.id {
+    for jelly in store.aquarium.tank.jellies key jelly.id {
       <li><Resident jelly={jelly}/></li>
     }
   </ul>
