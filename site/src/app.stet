@@ -10,6 +10,8 @@ import ./panels/forecast { Outlook }
 import ./panels/inlets { InletControls }
 import ./panels/residents { Residents }
 import ./panels/toolbar { Toolbar }
+import ./rules/food { Food }
+import ./rules/jelly { Jelly }
 import ./rules/tank { Tank, step_seconds }
 import ./stage { Stage }
 
@@ -23,7 +25,8 @@ claim before Tank.rehome(_, _) { dialog.confirm returned true }
 claim before Tank.exchange(_, _, _) { dialog.confirm returned true }
 
 // The tank and its forecast take the very same steps, whatever the pace and the frame rate.
-claim before Tank.advance(_, seconds, _) { seconds == step_seconds }
+claim before Jelly.advance(_, _, _, seconds) { seconds == step_seconds }
+claim before Food.drift(_, _, seconds, _) { seconds == step_seconds }
 
 view Page() {
   <main

@@ -175,7 +175,7 @@ test "the watched jelly is marked with the circle that it touches things by, whi
 test "a jelly that has just met the glass is limp, and doesn't shimmer at all" {
   var tank = Tank(first_inlets), rng = random.new(1)
   tank.add(Condition { length: 72 }, Vector { x: -1.0 }, 0.0)
-  tank.advance(0.01, edit rng)
+  tank.advance(edit rng)
   tab = show_still(tank)
   expect tab.is_visible("Limp after a knock")
   expect shimmering_sides(tab, tank.jellies[0].center) == [false, false]
@@ -185,7 +185,7 @@ test "a jelly that has just met the glass is limp, and doesn't shimmer at all" {
 test "each floating speck is drawn in amber, where it is" {
   var tank = Tank(first_inlets), rng = random.new(1)
   tank.feed(0, edit rng)
-  for _ in 0..30 { tank.advance(0.2, edit rng) }
+  for _ in 0..60 { tank.advance(edit rng) }
   tab = show_still(tank)
   expect tank.food.floating.size == 30
   for speck in tank.food.floating {

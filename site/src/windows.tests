@@ -141,7 +141,7 @@ fn open_a_step_behind(verge: Aquarium, is_hidden: Bool = false) -> BrowserTab {
   behind = open_tank(saved: ahead, is_still: true)
   behind.set_frame_rate(1)
   if is_hidden { behind.hide() }
-  ahead.tank.advance(0.1, edit dice)
+  ahead.tank.advance(edit dice)
   write_save(behind, json.encode(ahead), is_heard: false)
   behind
 }

@@ -6,7 +6,7 @@ import ./diary { Entry }
 import ./inlet { Inlet, Inlets }
 import ./paddles { Paddles }
 import ./post { Offer, Post, Refusal, Swap, first_letter_day }
-import ./tank { Tank, step_seconds }
+import ./tank { Tank }
 import ./vector { Vector }
 
 const diary_size = 30
@@ -74,7 +74,7 @@ pub fn Aquarium.advance(edit self, edit rng: Rng) {
   // A copy that has stood still can't replace one that has run on.
   claim (old self).is_behind(self) and not @is_behind(old self)
 
-  @tank.advance(step_seconds, edit rng)
+  @tank.advance(edit rng)
   @steps += 1
 }
 

@@ -9,9 +9,9 @@ import ./samples { adult, evening_of, lengths, serve, two_species, wheel, with_m
 fn spend_good_day(edit aquarium: Aquarium) {
   var rng = random.new(aquarium.day)
   aquarium.tank.inlets = wheel(5, last_aim: -20)
-  for step in 0..1200 {
-    if step % 120 == 60 { aquarium.tank.feed(2, edit rng) }
-    aquarium.tank.advance(0.2, edit rng)
+  for step in 0..2400 {
+    if step % 240 == 120 { aquarium.tank.feed(2, edit rng) }
+    aquarium.tank.advance(edit rng)
   }
 }
 
@@ -204,7 +204,7 @@ test "Dot or Opal, fed by hand in a new tank, is full in twenty seconds nine tim
   for seed in 0..50 {
     var tank = Aquarium().tank, rng = random.new(seed)
     expect tank.feed_by_hand(id, edit rng)
-    for _ in 0..200 { tank.advance(0.1, edit rng) }
+    for _ in 0..200 { tank.advance(edit rng) }
     if tank.jellies[id].condition.meals == appetite { filled += 1 }
   }
 
@@ -349,7 +349,7 @@ fn carry_out(deed: Deed, edit aquarium: Aquarium, edit rng: random.Rng) {
     :aim(index, inlet) => aquarium.tank.inlets[index] = inlet
     :feed(index) => aquarium.tank.feed(index, edit rng)
     :feed_by_hand(id) => _ = aquarium.tank.feed_by_hand(id % 8, edit rng)
-    :watch => for _ in 0..40 { aquarium.tank.advance(0.2, edit rng) }
+    :watch => for _ in 0..80 { aquarium.tank.advance(edit rng) }
     :lights_out => aquarium.pass_night()
     :go_away => _ = aquarium.look_in((aquarium.seen_at else Clock.now()) + 2h)
     :fill_up => while aquarium.tank.has_room() {

@@ -18,9 +18,6 @@ pub table Drifter | fling: F64 | sinking: F64 | cushion: F64 {
   prey            | 0.2        | 0.002        | 0.08
 }
 
-// Slip is only followed to first order, so a step longer than this many seconds strays too far.
-pub const longest_step = 0.2
-
 const cushion_depth = 0.22
 const suction_range = 0.3
 const suction_speed = 0.035

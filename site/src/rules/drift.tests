@@ -1,7 +1,13 @@
 import ./inlet { Inlets }
 import ./samples { wheel }
+import ./tank { step_seconds }
 
-fn after_a_minute(drifter: Drifter, inlets: Inlets, start: Vector, step: F64 = 0.1) -> Vector {
+fn after_a_minute(
+  drifter: Drifter,
+  inlets: Inlets,
+  start: Vector,
+  step: F64 = step_seconds,
+) -> Vector {
   current = Current(inlets)
   var center = start
   for _ in 0..(60.0 / step).round().to_int_clamped() {
@@ -32,9 +38,9 @@ test "in slack water, the drain draws in what's near it" {
   expect glass.is_on_drain(after_a_minute(:prey, wheel(0), Vector { x: 0.1, y: -0.75 }), 0.1)
 }
 
-test "long steps and short ones end up in nearly the same place" {
+test "the tank's steps, or ones twice as long, end up nearly where very short ones do" {
   start = Vector { x: 0.5 }
-  coarse = after_a_minute(:prey, wheel(4), start, step: longest_step)
+  coarse = after_a_minute(:prey, wheel(4), start, step: each(1.0, 2.0) * step_seconds)
   expect coarse.distance_to(after_a_minute(:prey, wheel(4), start, step: 0.01)) < 0.03
 }
 

@@ -4,7 +4,7 @@ import random { Rng }
 import ./condition { Kind }
 import ./inlet { Inlet, InletIndex }
 import ./jelly { Jelly }
-import ./tank { Tank, step_seconds }
+import ./tank { Tank }
 import ./vector { Vector }
 
 // These are counted in steps, of which there are ten a second.
@@ -144,7 +144,7 @@ pub fn Trial.run(edit self, steps: Size) -> Forecast? {
 fn Trial.take_step(edit self) {
   is_feeding_time = settled_at <= @step < fed_by and @step % steps_between_pinches == 0
   if is_feeding_time { @tank.feed(@feeding_inlet, edit @rng) }
-  @tank.advance(step_seconds, edit @rng)
+  @tank.advance(edit @rng)
   @step += 1
   for jelly in @tank.jellies {
     if jelly.since_knock == 0.0 { @knock_spots.push(jelly.center.direction()) }

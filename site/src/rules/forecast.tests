@@ -105,7 +105,7 @@ test "a knock from before the trial doesn't count, even one that has only just c
   var kept = Tank(first_inlets), rng = random.new(1)
   kept.add(Condition { length: 50 }, Vector { y: 1.0 }, 3.1)
   expect forecast_of(kept, 0).adults == :scraping
-  kept.advance(0.01, edit rng)
+  kept.advance(edit rng)
   expect kept.jellies[0].knocks == 1 and kept.jellies[0].since_knock == 0.0
   forecast = forecast_of(kept, 0)
   expect forecast.adults == :thriving and forecast.knock_spots.is_empty()
@@ -113,9 +113,9 @@ test "a knock from before the trial doesn't count, even one that has only just c
 
 test "the trial's jellies start hungry and get its own food, whatever has been fed today" {
   var kept = new_tank(wheel(5, last_aim: -20)), rng = random.new(1)
-  for step in 0..900 {
-    if step % 100 == 0 { kept.feed(2, edit rng) }
-    kept.advance(0.2, edit rng)
+  for step in 0..1800 {
+    if step % 200 == 0 { kept.feed(2, edit rng) }
+    kept.advance(edit rng)
   }
 
   expect kept.food.pinches_left() == 0 and not kept.food.floating.is_empty()
@@ -182,7 +182,7 @@ test "with README.md's setting, nobody is knocked in at least eight of ten real 
     var kept = with_gooseberries(gooseberry_setting, [24, 24]), rng = random.new(seed)
     for step in 0..1800 {
       if step % 200 == 50 and step < 1600 { kept.feed(1, edit rng) }
-      kept.advance(0.1, edit rng)
+      kept.advance(edit rng)
     }
 
     expect kept.food.released == 240
@@ -235,7 +235,7 @@ fn two_minutes_on(take kept: Tank, feeding_inlet: InletIndex) -> Tank {
   var rng = random.new(food_seed)
   for step in 0..1200 {
     if step is 300 | 450 | 600 | 750 { kept.feed(feeding_inlet, edit rng) }
-    kept.advance(0.1, edit rng)
+    kept.advance(edit rng)
   }
 
   kept

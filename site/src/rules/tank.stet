@@ -3,7 +3,6 @@ import json { Json }
 import random { Rng }
 import ./condition { Condition, Night, Species }
 import ./current { Current }
-import ./drift
 import ./food { Food }
 import ./inlet { Inlet, InletIndex, Inlets }
 import ./jelly { Jelly }
@@ -12,7 +11,8 @@ import ./vector { Vector }
 
 pub const capacity = 12
 
-// A step of another length takes a jelly along another path, so the page only takes this one.
+// The tank and its forecast take only this step, since another takes a jelly along another path. It
+// has to be short, because drift.stet follows a body's slip only to first order.
 pub const step_seconds = 0.1
 
 // Why a jelly can't be fed by hand.
@@ -154,26 +154,22 @@ pub fn Tank.feed_by_hand(edit self, id: Size, edit rng: Rng) -> Bool {
   true
 }
 
-pub fn Tank.advance(edit self, seconds: F64, edit rng: Rng) {
-  require 0.0 <= seconds <= drift.longest_step
+// Runs the tank for one step.
+pub fn Tank.advance(edit self, edit rng: Rng) {
   claim @food.released == old @food.released and @jellies.size == old @jellies.size
   claim @meals_rehomed == old @meals_rehomed and @inlets == old @inlets
   claim @food.is_hand_feeding_used == old @food.is_hand_feeding_used
   claim @meals_and_knocks() >= old @meals_and_knocks()
 
   // Each jelly moves by what's really around it, and `only_touch_matters` says how little that is.
-  claim every i in 0..@jellies.size {
-    @jellies[i].is_same_but_for_meals((old self).moved(i, seconds))
-  }
+  claim every i in 0..@jellies.size { @jellies[i].is_same_but_for_meals((old self).moved(i)) }
 
   spec before = self
   current = Current(@inlets)
   things = @things()
-  @food.drift(current, seconds, edit rng)
+  @food.drift(current, step_seconds, edit rng)
   for i in 0..@jellies.size {
-    invariant every done in 0..i {
-      @jellies[done].is_same_but_for_meals(before.moved(done, seconds))
-    }
+    invariant every done in 0..i { @jellies[done].is_same_but_for_meals(before.moved(done)) }
 
     invariant every waiting in i..@jellies.size {
       identical(@jellies[waiting], before.jellies[waiting])
@@ -184,7 +180,7 @@ pub fn Tank.advance(edit self, seconds: F64, edit rng: Rng) {
 
     proof things_are_true(before, i)
     edit jelly = @jellies[i]
-    jelly.advance(current, things[..i] + things[i + 1..], seconds)
+    jelly.advance(current, things[..i] + things[i + 1..], step_seconds)
     offer_food(edit @food, edit jelly)
   }
 }
@@ -314,8 +310,8 @@ spec fn Tank.head_count(self, species: Species) -> Int {
   @jellies.count(jelly => jelly.condition.species == species)
 }
 
-spec fn Tank.moved(self, i: Int, seconds: F64) -> Jelly {
-  @jellies[i].advanced(Current(@inlets), @around(i), seconds)
+spec fn Tank.moved(self, i: Int) -> Jelly {
+  @jellies[i].advanced(Current(@inlets), @around(i), step_seconds)
 }
 
 // Every other jelly at its true size, and the middle of every speck. This is written apart from

@@ -17,9 +17,9 @@ fn add_gooseberry(edit tank: Tank) { tank.add(gooseberry(24), Vector { y: -0.3 }
 // Four minutes, with a pinch from the last inlet in each.
 fn kept_with(inlets: Inlets) -> Tank {
   var tank = with_three_lobed(inlets), rng = random.new(1)
-  for step in 0..1200 {
-    if step % 300 == 100 { tank.feed(2, edit rng) }
-    tank.advance(0.2, edit rng)
+  for step in 0..2400 {
+    if step % 600 == 200 { tank.feed(2, edit rng) }
+    tank.advance(edit rng)
   }
 
   tank
@@ -53,7 +53,7 @@ test "whatever the inlets do, everything moves smoothly and stays in the water" 
   tank.feed(0, edit rng)
   for _ in 0..100 {
     before = tank.jellies.map(jelly => jelly.center)
-    tank.advance(0.1, edit rng)
+    tank.advance(edit rng)
     for i, jelly in tank.jellies {
       expect jelly.center.distance_to(before[i]) < 0.1 and jelly.heading.is_finite()
       expect jelly.center.length() + F64(jelly.condition.length) / 400.0 <= 1.0
@@ -75,12 +75,12 @@ fn clearance_mm(tank: Tank, jelly: Jelly) -> F64 {
 test "in a busy tank, a jelly that nothing touches moves as it would alone" {
   var tank = with_three_lobed(wheel(4)), rng = random.new(3), near_misses = 0, steered = 0
   if each(false, true) { add_gooseberry(edit tank) }
-  for step in 0..600 {
-    if step % 150 == 0 { tank.feed(1, edit rng) }
+  for step in 0..1200 {
+    if step % 300 == 0 { tank.feed(1, edit rng) }
     before = copy tank
-    tank.advance(0.2, edit rng)
+    tank.advance(edit rng)
     for i, jelly in before.jellies {
-      (alone, here) = (jelly.advanced(Current(wheel(4)), [], 0.2), tank.jellies[i])
+      (alone, here) = (jelly.advanced(Current(wheel(4)), [], step_seconds), tank.jellies[i])
       is_as_alone =
         (here.center, here.heading, here.stroke) == (alone.center, alone.heading, alone.stroke)
       gap = clearance_mm(before, jelly)
@@ -98,14 +98,14 @@ test "a speck only ever goes into a jelly that it's touching, or down the drain"
   inlets = wheel(5, last_aim: -20)
   var tank = with_three_lobed(inlets), rng = random.new(1)
   if each(false, true) { add_gooseberry(edit tank) }
-  for step in 0..900 {
-    if step % 300 == 0 { tank.feed(2, edit rng) }
+  for step in 0..1800 {
+    if step % 600 == 0 { tank.feed(2, edit rng) }
 
     // The same random numbers say where the specks will be when the jellies get to them.
     var offered = copy tank.food, same_rng = copy rng
-    offered.drift(Current(inlets), 0.2, edit same_rng)
+    offered.drift(Current(inlets), step_seconds, edit same_rng)
     meals = tank.jellies.map(jelly => jelly.condition.meals)
-    tank.advance(0.2, edit rng)
+    tank.advance(edit rng)
     gone = offered.floating.filter(speck => not tank.food.floating.has(speck))
     expect tank.food.filtered == offered.filtered and gone.size == tank.food.eaten - offered.eaten
     for i, jelly in tank.jellies {
@@ -125,7 +125,7 @@ test "every jelly in a full tank gets its chance at the food, a speck at a time"
   }
 
   tank.feed(0, edit rng)
-  tank.advance(0.01, edit rng)
+  tank.advance(edit rng)
   expect tank.jellies.map(jelly => Int(jelly.condition.meals)) == List.filled(12, 1)
 }
 
@@ -145,7 +145,7 @@ test "a neighbor may take food that was given by hand" {
   tank.add(Condition { length: 18 }, Vector {}, 0.0)
   tank.add(Condition { length: 18 }, Vector { y: -0.2 }, 0.0)
   expect tank.feed_by_hand(0, edit rng)
-  for _ in 0..10 { tank.advance(0.1, edit rng) }
+  for _ in 0..10 { tank.advance(edit rng) }
   expect tank.jellies.map(jelly => Int(jelly.condition.meals)) == [4, 4]
     and tank.food.floating.size == 22
 }
@@ -157,7 +157,7 @@ test "between two steps, everything is drawn on its way from the one to the othe
   tank.add(Condition { length: 60 }, Vector { x: -0.5 }, 6.28)
   tank.feed(1, edit rng)
   var next = copy tank
-  next.advance(step_seconds, edit rng)
+  next.advance(edit rng)
   (from, to) = (tank.jellies[0], next.jellies[0])
   expect to.heading < 0.1 and next.food.floating.size == 30
   share = each(0.0, 0.25, 1.0)
