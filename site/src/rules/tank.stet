@@ -18,18 +18,20 @@ pub const step_seconds = 0.1
 // Why a jelly can't be fed by hand.
 pub type Hindrance = used_today | full | no_pinch
 
+// `meals_departed` is what had been eaten today by the jellies that were then rehomed or swapped.
 pub type Tank {
   pub inlets: Inlets,
   pub readonly jellies: List<Jelly> = [],
   pub readonly food: Food = Food(),
   next_id: Size = 0,
-  meals_rehomed: Int = 0,
+  meals_departed: Int = 0,
 }
   // Each speck that's counted as eaten is inside one jelly, or left inside one today.
-  claim @food.eaten == @jellies.sum(jelly => jelly.condition.meals) + @meals_rehomed
+  claim @food.eaten == @jellies.sum(jelly => jelly.condition.meals) + @meals_departed
   claim @jellies.size <= capacity
 
-pub Tank is Json
+// Saves keep the name that this count had before there were swaps.
+pub Tank is Json { meals_departed as "meals_rehomed" }
 
 pub fn Tank.new(inlets: Inlets) -> Tank { Tank { inlets } }
 
@@ -56,6 +58,9 @@ pub fn Tank.add(edit self, condition: Condition, near: Vector, heading: F64) {
   @next_id += 1
 }
 
+// What it ate today still counts as eaten.
+fn Tank.take_out(edit self, at: Int) { @meals_departed += @jellies.remove(at).condition.meals }
+
 // Sends a jelly to another aquarium. Only a full tank can spare one, so it's never left empty.
 pub fn Tank.rehome(edit self, id: Size) -> Bool {
   claim @jellies.size == (if result { capacity - 1 } else { old @jellies.size })
@@ -73,7 +78,7 @@ pub fn Tank.rehome(edit self, id: Size) -> Bool {
 
   if @has_room() { return false }
   at = @jellies.find_where(jelly => jelly.id == id) else return false
-  @meals_rehomed += @jellies.remove(at).condition.meals
+  @take_out(at)
   true
 }
 
@@ -83,7 +88,7 @@ pub fn Tank.exchange(edit self, at: Int, newcomer: Condition) -> Size {
   claim @is_exchanged_from(old self, at, newcomer) and result == @jellies[@jellies.size - 1].id
 
   id = @next_id
-  @meals_rehomed += @jellies.remove(at).condition.meals
+  @take_out(at)
   @add(newcomer, Vector {}, 0.0)
   id
 }
@@ -157,7 +162,7 @@ pub fn Tank.feed_by_hand(edit self, id: Size, edit rng: Rng) -> Bool {
 // Runs the tank for one step.
 pub fn Tank.advance(edit self, edit rng: Rng) {
   claim @food.released == old @food.released and @jellies.size == old @jellies.size
-  claim @meals_rehomed == old @meals_rehomed and @inlets == old @inlets
+  claim @meals_departed == old @meals_departed and @inlets == old @inlets
   claim @food.is_hand_feeding_used == old @food.is_hand_feeding_used
   claim @meals_and_knocks() >= old @meals_and_knocks()
 
@@ -277,7 +282,7 @@ pub fn Tank.pass_night(edit self, night: Night) {
   spawning = @spawners()
   @jellies = @jellies.map(jelly => jelly.after_night(night))
   @food = Food()
-  @meals_rehomed = 0
+  @meals_departed = 0
   for born, parent in spawning {
     invariant @jellies.size == min(old @jellies.size + born, capacity)
 
