@@ -169,8 +169,8 @@ which was tried with Chromium's emulated touch. The water is a smooth formula, a
 
 Everything is in site/src.
 
-- `rules/` has no vars or views. Start at `tank.stet`, and then `jelly.stet` and `current.stet`. Their
-  `spec` functions say again what the code has to do, and are kept apart from it on purpose. The letters
+- `rules/` has no vars or views. Start at `tank.stet` and its parts in `tank/`, and then `jelly.stet`
+  and `current.stet`. Their `spec` functions say again what the code has to do, and are kept apart from it on purpose. The letters
   are in `letters.stet`, and `aquarium.stet` answers them.
 - `paint/` draws on the canvas, starting from `scene.stet`.
 - `store.stet` holds the aquarium and saves it. `keeper.stet` has the keeper's deeds, `night.stet` and
