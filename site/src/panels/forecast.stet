@@ -1,8 +1,10 @@
 // Says how the inlets suit the keeper's jellies, a moment after either changes.
 import ../keeper
-import ../rules/forecast { Forecast, Trial, Verdict }
+import ../rules/advice { advice_on }
+import ../rules/forecast { Forecast, Verdict }
 import ../rules/inlet { letter_of }
 import ../rules/names { listed }
+import ../rules/trial { Trial }
 import ../store
 
 // Each slice of a trial waits for the page to be drawn, so a few long ones finish sooner than many.
@@ -65,7 +67,7 @@ pub view Outlook() {
           <span class="knocked">"{listed(latest.knocked)} would be knocked. "</span>
         }
 
-        {latest.advice()}
+        {advice_on(latest)}
       }
     </p>
   </section>
