@@ -2,6 +2,7 @@
 // can drag them, and still scroll the page from anywhere else on the tank.
 import ./keeper
 import ./paint/scene
+import ./pointer { on_screen }
 import ./rules/handles { Handle }
 import ./rules/inlet { Inlet, InletIndex, letter_of }
 import ./rules/vector { Vector }
@@ -18,8 +19,6 @@ fn grab(event: PointerEvent, index: InletIndex, handle: Handle) {
   before = store.aquarium.tank.inlets[index]
   @drag = Drag { pointer: event.id, index, handle, grabbed: on_screen(event), before }
 }
-
-fn on_screen(event: PointerEvent) -> Vector { Vector { x: event.client_x, y: event.client_y } }
 
 // The handle moves as far as the pointer has, so it doesn't jump if it was grabbed off center.
 fn follow(event: PointerEvent) {

@@ -1,20 +1,12 @@
 // The sliders for the inlet that's chosen.
 import widgets/tabs
 import ../keeper
+import ../pointer { on_screen }
+import ../rules/gesture { Cue, Gesture }
 import ../rules/inlet { Aim, Inlet, InletIndex, letter_of }
-import ../rules/vector { Vector }
 import ../store
 
-// A browser decides whether a finger is scrolling before it has gone this many pixels.
-const deciding_distance = 20.0
-
-// A browser moves a slider as soon as a finger lands on it, even one that goes on to scroll. So the
-// value is held back until the finger lifts or goes sideways.
-type Finger = away | undecided(landed: Vector) | sliding(before: Int) | scrolling
-
 fn set_chosen(inlet: Inlet) { keeper.set_inlet(keeper.chosen_inlet, inlet) }
-
-fn on_screen(event: PointerEvent) -> Vector { Vector { x: event.client_x, y: event.client_y } }
 
 fn describe_aim(aim: Aim) -> Text {
   if aim == 0 { return "at the middle" }
@@ -67,40 +59,13 @@ pub view InletControls() {
 }
 
 view Slider(label: Str, reading: Str, setting: Int, min: Int, max: Int, on.slide: Int) {
-  var finger = Finger.away
-  var held: Int? = none
-  live shown = @held else setting
+  var gesture = Gesture.idle
+  live shown = @gesture.held() else setting
 
-  fn land(event: PointerEvent) {
-    @finger = if event.touch or event.pen { :undecided(on_screen(event)) } else { :away }
-  }
-
-  fn follow(event: PointerEvent) {
-    :undecided(landed) = @finger else return
-    moved = on_screen(event) - landed
-    if moved.x.abs() >= max(deciding_distance, moved.y.abs()) { go_on_as(:sliding(setting)) }
-  }
-
-  fn go_on_as(next: Finger) {
-    if @held.take() is some(wanted) and @finger is :undecided(_) { on.slide(wanted) }
-    @finger = next
-  }
-
-  // The browser has taken the touch for itself.
-  fn give_way() {
-    if @finger is :sliding(before) { on.slide(before) }
-    @finger = :scrolling
-    @held = none
-  }
-
-  // A finger that lands while another is scrolling sends touch events, but no pointer events.
-  fn join_scroll() {
-    if @finger is :away { @finger = :scrolling }
-  }
-
-  fn let_go() {
-    @finger = :away
-    @held = none
+  fn hear(cue: Cue) {
+    (next, wanted) = @gesture.after(cue, setting)
+    @gesture = next
+    if wanted is some(value) { on.slide(value) }
   }
 
   <label class="slider">
@@ -113,15 +78,19 @@ view Slider(label: Str, reading: Str, setting: Int, min: Int, max: Int, on.slide
       min={min}
       max={max}
       value={@shown}
-      on.input={if @finger is :away | :sliding(_) { on.slide(value) } else { @held = value }}
-      on.pointerdown={land(event)}
-      on.pointermove={follow(event)}
-      on.pointerup={go_on_as(:away)}
-      on.pointercancel={give_way()}
-      on.touchstart={join_scroll()}
-      on.touchend={let_go()}
-      on.touchcancel={let_go()}
-      on.keydown={let_go()}
+      on.input={hear(:input(value))}
+      on.pointerdown={hear(press_of(event))}
+      on.pointermove={hear(:moved(on_screen(event)))}
+      on.pointerup={hear(:lifted)}
+      on.pointercancel={hear(:taken_over)}
+      on.touchstart={hear(:touch_started)}
+      on.touchend={hear(:ended)}
+      on.touchcancel={hear(:ended)}
+      on.keydown={hear(:ended)}
     />
   </label>
+}
+
+fn press_of(event: PointerEvent) -> Cue {
+  if event.touch or event.pen { :finger_down(on_screen(event)) } else { :mouse_down }
 }
