@@ -6,7 +6,7 @@ import ./handles
 import ./keeper
 import ./panels/evening { Evening }
 import ./panels/feeding { Feeding }
-import ./panels/forecast { Outlook }
+import ./panels/forecast { ForecastPanel }
 import ./panels/inlets { InletControls }
 import ./panels/residents { Residents }
 import ./panels/toolbar { Toolbar }
@@ -44,7 +44,7 @@ view Page() {
     <div class="controls panel">
       <Feeding/>
       <InletControls/>
-      <Outlook/>
+      <ForecastPanel/>
       <Evening/>
       <Toolbar/>
     </div>

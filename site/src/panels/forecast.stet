@@ -40,7 +40,7 @@ task try_inlets {
   }
 }
 
-pub view Outlook() {
+pub view ForecastPanel() {
   <section class="forecast" aria-label="Forecast">
     <header>
       <h2>"Forecast"</h2>

@@ -3,10 +3,10 @@ import ./glass
 import ./paddles { Stroke }
 import ./vector { Vector }
 
-pub type Kind = wall | jelly | speck
+pub type ThingKind = wall | jelly | speck
 
 // Something in the tank, as a round body. The wall is the point of the glass that's nearest.
-pub data Thing { kind: Kind, center: Vector, radius: F64 = 0.0 }
+pub data Thing { kind: ThingKind, center: Vector, radius: F64 = 0.0 }
 
 // The jelly that's doing the feeling. `facing` is a unit vector, from its middle to its mouth.
 pub data Body { center: Vector, radius: F64, facing: Vector }

@@ -3,7 +3,7 @@ import ./samples { Degrees }
 // It faces up the tank, so its right is the tank's right.
 const body = Body { center: Vector {}, radius: 0.1, facing: Vector { y: -1.0 } }
 
-fn thing(kind: Kind, x: F64, y: F64, radius: F64 = 0.0) -> Thing {
+fn thing(kind: ThingKind, x: F64, y: F64, radius: F64 = 0.0) -> Thing {
   Thing { kind, center: Vector { x, y }, radius }
 }
 
