@@ -78,41 +78,25 @@ pub fn Condition.outlook(self) -> Outlook {
 }
 
 pub fn Condition.will_spawn(self) -> Bool {
-  // Only a grown, fed and nearly whole jelly multiplies.
-  claim if result {
-    @length >= @figures().adult_from and @meals >= @figures().appetite
-  }
-
-  claim if result { @paddles.torn_count() <= most_torn_to_thrive }
-
-  // It does so on its second thriving night in a row.
+  // An adult multiplies on its second thriving night in a row.
   claim result == (@length >= @figures().adult_from and @is_thriving() and @good_nights == 1)
 
   @is_adult() and @outlook() == :thriving and @good_nights + 1 == nights_to_spawn
 }
 
+// Whether its tears mend in this night, and nothing else happens to it. That's how being away does
+// no harm.
+pub fn Condition.only_mends(self, night: Night) -> Bool {
+  night == :away and @outlook() != :thriving
+}
+
 // The jelly as it will be in the morning. A starved one shrinks, as real ones do, and never dies.
-pub fn Condition.after_night(self) -> Condition {
-  spec is_healthy = @meals >= @kind().appetite and @paddles.torn_count() <= most_torn_to_thrive
-  claim (result.length > @length) == (is_healthy and @length < @species.full_length)
-  claim (result.length < @length) == (@meals == 0 and @length > hatching_length)
-  claim every row: paddles.Row {
-    every seat: paddles.Seat {
-      result.paddles.tear_at(row, seat) == max(0, @paddles.tear_at(row, seat) - 1)
-    }
-  }
+pub fn Condition.after_night(self, night: Night) -> Condition {
+  claim result.is_morning_after(self, night)
 
-  claim result.meals == 0 and result.species == @species and result.came_by_swap == @came_by_swap
-  claim if @is_thriving() {
-    result.length == min(@length + @figures().growth, @figures().up_to)
-  }
-
-  claim if not @is_thriving() {
-    result.length == (if @meals == 0 { max(@length - 1, 12) } else { @length })
-  }
-
-  claim (result.good_nights == 1)
-    == (@length >= @figures().adult_from and @is_thriving() and @good_nights == 0)
+  var mended = Condition { ..self, meals: 0 }
+  mended.paddles.mend()
+  if @only_mends(night) { return mended }
 
   length = match @outlook() {
     :thriving => min(@length + @kind().growth, @species.full_length)
@@ -122,27 +106,28 @@ pub fn Condition.after_night(self) -> Condition {
 
   is_good_night = @is_adult() and @outlook() == :thriving
   good_nights = if is_good_night { (@good_nights + 1) % nights_to_spawn } else { 0 }
-  var mended = @paddles
-  mended.mend()
-  Condition { ..self, length, paddles: mended, meals: 0, good_nights }
+  Condition { ..mended, length, good_nights }
 }
 
-// The jelly after a night on which its tears mend, and nothing else happens to it.
-pub fn Condition.only_mended(self) -> Condition {
-  var mended = @paddles
-  mended.mend()
-  Condition { ..self, paddles: mended, meals: 0 }
-}
-
-// What each kind of night has to make of a jelly.
+// All that a night has to make of a jelly. This is written apart from `after_night`, so that one
+// slip can't change both.
 pub spec fn Condition.is_morning_after(self, evening: Condition, night: Night) -> Bool {
-  if night == :lights_out or evening.is_thriving() { return self == evening.after_night() }
-  @species == evening.species
-    and @came_by_swap == evening.came_by_swap
-    and @length == evening.length
-    and @good_nights == evening.good_nights
+  figures = evening.figures()
+  has_right_length_and_run = if evening.is_thriving() {
+    @length == min(evening.length + figures.growth, figures.up_to)
+      and (@good_nights == 1) == (evening.length >= figures.adult_from and evening.good_nights == 0)
+  } else if night == :away {
+    @length == evening.length and @good_nights == evening.good_nights
+  } else {
+    @length == (if evening.meals == 0 { max(evening.length - 1, 12) } else { evening.length })
+      and @good_nights == 0
+  }
+
+  has_right_length_and_run
     and @meals == 0
     and @paddles.is_a_night_on_from(evening.paddles)
+    and @species == evening.species
+    and @came_by_swap == evening.came_by_swap
 }
 
 spec data Figures { appetite: Int, growth: Int, tentacles: Int, adult_from: Int, up_to: Int }

@@ -5,11 +5,19 @@ fn with_tears(count: Int) -> Paddles {
 }
 
 test "a night's growth depends on the day's meals" {
-  expect Condition { length: 50, meals: 10 }.after_night().length == 53
-  expect Condition { length: 50, meals: 9 }.after_night().length == 50
-  expect Condition { length: 50, meals: 0 }.after_night().length == 49
-  expect Condition { length: 20, meals: 4 }.after_night().length == 26
-  expect Condition { length: 71, meals: 10 }.after_night().length == 72
+  expect Condition { length: 50, meals: 10 }.after_night(:lights_out).length == 53
+  expect Condition { length: 50, meals: 9 }.after_night(:lights_out).length == 50
+  expect Condition { length: 50, meals: 0 }.after_night(:lights_out).length == 49
+  expect Condition { length: 20, meals: 4 }.after_night(:lights_out).length == 26
+  expect Condition { length: 71, meals: 10 }.after_night(:lights_out).length == 72
+}
+
+test "in a night away, a thriving jelly grows, and any other only mends" {
+  torn = Condition { length: 50, paddles: with_tears(1), good_nights: 1 }
+  expect Condition { ..torn, meals: 10 }.after_night(:away).length == 53
+  morning = Condition { ..torn, meals: each(0, 9) }.after_night(:away)
+  expect (morning.length, morning.good_nights, morning.meals) == (50, 1, 0)
+  expect morning.paddles.nights_to_mend() == 1
 }
 
 test "a seventh torn paddle stops a fed jelly from growing" {
@@ -23,7 +31,7 @@ fn spawnings(length: Length, meals: [u8], species: Species = :lobed) -> List<Boo
   for count in meals {
     condition.meals = Int(count)
     spawned.push(condition.will_spawn())
-    condition = condition.after_night()
+    condition = condition.after_night(:lights_out)
   }
 
   spawned
@@ -41,7 +49,7 @@ test "a hatchling's good nights don't count toward spawning" {
 test "a gooseberry that hatches at 12 mm is an adult after three good nights, and stops at 30" {
   var berry = Condition { species: :gooseberry, length: 12 }, lives = List<(Int, Bool)>()
   for _ in 0..7 {
-    berry = Condition { ..berry, meals: 6 }.after_night()
+    berry = Condition { ..berry, meals: 6 }.after_night(:lights_out)
     lives.push((berry.length, berry.is_adult()))
   }
 

@@ -228,12 +228,10 @@ pub fn Jelly.for_trial(self) -> Jelly {
 pub fn Jelly.after_night(self, night: Night) -> Jelly {
   claim result.id == @id and result.condition.is_morning_after(@condition, night)
 
-  if night == :away and @condition.outlook() != :thriving {
-    return Jelly { ..self, condition: @condition.only_mended() }
-  }
+  rested = @condition.after_night(night)
+  if @condition.only_mends(night) { return Jelly { ..self, condition: rested } }
 
   // A jelly that has grown is moved in a little, so that it doesn't wake up against the glass.
-  rested = @condition.after_night()
   Jelly(@id, rested, @center * ((1.0 - rested.radius()) / (1.0 - @radius())), @heading)
 }
 

@@ -34,7 +34,7 @@ test "the fourth wants a gooseberry that hatched here, and one that was sent nev
   expect letter.lacks(gooseberry(12)) == [] and letter.lacks(lobed(12)) == [:species(:gooseberry)]
   var sent = Letter.all[0].newcomer()
   for _ in 0..2 {
-    sent = Condition { ..sent, meals: 6 }.after_night().only_mended()
+    sent = Condition { ..sent, meals: 6 }.after_night(:lights_out).after_night(:away)
   }
 
   expect sent.length == 30 and letter.lacks(sent) == [:home_hatching]

@@ -28,9 +28,10 @@ pub fn on_tonight(condition: Condition, will_have_young: Bool) -> Text {
 
   // It warns of each setback exactly when that's coming.
   claim result.ends_with("too torn to grow tonight.") == (condition.paddles.torn_count() > 6)
-  claim result.starts_with("Will shrink") == (condition.after_night().length < condition.length)
+  claim result.starts_with("Will shrink")
+    == (condition.after_night(:lights_out).length < condition.length)
 
-  growth = condition.after_night().length - condition.length
+  growth = condition.after_night(:lights_out).length - condition.length
   wanted = (condition.kind().appetite - condition.meals).with_noun("more speck", "more specks")
   is_too_torn = condition.is_too_torn()
   match condition.outlook() {
