@@ -1,6 +1,6 @@
 // Ways to open, use and read the page, for the tests of every part of it.
 import json
-import test_tabs { BrowserTab, TestColor, css, open_blank_tab, role, wait }
+import test_tabs { BrowserTab, TestColor, becomes_true, css, open_blank_tab, role, wait }
 import ./paint/scene
 import ./rules/aquarium { Aquarium }
 import ./rules/paddles { Stroke }
@@ -117,4 +117,14 @@ pub fn expect_untouched(tab: BrowserTab) {
   expect lengths(tank_in(tab)) == [66, 57, 48, 24, 18]
   tab.click("Diary")
   expect tab.has_text(css(".residents"), "Nothing yet.")
+}
+
+// Releases a pinch from C every 15 seconds, until all five are full.
+pub fn feed_everyone(tab: BrowserTab) {
+  for _ in 0..8 {
+    tab.click("Release a pinch from C")
+    if becomes_true(15s, () => tab.is_visible("5 of 5 fed")) { return }
+  }
+
+  expect tab.is_visible("5 of 5 fed")
 }

@@ -1,26 +1,17 @@
-import test_tabs { BrowserTab, becomes_true, css, role, wait }
-import ../helpers { ledger, open_tank, pass_night, pick, rehome, set_inlets, watched_name }
+import test_tabs { css, role, wait }
+import ../helpers {
+  feed_everyone, ledger, open_tank, pass_night, pick, rehome, set_inlets, watched_name,
+}
 import ../rules/condition { Species }
 import ../rules/samples { two_species }
 
 with test_tabs
 
-// Turns inlet C across the wheel, as a good keeper would, and feeds from it until all five are
-// full.
-fn feed_everyone(tab: BrowserTab) {
-  set_inlets(tab, [(70, 5), (70, 5), (-20, 5)])
-  for _ in 0..8 {
-    tab.click("Release a pinch from C")
-    if becomes_true(15s, () => tab.is_visible("5 of 5 fed")) { return }
-  }
-
-  expect tab.is_visible("5 of 5 fed")
-}
-
 test "after a good day, the morning brings growth, a hatchling and a new ration" {
   set_time_limit(120s)
   tab = open_tank()
   expect tab.is_visible("0 of 5 fed")
+  set_inlets(tab, [(70, 5), (70, 5), (-20, 5)])
   feed_everyone(tab)
   expect tab.is_visible("Will grow 3 mm tonight, and is ready to spawn.")
   released = ledger(tab).sum()
